@@ -1,0 +1,95 @@
+// A vibrating part, as the sum of its resonances.
+import ./rotation { Fading, Level, Rotation, has_faded, max_level, square }
+
+type Mode { swing: Fading, position: Level = 0, velocity: Level = 0 }
+
+pub type Body { modes: List<Mode> }
+
+spec fn mode_energy(mode: Mode) -> Int {
+  claim result >= 0
+
+  square(mode.position) + square(mode.velocity)
+}
+
+pub spec fn body_energy(body: Body) -> Int {
+  claim result >= 0
+
+  body.modes.sum(mode_energy)
+}
+
+pub fn Body.new() -> Body {
+  claim result.is_still() and body_energy(result) == 0
+
+  Body { modes: [] }
+}
+
+pub fn Body.is_still(self) -> Bool {
+  @modes.all(mode => mode.position == 0 and mode.velocity == 0)
+}
+
+// Gives the body other resonances, which take over the motion of the old ones.
+pub fn Body.retune(edit self, swings: [Fading]) {
+  claim body_energy(self) <= body_energy(old self)
+  claim if old @is_still() { @is_still() }
+
+  @modes.truncate(swings.size)
+  for i, swing in swings {
+    if i < @modes.size { @modes[i].swing = swing } else { @modes.push(Mode { swing }) }
+  }
+}
+
+// Lets every resonance swing freely for one step.
+pub fn Body.ring(edit self) {
+  claim has_faded(body_energy(old self), body_energy(self))
+  claim if old @is_still() { @is_still() }
+
+  for edit mode in @modes {
+    (mode.position, mode.velocity) = mode.swing.turn(mode.position, mode.velocity)
+  }
+}
+
+// Trades energy with a spring for one step, and returns the spring's new stretch. `grip` has a
+// rotation for each resonance, which is larger the more that it moves under the spring.
+pub fn Body.tug(edit self, grip: [Rotation], stretch: Level) -> Level {
+  claim body_energy(self) + square(result) <= body_energy(old self) + square(stretch)
+  claim if old @is_still() and stretch == 0 { @is_still() and result == 0 }
+
+  var left = stretch
+  for i, edit mode in @modes { (left, mode.velocity) = grip[i].turn(left, mode.velocity) }
+
+  left
+}
+
+// How fast a point is moving. `motions` says how much each resonance moves there.
+pub fn Body.velocity_at(self, motions: [F64]) -> F64 {
+  var velocity = 0.0
+  for i, mode in @modes { velocity += motions[i] * F64(mode.velocity) }
+
+  velocity
+}
+
+// Pushes on such a point. This is the only way for energy to get in.
+pub fn Body.push(edit self, motions: [F64], impulse: F64) {
+  for i, edit mode in @modes {
+    pushed = F64(mode.velocity) + motions[i] * impulse
+    mode.velocity = pushed.to_int_clamped(-max_level, max_level)
+  }
+}
+
+// What the body gives to the air. Neighboring resonances are heard with opposite signs, so that a
+// blow doesn't make them all peak at once.
+pub fn Body.sound(self) -> Int {
+  claim if @is_still() { result == 0 }
+
+  var sound = 0
+  for i, mode in @modes {
+    sound += if i % 2 == 0 { mode.velocity } else { -mode.velocity }
+  }
+
+  sound
+}
+
+// The energy in each resonance.
+pub fn Body.energies(self) -> List<F64> {
+  @modes.map(mode => F64(mode.position).powi(2) + F64(mode.velocity).powi(2))
+}
