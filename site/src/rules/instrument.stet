@@ -24,10 +24,12 @@ pub fn Joint.end(self, end: End) -> Place {
 pub fn Joint.touches(self, part: PartId) -> Bool { @from.part == part or @to.part == part }
 
 pub type Instrument { pub readonly parts: List<Part>, pub readonly joints: List<Joint> }
+  // allow(slow-guard): there are only six ids, so a longer list fails by its seventh part.
   claim every later in 0..@parts.size {
     every earlier in 0..later { @parts[earlier].id != @parts[later].id }
   }
   // No joint is left dangling.
+  // allow(slow-guard): by now there are at most six parts.
   claim every joint in @joints {
     has_part(@parts, joint.from.part) and has_part(@parts, joint.to.part)
   }

@@ -1,0 +1,86 @@
+// Where parts and spots lie on the bench.
+import ./instrument { Instrument, Place }
+import ./parts { Part, PartId, bench_height, bench_width }
+import ./shapes { Kind, Spot, thousandths }
+
+pub data Point { x: F64, y: F64 }
+
+pub fn Point.distance_to(self, other: Point) -> F64 { (@x - other.x).hypot(@y - other.y) }
+
+// A part's width and height.
+pub table extent(kind: Kind) -> (F64, F64) {
+  :string => (440.0, 44.0)
+  :gong   => (220.0, 220.0)
+  :plate  => (232.0, 160.0)
+  :tube   => (360.0, 44.0)
+}
+
+// Each part has its name tag below it, and stays this far from the bench's edge.
+const tag_room = 44.0
+const margin = 20.0
+
+pub fn point_of(part: Part, spot: Spot) -> Point {
+  (width, height) = extent(part.kind)
+  down = if part.kind.is_flat { F64(spot.y - 500) } else { 0.0 }
+  Point {
+    x: F64(part.x) + F64(spot.x - 500) * width / 1000.0,
+    y: F64(part.y) + down * height / 1000.0,
+  }
+}
+
+pub fn nearest_spot(part: Part, point: Point) -> Spot {
+  (width, height) = extent(part.kind)
+  across = (point.x - F64(part.x)) / width
+  down = if part.kind.is_flat { (point.y - F64(part.y)) / height } else { 0.0 }
+  overshoot = if part.kind == :gong { max(1.0, 2.0 * across.hypot(down)) } else { 1.0 }
+  Spot { x: thousandths(0.5 + across / overshoot), y: thousandths(0.5 + down / overshoot) }
+}
+
+// The nearest place on any part, if one is within `reach`. Of parts that overlap, the top one wins.
+pub fn place_at(design: Instrument, point: Point, reach: F64) -> Place? {
+  part = try design.parts.reversed().min_by(it => gap(it, point).round())
+  if gap(part, point) > reach { return none }
+  Place { part: part.id, spot: nearest_spot(part, point) }
+}
+
+fn gap(part: Part, point: Point) -> F64 {
+  point_of(part, nearest_spot(part, point)).distance_to(point)
+}
+
+// Moves a part as near to `center` as it can go without leaving the bench.
+pub fn moved_to(part: Part, center: Point) -> Part {
+  (width, height) = extent(part.kind)
+  x = center.x.clamp(width / 2.0 + margin, F64(bench_width) - width / 2.0 - margin)
+  y = center.y.clamp(height / 2.0 + margin, F64(bench_height) - height / 2.0 - tag_room)
+  Part {
+    ..part,
+    x: x.round().to_int_clamped(0, bench_width),
+    y: y.round().to_int_clamped(0, bench_height),
+  }
+}
+
+// A new part, wherever the bench has the most room.
+pub fn new_part(design: Instrument, id: PartId, kind: Kind) -> Part {
+  var best = Part(id, kind)
+  for y in 60..bench_height by 20 {
+    for x in 60..bench_width by 20 {
+      moved = moved_to(best, Point { x: F64(x), y: F64(y) })
+      if room_around(moved, design) > room_around(best, design) { best = moved }
+    }
+  }
+
+  best
+}
+
+// This is negative if the part overlaps another. Past 80, more room is no better.
+fn room_around(part: Part, design: Instrument) -> F64 {
+  var room = 80.0
+  for other in design.parts {
+    (own, others) = (extent(part.kind), extent(other.kind))
+    beside = F64((part.x - other.x).abs()) - (own.0 + others.0) / 2.0
+    below = F64((part.y - other.y).abs()) - (own.1 + others.1) / 2.0 - tag_room
+    room = min(room, max(beside, below))
+  }
+
+  room
+}
