@@ -9,8 +9,11 @@ pub const max_joints = 8
 // A spot on one of the parts.
 pub data Place is Json { part: PartId, spot: Spot }
 
-// Each step doubles the spring's stiffness.
-pub type Stiffness = Int where 1 <= it <= 12
+pub const stiffest = 12
+pub type Stiffness = Int where 1 <= it <= stiffest
+
+// Each step of stiffness doubles the spring's constant. Every resonance has a mass of 1.
+pub fn spring_constant(stiffness: Stiffness) -> F64 { 1000.0 * F64(stiffness).exp2() }
 
 pub data Joint is Json { from: Place, to: Place, stiffness: Stiffness = 6 }
   where from.part != to.part

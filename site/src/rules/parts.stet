@@ -49,6 +49,9 @@ pub fn Part.name(self) -> Text { "{@kind.title} {["A", "B", "C", "D", "E", "F"][
 
 pub fn Part.hertz(self, mode: Mode) -> F64 { pitch.hertz(@note, @cents) * @kind.ratio(mode) }
 
+// Higher resonances die sooner.
+pub fn Part.ring_seconds(self, mode: Mode) -> F64 { F64(@ring) / 10.0 / @kind.ratio(mode).sqrt() }
+
 // The frequency of each resonance that sounds, from the lowest. Playing another note scales them.
 pub fn Part.resonances(self, scale: F64 = 1.0) -> List<F64> {
   List

@@ -1,0 +1,115 @@
+// Which resonances two parts share, and where a joint would pass each one best.
+import math { tau }
+import ./instrument { Instrument, Joint, Place, Stiffness }
+import ./layout { point_of }
+import ./parts { Part }
+import ./pitch
+import ./shapes { Mode, Percent, Spot, mode_count }
+
+// Two resonances are shared if they're at most this many cents apart.
+pub const tolerance = 15
+
+// One resonance of each part. The second is `cents` above the first.
+pub data Match { first: Mode, second: Mode, cents: Int }
+
+// Two different parts.
+pub data Partners { first: Part, second: Part } where first.id != second.id
+
+// Returns none if either resonance is too high to sound.
+fn Partners.compare(self, first: Mode, second: Mode) -> Match? {
+  (from, to) = (@first.hertz(first), @second.hertz(second))
+  if max(from, to) > parts.highest_hertz { return none }
+  Match { first, second, cents: pitch.cents_between(from, to) }
+}
+
+fn Partners.all_matches(self) -> List<Match> {
+  var found = List<Match>()
+  for first in 0..mode_count {
+    for second in 0..mode_count {
+      if @compare(first, second) is some(pair) { found.push(pair) }
+    }
+  }
+
+  found
+}
+
+// The shared resonances, from the lowest.
+pub fn Partners.shared(self) -> List<Match> {
+  @all_matches().filter(pair => pair.cents.abs() <= tolerance)
+}
+
+// The closest pair among each part's four lowest resonances that isn't shared, and that retuning
+// the second part could bring together.
+pub fn Partners.near_miss(self) -> Match? {
+  @all_matches()
+    .filter(pair => pair.first < 4 and pair.second < 4 and pair.cents.abs() > tolerance)
+    .filter(pair => @in_tune(pair) is not none)
+    .min_by(pair => pair.cents.abs())
+}
+
+// The second part, retuned so that the two resonances agree.
+pub fn Partners.in_tune(self, pair: Match) -> Part? { @second.raised_by(-pair.cents) }
+
+// A joint that couples the two resonances as strongly as any can. Their coupling is the product of
+// their motions at its ends, so it goes from a peak to a peak, and this picks the shortest such.
+pub fn Partners.suggest(self, pair: Match) -> Joint? {
+  claim if result is some(joint) {
+    joint.from.part == @first.id and @first.kind.liveliness(pair.first, joint.from.spot) == 100
+  }
+
+  claim if result is some(joint) {
+    joint.to.part == @second.id and @second.kind.liveliness(pair.second, joint.to.spot) == 100
+  }
+
+  spans = @first.kind.peaks(pair.first)
+    .flat_map(start => @second.kind.peaks(pair.second).map(end => (start, end)))
+  (from, to) =
+    try spans.min_by(((start, end)) => point_of(@first, start).distance_to(point_of(@second, end)))
+
+  // The prover can't see into sines, so the peaks are checked here. Tests show that all of them
+  // pass.
+  if @first.kind.liveliness(pair.first, from) < 100 { return none }
+  if @second.kind.liveliness(pair.second, to) < 100 { return none }
+  Joint {
+    from: Place { part: @first.id, spot: from },
+    to: Place { part: @second.id, spot: to },
+    stiffness: @stiffness_for(pair),
+  }
+}
+
+// The softest spring that swaps the energy faster than the resonances drift apart or die, and at
+// least once a second.
+fn Partners.stiffness_for(self, pair: Match) -> Stiffness {
+  hertz = @first.hertz(pair.first)
+  drift = (hertz - @second.hertz(pair.second)).abs()
+  life = min(@first.ring_seconds(pair.first), @second.ring_seconds(pair.second))
+  wanted = max(1.0, max(2.5 * drift, 4.0 / life))
+  for stiffness in 1..instrument.stiffest {
+    swaps_per_second = instrument.spring_constant(stiffness) / (tau * tau * hertz)
+    if swaps_per_second >= wanted { return stiffness }
+  }
+
+  instrument.stiffest
+}
+
+// How well the best placed joint between the partners couples two resonances, where a suggested one
+// scores 100. It's none if they have no joint.
+pub fn Partners.coupling(self, pair: Match, design: Instrument) -> Percent? {
+  design.joints
+    .filter(joint => joint.touches(@first.id) and joint.touches(@second.id))
+    .map(joint => @coupling_through(joint, pair))
+    .max()
+}
+
+fn Partners.coupling_through(self, joint: Joint, pair: Match) -> Percent {
+  (near, far) = if joint.from.part == @first.id {
+    (joint.from, joint.to)
+  } else {
+    (joint.to, joint.from)
+  }
+
+  (
+    @first.kind.liveliness(pair.first, near.spot) * @second.kind.liveliness(pair.second, far.spot)
+      + 50
+  ) / 100
+}
