@@ -22,9 +22,13 @@ pub spec fn energy(network: Network) -> Int {
 // No spring leads out of this group of bodies, and nothing in it is moving. The bodies that have no
 // chain of springs to a played one are always such a group.
 pub spec fn is_quiet_island(network: Network, island: Set<Int>) -> Bool {
-  (every i, body in network.bodies {
+  are_still(network.bodies, island) and every spring in network.springs { is_idle(spring, island) }
+}
+
+pub spec fn are_still(bodies: [Body], island: Set<Int>) -> Bool {
+  every i, body in bodies {
     if island.has(i) { body.is_still() }
-  }) and (every spring in network.springs { is_idle(spring, island) })
+  }
 }
 
 pub spec fn is_idle(spring: Spring, island: Set<Int>) -> Bool {
@@ -69,7 +73,7 @@ fn tug_both_ends(edit bodies: List<Body>, spring: Spring) -> Level {
 }
 
 pub fn Network.is_still(self) -> Bool {
-  claim if energy(self) == 0 { result }
+  claim result == (energy(self) == 0)
 
   @bodies.all(body => body.is_still()) and @springs.all(spring => spring.stretch == 0)
 }

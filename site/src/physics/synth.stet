@@ -1,0 +1,131 @@
+// The instrument as it sounds: a network, the hands on it, and the samples that come out.
+import ../rules/instrument { Instrument }
+import ../rules/parts { bench_width }
+import ../rules/pitch
+import ./hands { Hand, Touch, full_speed }
+import ./network { Network, energy, is_quiet_island }
+import ./rotation { has_faded }
+import ./wiring
+
+pub type Command =
+  | build(Instrument)
+  | transpose(cents: Int)
+  | strike(Touch)
+  // These are all the bows and breaths from now on, so none can be left on by mistake.
+  | hold(List<Touch>)
+  | hush
+
+pub type Synth {
+  design: Instrument = Instrument(),
+  scale: F64 = 1.0,
+  network: Network = wiring.empty_network(),
+  hands: List<Hand> = [],
+}
+
+pub fn Synth.new() -> Synth { Synth {} }
+
+pub fn Synth.obey(edit self, command: Command) {
+  claim energy(@network) <= energy(old @network)
+  claim every island: Set<Int> {
+    if is_quiet_island(old @network, island) and wiring.is_island(@design, island) {
+      is_quiet_island(@network, island)
+    }
+  }
+
+  match command {
+    :build(design) => @rebuild(design, @scale)
+    :transpose(cents) => @rebuild(@design, pitch.interval(cents))
+    :strike(touch) => if @hand_for(touch) is some(hand) { @hands.push(hand) }
+    :hold(touches) => @hold(touches)
+    :hush => {
+      (@network, @hands) = (wiring.empty_network(), [])
+      wiring.rewire(edit @network, @design, @scale)
+    }
+  }
+}
+
+fn Synth.rebuild(edit self, take design: Instrument, scale: F64) {
+  if design == @design and scale == @scale { return }
+  (@design, @scale) = (design, scale)
+  wiring.rewire(edit @network, @design, scale)
+  @hands = @hands.filter_map(hand => @hand_after(hand, hand.touch))
+}
+
+// Returns none if the touched part isn't there.
+fn Synth.hand_for(self, touch: Touch) -> Hand? {
+  Hand(touch, try @design.part(touch.place.part), @scale)
+}
+
+fn Synth.hand_after(self, earlier: Hand, touch: Touch) -> Hand? {
+  var hand = try @hand_for(touch)
+  hand.take_over_from(earlier)
+  hand
+}
+
+fn Synth.hold(edit self, touches: [Touch]) {
+  var kept = @hands.filter(hand => hand.touch.exciter == :mallet)
+  for touch in touches {
+    earlier = @hands.find_where(
+      it => it.touch.exciter == touch.exciter and it.touch.place.part == touch.place.part
+    )
+    next = if earlier is some(i) { @hand_after(@hands[i], touch) } else { @hand_for(touch) }
+    kept.push(next else continue)
+  }
+
+  @hands = kept
+}
+
+spec fn is_untouched(all: [Hand], island: Set<Int>) -> Bool {
+  every hand in all { not island.has(hand.touch.place.part) }
+}
+
+// Fills a block with samples for the left and the right ear in turn.
+pub fn Synth.fill(edit self, edit block: [F32]) {
+  // With no hand on it, the instrument dies away.
+  claim if old @hands.is_empty() and block.size >= 2 {
+    @hands.is_empty() and has_faded(energy(old @network), energy(@network))
+  }
+
+  // Parts that no spring links to a hand stay exactly still.
+  claim every island: Set<Int> {
+    if is_quiet_island(old @network, island) and is_untouched(old @hands, island) {
+      is_quiet_island(@network, island) and is_untouched(@hands, island)
+    }
+  }
+
+  for frame in 0..block.size / 2 {
+    @step()
+    (block[2 * frame], block[2 * frame + 1]) = @listen()
+  }
+
+  @hands.retain(hand => not hand.has_bounced_off())
+}
+
+fn Synth.step(edit self) {
+  for edit hand in @hands { hand.play(edit @network.bodies[hand.touch.place.part]) }
+  if not @network.is_still() { @network.step() }
+}
+
+// Each part is heard from its side of the bench.
+fn Synth.listen(self) -> (F32, F32) {
+  var left = 0.0, right = 0.0
+  for part in @design.parts {
+    sound = 0.22 * F64(@network.bodies[part.id].sound()) / full_speed
+    pan = 0.2 + 0.6 * F64(part.x) / F64(bench_width)
+    left += sound * (1.0 - pan)
+    right += sound * pan
+  }
+
+  (limited(left), limited(right))
+}
+
+// Bends a loud sample smoothly, so that it's never clipped.
+fn limited(sample: F64) -> F32 { F32(sample / (1.0 + sample * sample).sqrt()) }
+
+// The energy in each resonance of each part, by the part's id. A firm blow gives a resonance
+// about 1.
+pub fn Synth.energies(self) -> List<List<F64>> {
+  @network.bodies.map(body => body.energies().map(it => it / (full_speed * full_speed)))
+}
+
+pub fn Synth.is_at_rest(self) -> Bool { @hands.is_empty() and @network.is_still() }

@@ -1,0 +1,160 @@
+import math
+import ../rules/instrument { Joint, Place, Stiffness }
+import ../rules/parts { Part, PartId }
+import ../rules/shapes { Kind, Spot, Thousandths }
+import ../rules/sharing { Partners }
+import ./hands { Exciter }
+
+fn built(all: [Part], joints: List<Joint> = []) -> Synth {
+  var design = Instrument()
+  for part in all { design.put(part) }
+  for joint in joints { _ = design.join(joint) }
+
+  var synth = Synth()
+  synth.obey(:build(design))
+  synth
+}
+
+fn play(edit synth: Synth, exciter: Exciter, part: PartId, x: Thousandths) {
+  touch = Touch { exciter, place: Place { part, spot: Spot { x, y: 400 } }, force: 60 }
+  synth.obey(if exciter == :mallet { :strike(touch) } else { :hold([touch]) })
+}
+
+// Returns what the left ear hears.
+fn run(edit synth: Synth, milliseconds: Int) -> ignorable List<F64> {
+  var block = List.filled(64 * milliseconds, F32(0.0))
+  synth.fill(edit block)
+  List.filled_by(block.size / 2, frame => F64(block[2 * frame]))
+}
+
+// The amplitude of one frequency in a sound, by a Fourier sum.
+fn level_of(samples: [F64], hertz: F64) -> F64 {
+  var real = 0.0, imaginary = 0.0
+  for i, sample in samples {
+    angle = math.tau * hertz * F64(i) / 32_000.0
+    real += sample * angle.cos()
+    imaginary += sample * angle.sin()
+  }
+
+  2.0 * real.hypot(imaginary) / F64(samples.size)
+}
+
+test "a string that's struck in the middle sounds only its odd overtones" {
+  var synth = built([Part(0, :string)])
+  play(edit synth, :mallet, 0, 500)
+  sound = run(edit synth, 200)
+  expect [110.0, 330.0, 550.0].all(hertz => level_of(sound, hertz) > 0.04)
+  expect [165.0, 220.0, 440.0].all(hertz => level_of(sound, hertz) < 0.002)
+}
+
+test "a bow gives a string the sawtooth motion that Helmholtz saw" {
+  var synth = built([Part(0, :string)])
+  play(edit synth, :bow, 0, 120)
+  run(edit synth, 3000)
+  sizes = synth.energies()[0].map(it => it.sqrt())
+  for mode in 1..5 {
+    expect (sizes[mode] * F64(mode + 1) / sizes[0]).is_near(1.0, 0.25)
+  }
+}
+
+test "a tube sings for as long as it's blown, and then falls exactly silent" {
+  var synth = built([Part(0, :tube)])
+  play(edit synth, :breath, 0, 0)
+  run(edit synth, 1500)
+  expect level_of(run(edit synth, 100), 220.0) > 0.04
+  synth.obey(:hold([]))
+
+  // It falls 75 dB a second, and rounding stops it once it's about 95 dB down.
+  run(edit synth, 1400)
+  expect synth.is_at_rest() and run(edit synth, 10).all(sample => sample == 0.0)
+}
+
+test "transposing moves what's already ringing" {
+  var synth = built([Part(0, :string)])
+  play(edit synth, :mallet, 0, 500)
+  run(edit synth, 10)
+  synth.obey(:transpose(1200))
+  sound = run(edit synth, 200)
+  expect level_of(sound, 220.0) > 0.04 and level_of(sound, 110.0) < 0.002
+}
+
+test "a suggested joint passes its resonance, and one at a still point passes none of it" {
+  partners = Partners { first: Part(0, :string), second: Part(1, :gong) }
+  suggested = partners.suggest(partners.shared()[0]) else panic("they share 220 Hz")
+  var synth = built([partners.first, partners.second], joints: [suggested])
+  play(edit synth, :mallet, 0, 250)
+  run(edit synth, 270)
+  expect synth.energies()[1][0] > 20.0 * synth.energies()[0][1]
+
+  at_still_point = Joint { ..suggested, from: Place { part: 0, spot: Spot { x: 500 } } }
+  synth = built([partners.first, partners.second], joints: [at_still_point])
+  play(edit synth, :mallet, 1, 50)
+  run(edit synth, 270)
+  expect synth.energies()[0][1] == 0.0 and synth.energies()[0][0] > 0.0
+}
+
+data Link { from: PartId, to: PartId, start: Spot, end: Spot, stiffness: Stiffness }
+
+fn built_from(first: Part, others: [Part], links: [Link]) -> Synth {
+  var all: List<Part> = [first]
+  all.extend(others)
+  built(all, joints: links.filter(link => link.from != link.to).map(link => Joint {
+    from: Place { part: all[link.from % all.size].id, spot: link.start },
+    to: Place { part: other_id(all, link), spot: link.end },
+    stiffness: link.stiffness,
+  }))
+}
+
+// Prefers a part that exists, so that most generated links become joints.
+fn other_id(all: [Part], link: Link) -> PartId {
+  (from, to) = (all[link.from % all.size].id, all[link.to % all.size].id)
+  if from == to { (to + 1) % 6 } else { to }
+}
+
+fn chained_to(design: Instrument, played: PartId) -> Set<Int> {
+  var reached = Set<Int>()
+  reached.add(played)
+  for _ in design.parts {
+    for joint in design.joints {
+      if reached.has(joint.from.part) { reached.add(joint.to.part) }
+      if reached.has(joint.to.part) { reached.add(joint.from.part) }
+    }
+  }
+
+  reached
+}
+
+test "any instrument keeps its unjoined parts silent, and no hand stays on it" (
+  played: Part,
+  others: List<Part>,
+  links: List<Link>,
+  exciter: Exciter,
+  x: Thousandths,
+) {
+  var synth = built_from(played, others, links)
+  play(edit synth, exciter, played.id, x)
+  expect run(edit synth, 4).all(sample => sample.abs() < 1.0)
+  synth.obey(:hold([]))
+  run(edit synth, 2)
+  chained = chained_to(synth.design, played.id)
+  for id, body in synth.network.bodies { expect chained.has(id) or body.is_still() }
+  expect synth.hands.is_empty()
+}
+
+test "the largest, stiffest and longest ringing instrument comes to rest" {
+  set_time_limit(120s)
+  all = List.filled_by(6, id => Part { ..Part(id, Kind.all[id % 4]), ring: 120 })
+  joints = List.filled_by(8, i => Joint {
+    from: Place { part: i % 6, spot: Spot { x: 100 + 90 * i, y: 300 } },
+    to: Place { part: (i + 1) % 6, spot: Spot { x: 850 - 70 * i, y: 650 } },
+    stiffness: 12,
+  })
+
+  var synth = built(all, joints: joints)
+  play(edit synth, :bow, 0, 120)
+  run(edit synth, 500)
+  expect synth.network.bodies.all(body => not body.is_still())
+  synth.obey(:hold([]))
+  run(edit synth, 12_000)
+  expect synth.is_at_rest()
+}
