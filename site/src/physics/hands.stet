@@ -42,6 +42,8 @@ pub fn Hand.has_bounced_off(self) -> Bool { @touch.exciter == :mallet and @age >
 
 // Plays for one step.
 pub fn Hand.play(edit self, edit body: Body) {
+  claim @touch == old @touch
+
   speed = body.velocity_at(@contact.motions) / full_speed
   impulse = match @touch.exciter {
     :mallet => @strike()

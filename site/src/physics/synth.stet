@@ -75,8 +75,10 @@ fn Synth.hold(edit self, touches: [Touch]) {
   @hands = kept
 }
 
-spec fn is_untouched(all: [Hand], island: Set<Int>) -> Bool {
-  every hand in all { not island.has(hand.touch.place.part) }
+// These parts are still, no spring leads out of them, and no hand is on them.
+spec fn is_left_alone(synth: Synth, island: Set<Int>) -> Bool {
+  is_quiet_island(synth.network, island)
+    and every hand in synth.hands { not island.has(hand.touch.place.part) }
 }
 
 // Fills a block with samples for the left and the right ear in turn.
@@ -88,12 +90,23 @@ pub fn Synth.fill(edit self, edit block: [F32]) {
 
   // Parts that no spring links to a hand stay exactly still.
   claim every island: Set<Int> {
-    if is_quiet_island(old @network, island) and is_untouched(old @hands, island) {
-      is_quiet_island(@network, island) and is_untouched(@hands, island)
-    }
+    if is_left_alone(old self, island) { is_left_alone(self, island) }
   }
 
   for frame in 0..block.size / 2 {
+    invariant if old @hands.is_empty() {
+      @hands.is_empty()
+        and if frame == 0 {
+          energy(@network) == energy(old @network)
+        } else {
+          has_faded(energy(old @network), energy(@network))
+        }
+    }
+
+    invariant every island: Set<Int> {
+      if is_left_alone(old self, island) { is_left_alone(self, island) }
+    }
+
     @step()
     (block[2 * frame], block[2 * frame + 1]) = @listen()
   }
@@ -102,6 +115,14 @@ pub fn Synth.fill(edit self, edit block: [F32]) {
 }
 
 fn Synth.step(edit self) {
+  claim if old @hands.is_empty() {
+    @hands.is_empty() and has_faded(energy(old @network), energy(@network))
+  }
+
+  claim every island: Set<Int> {
+    if is_left_alone(old self, island) { is_left_alone(self, island) }
+  }
+
   for edit hand in @hands { hand.play(edit @network.bodies[hand.touch.place.part]) }
   if not @network.is_still() { @network.step() }
 }
