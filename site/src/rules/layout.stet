@@ -1,5 +1,5 @@
 // Where parts and spots lie on the bench.
-import ./instrument { Instrument, Place }
+import ./instrument { Instrument, Joint, Place }
 import ./parts { Part, PartId, bench_height, bench_width }
 import ./shapes { Kind, Spot, thousandths }
 
@@ -83,4 +83,12 @@ fn room_around(part: Part, design: Instrument) -> F64 {
   }
 
   room
+}
+
+pub fn point_at(design: Instrument, place: Place) -> Point {
+  point_of(design.part_under(place), place.spot)
+}
+
+pub fn ends_of(design: Instrument, joint: Joint) -> (Point, Point) {
+  (point_at(design, joint.from), point_at(design, joint.to))
 }

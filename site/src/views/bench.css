@@ -1,0 +1,14 @@
+.bench {
+  position: relative;
+  aspect-ratio: 1000 / 600;
+  border-radius: 14px;
+  box-shadow: 0 0 0 1px var(--border);
+  background:
+    radial-gradient(rgb(255 255 255 / 0.06) 1px, transparent 1.5px) center / 26px 26px,
+    radial-gradient(ellipse at 50% 35%, #191d27, #090b10 85%);
+  user-select: none;
+  -webkit-user-select: none;
+  touch-action: none;
+}
+
+svg { position: absolute; inset: 0; width: 100%; height: 100%; }
