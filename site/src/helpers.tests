@@ -1,0 +1,27 @@
+import test_tabs { BrowserTab, css, open_tab }
+
+// A test's browser never asks the audio thread for sound. Muted, the same synth runs on the page.
+pub fn open_muted() -> BrowserTab {
+  tab = open_tab("/")
+  tab.set_frame_rate(10)
+  tab.click("Mute")
+  tab
+}
+
+// On the first bench, the string runs from 60 to 500 at a height of 140, and the tube from 110 to
+// 470 at 440. The gong's center is at 770, 270, and its radius is 110.
+pub fn point(tab: BrowserTab, x: F64, y: F64) { tab.point_at(css("#bench"), x, y) }
+
+pub fn press_at(tab: BrowserTab, x: F64, y: F64) {
+  point(tab, x, y)
+  tab.pointer_down()
+}
+
+pub fn click_at(tab: BrowserTab, x: F64, y: F64) {
+  press_at(tab, x, y)
+  tab.pointer_up()
+}
+
+pub fn shares(tab: BrowserTab) -> List<Text> { tab.texts(css(".tag .share")) }
+
+pub fn sounding(tab: BrowserTab) -> List<Bool> { shares(tab).map(share => share != "silent") }

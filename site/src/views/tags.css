@@ -1,0 +1,23 @@
+.tag {
+  position: absolute;
+  translate: -50% 0;
+  display: flex;
+  align-items: center;
+  gap: 0.5em;
+  width: auto;
+  min-height: 0;
+  padding: 0.15em 0.7em;
+  border: 1px solid rgb(255 255 255 / 0.12);
+  border-radius: 1em;
+  background: rgb(12 14 20 / 0.85);
+  font-size: 0.8rem;
+  white-space: nowrap;
+}
+
+.note, .share { color: var(--muted-foreground); }
+.share { width: 2.8em; text-align: right; font-variant-numeric: tabular-nums; }
+
+@media (max-width: 40rem) {
+  .tag { font-size: 0.65rem; }
+  .note { display: none; }
+}

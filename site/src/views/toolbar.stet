@@ -1,0 +1,45 @@
+// The tools above the bench.
+import icons { Icon }
+import ../physics/hands { Exciter }
+import ../state/engine
+import ../state/playing
+
+pub view Toolbar() {
+  <div class="row toolbar">
+    <div class="segmented" role="group" aria-label="Tool">
+      <ExciterButton exciter={:mallet}><Icon name={icons.gavel}/>"Mallet"</ExciterButton>
+      <ExciterButton exciter={:bow}><Icon name={icons.audio_waveform}/>"Bow"</ExciterButton>
+      <ExciterButton exciter={:breath}><Icon name={icons.wind}/>"Breath"</ExciterButton>
+    </div>
+    <label class="force">
+      "Force"
+      <input
+        type="range"
+        min="0"
+        max="100"
+        value={playing.force}
+        on.input={playing.set_force(value)}
+      />
+    </label>
+    <button class="ghost end" on.click={playing.hush()}><Icon name={icons.hand}/>"Damp"</button>
+    <button
+      class="ghost icon"
+      aria-label="Mute"
+      aria-pressed={engine.is_muted}
+      on.click={engine.toggle_mute()}
+    >
+      <Icon name={if engine.is_muted { icons.volume_x } else { icons.volume_2 }}/>
+    </button>
+  </div>
+  if engine.has_no_audio {
+    <p class="alert warning" role="alert">
+      "This browser wouldn't start the sound, but you can still watch the energy move."
+    </p>
+  }
+}
+
+view ExciterButton(exciter: Exciter, children: view()) {
+  <button aria-pressed={playing.exciter == exciter} on.click={playing.choose(exciter)}>
+    children()
+  </button>
+}
