@@ -3,6 +3,7 @@ import ../rules/parts { bench_height, bench_width }
 import ../state/pointers
 import ../state/workshop
 import ./figures { Figure, Materials }
+import ./glow { Glow }
 import ./springs { Spring }
 import ./tags { PartTag }
 
@@ -12,6 +13,7 @@ pub view Bench() {
       <Materials/>
       for part in workshop.design.parts { <Figure part={part}/> }
     </svg>
+    <Glow/>
     <svg
       id="bench"
       viewBox="0 0 {bench_width} {bench_height}"
