@@ -19,7 +19,10 @@
 }
 
 .masthead { grid-column: 1 / -1; }
-.stage { display: flex; flex-direction: column; gap: 0.55rem; min-width: 0; }
+.stage, .panels, .panel { display: flex; flex-direction: column; gap: 0.55rem; min-width: 0; }
+
+.panel { gap: 0.4rem; padding: 0.7rem 0.9rem; border: 1px solid var(--border); border-radius: 14px; background: var(--card); }
+.panel h2 { font-size: 1.15rem; font-weight: 500; }
 
 @media (max-width: 62rem) {
   .app { grid-template-columns: minmax(0, 1fr); padding: 0.6rem; }

@@ -1,9 +1,19 @@
+import widgets/tooltips
 import ./views/bench { Bench }
+import ./views/inspector { Inspector }
+import ./views/masthead { Masthead }
 import ./views/toolbar { Toolbar }
 
 view Page() {
   <div class="app dark">
-    <header class="masthead"><h1>"Grafted Instruments"</h1></header>
-    <main class="stage"><Toolbar/><Bench/></main>
+    <Masthead/>
+    <main class="stage">
+      <Toolbar/>
+      <Bench/>
+    </main>
+    <aside class="panels">
+      <Inspector/>
+    </aside>
+    <tooltips.Tooltips/>
   </div>
 }

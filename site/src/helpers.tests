@@ -25,3 +25,17 @@ pub fn click_at(tab: BrowserTab, x: F64, y: F64) {
 pub fn shares(tab: BrowserTab) -> List<Text> { tab.texts(css(".tag .share")) }
 
 pub fn sounding(tab: BrowserTab) -> List<Bool> { shares(tab).map(share => share != "silent") }
+
+pub fn names(tab: BrowserTab) -> List<Text> { tab.texts(css(".tag b")) }
+
+pub fn readings(tab: BrowserTab) -> List<Text> { tab.texts(css(".inspector .reading")) }
+
+pub fn add_new(tab: BrowserTab, kind: Str) {
+  tab.click("Add a part")
+  tab.click(kind)
+}
+
+pub fn open_preset(tab: BrowserTab, title: Str) {
+  tab.click("Instruments")
+  tab.click(title)
+}

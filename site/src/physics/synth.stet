@@ -1,7 +1,8 @@
 // The instrument as it sounds: a network, the hands on it, and the samples that come out.
 import ../rules/instrument { Instrument }
-import ../rules/parts { bench_width }
+import ../rules/parts { PartId, bench_width }
 import ../rules/pitch
+import ./body { Body }
 import ./hands { Hand, Touch, full_speed }
 import ./network { Network, energy, is_quiet_island }
 import ./rotation { has_faded }
@@ -14,6 +15,7 @@ pub type Command =
   // These are all the bows and breaths from now on, so none can be left on by mistake.
   | hold(List<Touch>)
   | hush
+  | hush_part(PartId)
 
 pub type Synth {
   design: Instrument = Instrument(),
@@ -37,6 +39,10 @@ pub fn Synth.obey(edit self, command: Command) {
     :transpose(cents) => @rebuild(@design, pitch.interval(cents))
     :strike(touch) => if @hand_for(touch) is some(hand) { @hands.push(hand) }
     :hold(touches) => @hold(touches)
+    :hush_part(part) => {
+      @network.bodies[part] = Body()
+      wiring.rewire(edit @network, @design, @scale)
+    }
     :hush => {
       (@network, @hands) = (wiring.empty_network(), [])
       wiring.rewire(edit @network, @design, @scale)

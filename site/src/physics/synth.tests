@@ -1,6 +1,6 @@
 import math
 import ../rules/instrument { Joint, Place, Stiffness }
-import ../rules/parts { Part, PartId }
+import ../rules/parts { Part }
 import ../rules/shapes { Kind, Spot, Thousandths }
 import ../rules/sharing { Partners }
 import ./hands { Exciter }

@@ -12,6 +12,11 @@ const note_names = ["C", "C♯", "D", "E♭", "E", "F", "F♯", "G", "A♭", "A"
 
 pub fn note_name(note: Size) -> Text { "{note_names[note % 12]}{note / 12 - 1}" }
 
+pub fn signed_cents(cents: Int) -> Text {
+  sign = if cents > 0 { "+" } else if cents < 0 { "−" } else { "" }
+  "{sign}{cents.abs()}¢"
+}
+
 pub fn interval(cents: Int) -> F64 { (F64(cents) / 1200.0).exp2() }
 
 pub fn hertz(note: Note, cents: FineTuning) -> F64 { 440.0 * interval((note - 69) * 100 + cents) }

@@ -5,6 +5,7 @@ import ../physics/hands { Touch }
 import ../physics/rotation { steps_per_second }
 import ../physics/synth { Command, Synth }
 import ../rules/energies { Energies }
+import ../rules/parts { PartId }
 import ./workshop
 
 const tick = 16ms
@@ -37,6 +38,8 @@ pub fn hold(take touches: List<Touch>) {
 pub fn transpose(cents: Int) { @transposition = cents }
 
 pub fn hush() { @waiting = [:hush] }
+
+pub fn hush_part(part: PartId) { @waiting.push(:hush_part(part)) }
 
 pub fn toggle_mute() { @is_muted = not @is_muted }
 

@@ -1,4 +1,71 @@
-// The design that's on the bench.
+// The design that's on the bench, its history, and what's selected in it.
+import extra/undo
+import ../rules/instrument { Instrument }
+import ../rules/layout
+import ../rules/parts { Part, PartId }
 import ../rules/presets { Preset }
+import ../rules/shapes { Kind }
+import ./engine
+import ./playing
 
 pub var design = Preset.gong_string.build()
+pub var history = undo.History<Instrument>.new()
+
+// A drag or a slider's travel is under way, and all of it will be one step to undo.
+var is_adjusting = false
+
+var chosen_part: PartId = 0
+pub live selected_part: Part? = @design.part(@chosen_part) else @design.parts.first()
+
+pub fn select_part(id: PartId) { @chosen_part = id }
+
+// Makes part of a change, which `settle` finishes.
+pub fn adjust(make_change: fn(edit Instrument)) {
+  var changed = @design
+  make_change(edit changed)
+  if changed == @design { return }
+  if not @is_adjusting { @history.record(@design) }
+  (@design, @is_adjusting) = (changed, true)
+}
+
+pub fn settle() { @is_adjusting = false }
+
+pub fn change(make_change: fn(edit Instrument)) {
+  settle()
+  adjust(make_change)
+  settle()
+}
+
+pub fn adjust_part(part: Part) { adjust(it => it.put(part)) }
+
+pub fn add_part(kind: Kind) {
+  id = @design.free_id() else return
+  part = layout.new_part(@design, id, kind)
+  change(it => it.put(part))
+  select_part(id)
+
+  // The synth may not have heard yet that the last part with this id has gone.
+  engine.hush_part(id)
+}
+
+pub fn remove_part(id: PartId) { change(it => it.remove(id)) }
+
+pub fn open(opened: Instrument) {
+  change((edit it) => it = opened)
+  @chosen_part = 0
+  start_afresh()
+}
+
+pub fn go_back() {
+  if @history.undo(edit @design) { start_afresh() }
+}
+
+pub fn go_forward() {
+  if @history.redo(edit @design) { start_afresh() }
+}
+
+// The whole design has been replaced, so its parts mustn't inherit the old ones' motion.
+fn start_afresh() {
+  settle()
+  playing.hush()
+}

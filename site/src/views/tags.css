@@ -12,7 +12,11 @@
   background: rgb(12 14 20 / 0.85);
   font-size: 0.8rem;
   white-space: nowrap;
+  cursor: grab;
+  touch-action: none;
 }
+
+.tag[aria-pressed="true"] { border-color: currentColor; }
 
 .note, .share { color: var(--muted-foreground); }
 .share { width: 2.8em; text-align: right; font-variant-numeric: tabular-nums; }

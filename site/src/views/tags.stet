@@ -1,9 +1,16 @@
-// The name tag under each part, with its share of the energy.
+// The name tag under each part, which shows its share of the energy and is its handle.
 import ../drawing/colors { color_of }
 import ../rules/layout
 import ../rules/parts { Part, bench_height, bench_width }
 import ../rules/pitch
 import ../state/engine
+import ../state/pointers
+import ../state/workshop
+
+fn nudge(part: Part, right: Int, down: Int) {
+  moved = layout.moved_to(part, layout.Point { x: F64(part.x + right), y: F64(part.y + down) })
+  workshop.change(it => it.put(moved))
+}
 
 pub view PartTag(part: Part) {
   live share = engine.levels.describe(part.id)
@@ -14,6 +21,16 @@ pub view PartTag(part: Part) {
   <button
     class="plain tag"
     aria-label={part.name()}
+    aria-pressed={workshop.selected_part?.id == part.id}
+    on.click={workshop.select_part(part.id)}
+    on.pointerdown={pointers.pick_up(event, part)}
+    on.pointermove={pointers.move(event)}
+    on.pointerup={pointers.lift(event)}
+    on.pointercancel={pointers.lift(event)}
+    on.keydown.left.prevent={nudge(part, -20, 0)}
+    on.keydown.right.prevent={nudge(part, 20, 0)}
+    on.keydown.up.prevent={nudge(part, 0, -20)}
+    on.keydown.down.prevent={nudge(part, 0, 20)}
     style.left="{100.0 * F64(part.x) / F64(bench_width)}%"
     style.top="{100.0 * bottom / F64(bench_height)}%"
     style.color="rgb({color.red} {color.green} {color.blue})"

@@ -1,3 +1,3 @@
 .toolbar { --gap: 0.4rem; }
-.force { display: flex; align-items: center; gap: 0.5rem; margin-inline: 0.5rem; color: var(--muted-foreground); }
+.force { display: flex; align-self: center; align-items: center; gap: 0.5rem; margin-inline: 0.5rem; color: var(--muted-foreground); }
 .force input { width: 5.5rem; }

@@ -1,8 +1,11 @@
 // The tools above the bench.
 import icons { Icon }
+import widgets/menus
 import ../physics/hands { Exciter }
+import ../rules/shapes { Kind }
 import ../state/engine
 import ../state/playing
+import ../state/workshop
 
 pub view Toolbar() {
   <div class="row toolbar">
@@ -21,10 +24,11 @@ pub view Toolbar() {
         on.input={playing.set_force(value)}
       />
     </label>
+    <AddMenu/>
     <button class="ghost end" on.click={playing.hush()}><Icon name={icons.hand}/>"Damp"</button>
     <button
       class="ghost icon"
-      aria-label="Mute"
+      aria-label="Mute" data-tip="Mute"
       aria-pressed={engine.is_muted}
       on.click={engine.toggle_mute()}
     >
@@ -36,6 +40,15 @@ pub view Toolbar() {
       "This browser wouldn't start the sound, but you can still watch the energy move."
     </p>
   }
+}
+
+view AddMenu() {
+  <menus.Menu disabled={workshop.design.free_id() is none}>
+    view label() { <Icon name={icons.plus}/>"Add a part" }
+    for kind in Kind.all {
+      <menus.MenuItem on.click={workshop.add_part(kind)}>{kind.title}</menus.MenuItem>
+    }
+  </menus.Menu>
 }
 
 view ExciterButton(exciter: Exciter, children: view()) {

@@ -1,0 +1,26 @@
+// The title, and the commands that act on the whole instrument.
+import icons { Icon }
+import widgets/menus
+import ../rules/presets { Preset }
+import ../state/workshop
+
+pub view Masthead() {
+  <header class="masthead row">
+    <h1>"Grafted Instruments"</h1>
+    <p class="muted wide-only">"Join them with springs, and they shake one another."</p>
+    <div class="row end">
+      <menus.Menu>
+        view label() { "Instruments" <Icon name={icons.chevron_down}/> }
+        for preset in Preset.all {
+          <menus.MenuItem on.click={workshop.open(preset.build())}>{preset.title}</menus.MenuItem>
+        }
+      </menus.Menu>
+      <button class="ghost icon" aria-label="Undo" data-tip="Undo" disabled={not workshop.history.can_undo()} on.click={workshop.go_back()}>
+        <Icon name={icons.undo_2}/>
+      </button>
+      <button class="ghost icon" aria-label="Redo" data-tip="Redo" disabled={not workshop.history.can_redo()} on.click={workshop.go_forward()}>
+        <Icon name={icons.redo_2}/>
+      </button>
+    </div>
+  </header>
+}
