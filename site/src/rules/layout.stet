@@ -1,5 +1,5 @@
 // Where parts and spots lie on the bench.
-import ./instrument { Instrument, Joint, Place }
+import ./instrument { End, Instrument, Joint, Place }
 import ./parts { Part, PartId, bench_height, bench_width }
 import ./shapes { Kind, Spot, thousandths }
 
@@ -35,6 +35,9 @@ pub fn nearest_spot(part: Part, point: Point) -> Spot {
   overshoot = if part.kind == :gong { max(1.0, 2.0 * across.hypot(down)) } else { 1.0 }
   Spot { x: thousandths(0.5 + across / overshoot), y: thousandths(0.5 + down / overshoot) }
 }
+
+// A spot in the corner of a gong's square is brought in to its rim.
+pub fn kept_on(part: Part, spot: Spot) -> Spot { nearest_spot(part, point_of(part, spot)) }
 
 // The nearest place on any part, if one is within `reach`. Of parts that overlap, the top one wins.
 pub fn place_at(design: Instrument, point: Point, reach: F64) -> Place? {
@@ -91,4 +94,15 @@ pub fn point_at(design: Instrument, place: Place) -> Point {
 
 pub fn ends_of(design: Instrument, joint: Joint) -> (Point, Point) {
   (point_at(design, joint.from), point_at(design, joint.to))
+}
+
+// The end of a joint that's within `reach`, and the joint's position in the design.
+pub fn pin_at(design: Instrument, point: Point, reach: F64) -> (Size, End)? {
+  for index, joint in reverse design.joints {
+    for end in End.all {
+      if point_at(design, joint.end(end)).distance_to(point) <= reach { return (index, end) }
+    }
+  }
+
+  none
 }

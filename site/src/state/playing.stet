@@ -3,6 +3,7 @@ import ../physics/hands { Exciter, Touch }
 import ../rules/instrument { Place }
 import ../rules/shapes { Percent }
 import ./engine
+import ./joining
 
 // What keeps a bow or a breath going.
 pub type Holder = pointer(Int)
@@ -11,7 +12,10 @@ pub var exciter = Exciter.mallet
 pub var force: Percent = 60
 pub var held = Map<Holder, Touch>()
 
-pub fn choose(chosen: Exciter) { @exciter = chosen }
+pub fn choose(chosen: Exciter) {
+  @exciter = chosen
+  joining.put_down()
+}
 
 pub fn set_force(percent: Percent) { @force = percent }
 

@@ -1,11 +1,12 @@
 // The design that's on the bench, its history, and what's selected in it.
 import extra/undo
-import ../rules/instrument { Instrument }
+import ../rules/instrument { Instrument, Joint, max_joints }
 import ../rules/layout
 import ../rules/parts { Part, PartId }
 import ../rules/presets { Preset }
 import ../rules/shapes { Kind }
 import ./engine
+import ./joining
 import ./playing
 
 pub var design = Preset.gong_string.build()
@@ -16,8 +17,13 @@ var is_adjusting = false
 
 var chosen_part: PartId = 0
 pub live selected_part: Part? = @design.part(@chosen_part) else @design.parts.first()
+pub var selected_joint: Size? = none
 
-pub fn select_part(id: PartId) { @chosen_part = id }
+pub live has_room_for_joint = @design.joints.size < max_joints
+
+pub fn select_part(id: PartId) { (@chosen_part, @selected_joint) = (id, none) }
+
+pub fn select_joint(index: Size) { @selected_joint = index }
 
 // Makes part of a change, which `settle` finishes.
 pub fn adjust(make_change: fn(edit Instrument)) {
@@ -48,7 +54,24 @@ pub fn add_part(kind: Kind) {
   engine.hush_part(id)
 }
 
-pub fn remove_part(id: PartId) { change(it => it.remove(id)) }
+pub fn remove_part(id: PartId) {
+  change(it => it.remove(id))
+  @selected_joint = none
+  joining.let_go()
+}
+
+// This puts the spring tool down, so that the next press plays the result.
+pub fn join(joint: Joint) {
+  index = @design.joints.size
+  change(it => _ = it.join(joint))
+  if @design.joints.size > index { select_joint(index) }
+  joining.put_down()
+}
+
+pub fn cut(index: Size) {
+  change(it => it.cut(index))
+  @selected_joint = none
+}
 
 pub fn open(opened: Instrument) {
   change((edit it) => it = opened)
@@ -67,5 +90,7 @@ pub fn go_forward() {
 // The whole design has been replaced, so its parts mustn't inherit the old ones' motion.
 fn start_afresh() {
   settle()
+  @selected_joint = none
+  joining.put_down()
   playing.hush()
 }

@@ -1,11 +1,12 @@
 // The bench, where the instrument is built and played.
+import ../rules/layout
 import ../rules/parts { bench_height, bench_width }
 import ../state/pointers
 import ../state/workshop
 import ./figures { Figure, Materials }
 import ./glow { Glow }
-import ./springs { Spring }
-import ./tags { PartTag }
+import ./springs { LooseSpring, Spring }
+import ./tags { JointTag, PartTag }
 
 pub view Bench() {
   <div class="bench">
@@ -20,12 +21,24 @@ pub view Bench() {
       role="img"
       aria-label="The instrument"
       on.pointerdown={pointers.press(event)}
-      on.pointermove={pointers.move(event)}
+      on.pointermove={pointers.hover(event)}
+      on.pointerleave={pointers.leave()}
+      class.over-pin={pointers.is_over_pin}
+      class.over-part={pointers.aim is not none}
       on.pointerup={pointers.lift(event)}
-      on.pointercancel={pointers.lift(event)}
+      on.pointercancel={pointers.cancel(event)}
     >
-      for i, joint in workshop.design.joints key i { <Spring joint={joint} class="joint"/> }
+      for i, joint in workshop.design.joints key i { <Spring joint={joint} is_selected={workshop.selected_joint == i}/> }
+      <LooseSpring/>
+      <Aim/>
     </svg>
+    for i, joint in workshop.design.joints key i { <JointTag index={i} joint={joint}/> }
     for part in workshop.design.parts { <PartTag part={part}/> }
   </div>
+}
+
+// A ring round the exact spot that a press would touch.
+view Aim() {
+  point = layout.point_at(workshop.design, pointers.aim else return)
+  <circle class="aim" cx={point.x} cy={point.y} r="11"/>
 }

@@ -1,13 +1,18 @@
 // The settings of whatever is selected.
 import icons { Icon }
+import ../rules/instrument { End, Joint, Place }
+import ../rules/layout
 import ../rules/parts { Part }
 import ../rules/pitch
+import ../rules/shapes { Spot }
 import ../state/workshop { adjust_part }
 import ./controls { PartName, Slider }
 
 pub view Inspector() {
   <section class="panel inspector" aria-label="Settings" tabindex="-1">
-    if workshop.selected_part is some(part) {
+    if workshop.selected_joint is some(index) {
+      <JointSettings index={index} joint={workshop.design.joints[index]} key={index}/>
+    } else if workshop.selected_part is some(part) {
       <PartSettings part={part} key={part.id}/>
     } else {
       <p class="muted">"The bench is empty. Add a part to begin."</p>
@@ -27,4 +32,31 @@ view PartSettings(part: Part) {
     on.slide={adjust_part(Part { ..part, cents: value })}/>
   <Slider label="Rings for" level={part.ring} least={2} most={120} reading="{part.ring / 10}.{part.ring % 10} s"
     on.slide={adjust_part(Part { ..part, ring: value })}/>
+}
+
+view JointSettings(index: Size, joint: Joint) {
+  <header class="row">
+    <h2>"Joint {index + 1}"</h2>
+    <button class="ghost small end" on.click={workshop.cut(index)}><Icon name={icons.scissors}/>"Cut"</button>
+  </header>
+  <Slider label="Stiffness" level={joint.stiffness} least={1} most={instrument.stiffest}
+    reading="{joint.stiffness} of {instrument.stiffest}"
+    on.slide={workshop.adjust(it => it.set_stiffness(index, value))}/>
+  for end in End.all { <EndSettings index={index} end={end} place={joint.end(end)}/> }
+}
+
+view EndSettings(index: Size, end: End, place: Place) {
+  fn slide_to(spot: Spot) {
+    on_part = layout.kept_on(workshop.design.part_under(place), spot)
+    workshop.adjust(it => it.slide(index, end, on_part))
+  }
+
+  part = workshop.design.part_under(place)
+  Spot { x, y } = place.spot
+  <Slider label="{part.name()} →" level={x} least={0} most={1000} reading="{x / 10}.{x % 10}%"
+    on.slide={slide_to(Spot { x: value, y })}/>
+  if part.kind.is_flat {
+    <Slider label="{part.name()} ↓" level={y} least={0} most={1000} reading="{y / 10}.{y % 10}%"
+      on.slide={slide_to(Spot { x, y: value })}/>
+  }
 }

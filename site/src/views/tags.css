@@ -18,6 +18,7 @@
 
 .tag[aria-pressed="true"] { border-color: currentColor; }
 
+.round { translate: -50% -50%; padding: 0.05em 0.5em; color: #ffe3a6; cursor: pointer; }
 .note, .share { color: var(--muted-foreground); }
 .share { width: 2.8em; text-align: right; font-variant-numeric: tabular-nums; }
 

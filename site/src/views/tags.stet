@@ -1,5 +1,6 @@
-// The name tag under each part, which shows its share of the energy and is its handle.
+// The tags on the bench. A part's shows its share of the energy, and is its handle.
 import ../drawing/colors { color_of }
+import ../rules/instrument { Joint }
 import ../rules/layout
 import ../rules/parts { Part, bench_height, bench_width }
 import ../rules/pitch
@@ -26,7 +27,7 @@ pub view PartTag(part: Part) {
     on.pointerdown={pointers.pick_up(event, part)}
     on.pointermove={pointers.move(event)}
     on.pointerup={pointers.lift(event)}
-    on.pointercancel={pointers.lift(event)}
+    on.pointercancel={pointers.cancel(event)}
     on.keydown.left.prevent={nudge(part, -20, 0)}
     on.keydown.right.prevent={nudge(part, 20, 0)}
     on.keydown.up.prevent={nudge(part, 0, -20)}
@@ -38,5 +39,19 @@ pub view PartTag(part: Part) {
     <b>{part.name()}</b>
     <span class="note">{pitch.note_name(part.note)}</span>
     <span class="share">{@share}</span>
+  </button>
+}
+
+pub view JointTag(index: Size, joint: Joint) {
+  (from, to) = layout.ends_of(workshop.design, joint)
+  <button
+    class="plain tag round"
+    aria-label="Joint {index + 1}"
+    aria-pressed={workshop.selected_joint == index}
+    style.left="{50.0 * (from.x + to.x) / F64(bench_width)}%"
+    style.top="{50.0 * (from.y + to.y) / F64(bench_height)}%"
+    on.click={workshop.select_joint(index)}
+  >
+    {index + 1}
   </button>
 }

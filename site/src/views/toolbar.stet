@@ -4,6 +4,7 @@ import widgets/menus
 import ../physics/hands { Exciter }
 import ../rules/shapes { Kind }
 import ../state/engine
+import ../state/joining
 import ../state/playing
 import ../state/workshop
 
@@ -13,6 +14,9 @@ pub view Toolbar() {
       <ExciterButton exciter={:mallet}><Icon name={icons.gavel}/>"Mallet"</ExciterButton>
       <ExciterButton exciter={:bow}><Icon name={icons.audio_waveform}/>"Bow"</ExciterButton>
       <ExciterButton exciter={:breath}><Icon name={icons.wind}/>"Breath"</ExciterButton>
+      <button aria-pressed={joining.is_on} disabled={not workshop.has_room_for_joint} on.click={joining.pick_up()}>
+        <Icon name={icons.spline}/>"Spring"
+      </button>
     </div>
     <label class="force">
       "Force"
@@ -52,7 +56,7 @@ view AddMenu() {
 }
 
 view ExciterButton(exciter: Exciter, children: view()) {
-  <button aria-pressed={playing.exciter == exciter} on.click={playing.choose(exciter)}>
+  <button aria-pressed={playing.exciter == exciter and not joining.is_on} on.click={playing.choose(exciter)}>
     children()
   </button>
 }
