@@ -2,6 +2,7 @@ import widgets/tooltips
 import ./views/bench { Bench }
 import ./views/inspector { Inspector }
 import ./views/masthead { Masthead }
+import ./views/resonances { Resonances }
 import ./views/toolbar { Toolbar }
 
 view Page() {
@@ -13,6 +14,7 @@ view Page() {
     </main>
     <aside class="panels">
       <Inspector/>
+      <Resonances/>
     </aside>
     <tooltips.Tooltips/>
   </div>

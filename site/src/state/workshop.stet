@@ -5,6 +5,7 @@ import ../rules/layout
 import ../rules/parts { Part, PartId }
 import ../rules/presets { Preset }
 import ../rules/shapes { Kind }
+import ./comparing
 import ./engine
 import ./joining
 import ./playing
@@ -23,7 +24,10 @@ pub live has_room_for_joint = @design.joints.size < max_joints
 
 pub fn select_part(id: PartId) { (@chosen_part, @selected_joint) = (id, none) }
 
-pub fn select_joint(index: Size) { @selected_joint = index }
+pub fn select_joint(index: Size) {
+  @selected_joint = index
+  comparing.compare(@design.joints[index].from.part, @design.joints[index].to.part)
+}
 
 // Makes part of a change, which `settle` finishes.
 pub fn adjust(make_change: fn(edit Instrument)) {
@@ -49,6 +53,7 @@ pub fn add_part(kind: Kind) {
   part = layout.new_part(@design, id, kind)
   change(it => it.put(part))
   select_part(id)
+  comparing.compare_newest()
 
   // The synth may not have heard yet that the last part with this id has gone.
   engine.hush_part(id)
@@ -76,6 +81,7 @@ pub fn cut(index: Size) {
 pub fn open(opened: Instrument) {
   change((edit it) => it = opened)
   @chosen_part = 0
+  comparing.compare_newest()
   start_afresh()
 }
 

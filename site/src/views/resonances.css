@@ -1,0 +1,19 @@
+.resonances { gap: 0.6rem; }
+.partners { display: grid; grid-template-columns: 1fr auto 1fr; align-items: center; gap: 0.6rem; }
+.shared { max-height: 10.5rem; font-size: 0.92rem; }
+.shared :global(td), .shared :global(th) { height: auto; padding: 0.25rem 0.45rem; white-space: nowrap; }
+.shared :global(tr:has(:checked)) { --row-background: #3a3122; }
+.choice { display: flex; align-items: center; gap: 0.45rem; cursor: pointer; }
+.row:empty { display: none; }
+
+.near-miss {
+  display: flex;
+  align-items: center;
+  justify-content: space-between;
+  gap: 0.6rem;
+  padding-top: 0.6rem;
+  border-top: 1px solid var(--border);
+  font-size: 0.9rem;
+}
+
+.near-miss button { flex: none; }

@@ -1,0 +1,79 @@
+import test_tabs { BrowserTab, css }
+import ../helpers { add_new, open_muted, open_preset, readings }
+
+with test_tabs
+
+fn rows(tab: BrowserTab) -> List<Text> { tab.texts(css(".shared tbody tr")) }
+
+fn advice(tab: BrowserTab) -> Text { tab.texts(css(".advice")).join("") }
+
+// The string has every multiple of 110 Hz, and the tube every odd multiple of 220 Hz.
+fn open_string_and_tube() -> BrowserTab {
+  tab = open_muted()
+  tab.type("First partner", "String A")
+  tab
+}
+
+test "the table lists what a string and a tube share" {
+  tab = open_string_and_tube()
+  expect rows(tab) == [
+    "220 Hz 2 & 1 0¢ no joint",
+    "660 Hz 6 & 2 0¢ no joint",
+    "1100 Hz 10 & 3 0¢ no joint",
+    "1540 Hz 14 & 4 0¢ no joint",
+    "1980 Hz 18 & 5 0¢ no joint",
+  ]
+}
+
+test "the joint is made where the advice says, and couples fully until it's slid to a still point" {
+  tab = open_string_and_tube()
+  tab.click("660 Hz")
+  expect advice(tab) == "To pass 660 Hz best, join String A (8.3% along) to Tube C (0.0% along)."
+  tab.click("Join them there")
+  expect readings(tab)[1..] == ["8.3%", "0.0%"]
+  expect rows(tab)[..2] == ["220 Hz 2 & 1 0¢ 50%", "660 Hz 6 & 2 0¢ 100%"]
+  expect advice(tab) == "A joint already sits where both parts move the most at 660 Hz."
+  tab.type("String A →", "500")
+  expect rows(tab)[1] == "660 Hz 6 & 2 0¢ 0%" and tab.is_visible("Join them there")
+}
+
+test "a part that's a little out is tuned exactly" {
+  tab = open_string_and_tube()
+  tab.click(css(".tag", showing: "Tube C"))
+  tab.type("Fine tuning", "-12")
+  expect rows(tab)[0] == "220 Hz 2 & 1 −12¢ no joint"
+  tab.click("Tune exactly")
+  expect rows(tab)[0] == "220 Hz 2 & 1 0¢ no joint"
+}
+
+test "parts that share nothing are offered a retuning" {
+  tab = open_string_and_tube()
+  tab.click(css(".tag", showing: "Tube C"))
+  tab.type("Fine tuning", "40")
+  expect rows(tab).is_empty() and advice(tab).starts_with("None of their resonances")
+  expect tab.is_visible("Or move Tube C's 225 Hz onto String A's 220 Hz.")
+  tab.click("Retune")
+  expect rows(tab).size == 5
+}
+
+test "picking the same part twice swaps the partners" {
+  tab = open_string_and_tube()
+  tab.type("Second partner", "String A")
+  expect rows(tab)[0] == "220 Hz 1 & 2 0¢ no joint"
+}
+
+test "there's nothing to compare until there are two parts" {
+  tab = open_string_and_tube()
+  open_preset(tab, "Empty bench")
+  add_new(tab, "Plate")
+  expect tab.is_visible("It takes two parts to share a resonance.")
+  add_new(tab, "Plate")
+  expect rows(tab)[0] == "330 Hz 1 & 1 0¢ no joint"
+}
+
+test "the longest list isn't cut short" {
+  tab = open_muted()
+  add_new(tab, "Plate")
+  add_new(tab, "Plate")
+  expect rows(tab).last()?.contains("20 & 20") == true
+}
