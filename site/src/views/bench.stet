@@ -6,6 +6,7 @@ import ../state/workshop
 import ./figures { Figure, Materials }
 import ./glow { Glow }
 import ./springs { LooseSpring, Spring }
+import ./suggestion { Suggestion }
 import ./tags { JointTag, PartTag }
 
 pub view Bench() {
@@ -28,6 +29,7 @@ pub view Bench() {
       on.pointerup={pointers.lift(event)}
       on.pointercancel={pointers.cancel(event)}
     >
+      <Suggestion/>
       for i, joint in workshop.design.joints key i { <Spring joint={joint} is_selected={workshop.selected_joint == i}/> }
       <LooseSpring/>
       <Aim/>

@@ -10,6 +10,7 @@ import ../rules/sharing { Match, Partners }
 import ../state/comparing
 import ../state/workshop
 import ./controls { PartName }
+import ./spectrum { Spectrum }
 
 pub view Resonances() {
   <section class="panel resonances" aria-label="Shared resonances" tabindex="-1">
@@ -28,6 +29,7 @@ pub view Resonances() {
           on.pick={comparing.compare(partners.first.id, value)}
         />
       </div>
+      <Spectrum partners={partners}/>
       if comparing.focus is some(pair) {
         <SharedTable partners={partners}/>
         <Advice partners={partners} pair={pair}/>

@@ -77,3 +77,19 @@ test "the longest list isn't cut short" {
   add_new(tab, "Plate")
   expect rows(tab).last()?.contains("20 & 20") == true
 }
+
+test "the bench and the spectrum mark the chosen resonance" {
+  tab = open_string_and_tube()
+  expect tab.attribute(css(".suggested circle:first-of-type"), "cx") == "170"
+  expect tab.attribute(css(".suggested circle:last-of-type"), "cx") == "110"
+  tab.click("660 Hz")
+  expect tab.texts(css(".suggested text")) == ["best for 660 Hz"]
+  expect tab.count(css(".spectrum circle")) == 5
+
+  // That's 330 × ln(660 / 55) / ln(10,000 / 55), at the string's sixth bar and the tube's second.
+  expect tab.attribute(css(".spectrum .chosen"), "cx") == "157.6"
+  expect tab.attribute(css(".bars:first-of-type line:nth-of-type(6)"), "x1") == "157.6"
+  expect tab.attribute(css(".bars:last-of-type line:nth-of-type(2)"), "x1") == "157.6"
+  tab.click("Join them there")
+  expect tab.count(css(".suggested")) == 0
+}
