@@ -76,7 +76,7 @@ view PlateFigure(width: F64, height: F64) {
 view TubeFigure(half: F64) {
   <path class="rim" fill="url(#steel)" d="M{-half} -18l-17 11v14l17 11z"/>
   <rect fill="url(#wood)" x={-half} y="-20" width={2.0 * half} height="40"/>
-  for i, band in [-half, -half / 3.0, half / 3.0] key i {
+  for i, band in [-half, 14.0 - half, half - 24.0] key i {
     <rect class="band" x={band} y="-21" width="5" height="42" rx="2"/>
   }
   <ellipse class="rim" fill="#0a0807" cx={half} rx="7" ry="21"/>
