@@ -23,7 +23,9 @@ var audio: AudioContext? = none
 
 var waiting: List<Command> = []
 var held: List<Touch> = []
-var transposition = 0
+
+// How many cents the keys have moved the whole instrument.
+pub var transposition = 0
 
 pub fn strike(touch: Touch) {
   @waiting.push(:strike(touch))

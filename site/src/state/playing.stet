@@ -4,9 +4,10 @@ import ../rules/instrument { Place }
 import ../rules/shapes { Percent }
 import ./engine
 import ./joining
+import ./notes
 
 // What keeps a bow or a breath going.
-pub type Holder = pointer(Int)
+pub type Holder = pointer(Int) | keys
 
 pub var exciter = Exciter.mallet
 pub var force: Percent = 60
@@ -39,6 +40,7 @@ pub fn release(holder: Holder) {
 
 fn release_all() {
   @held.clear()
+  notes.release_all()
   engine.hold([])
 }
 

@@ -3,7 +3,9 @@ import page
 import ../rules/instrument { End, Place }
 import ../rules/layout { Point }
 import ../rules/parts { Part, PartId, bench_width }
+import ./engine
 import ./joining
+import ./notes
 import ./playing
 import ./workshop
 
@@ -56,6 +58,8 @@ pub fn press(event: PointerEvent) {
   } else if place_under(point) is some(place) {
     @gestures[event.id] = :stroke(place.part)
     workshop.select_part(place.part)
+    notes.remember(place)
+    engine.transpose(0)
     playing.press(:pointer(event.id), place)
   }
 }

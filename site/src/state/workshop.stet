@@ -8,6 +8,7 @@ import ../rules/shapes { Kind }
 import ./comparing
 import ./engine
 import ./joining
+import ./notes
 import ./playing
 
 pub var design = Preset.gong_string.build()
@@ -63,6 +64,7 @@ pub fn remove_part(id: PartId) {
   change(it => it.remove(id))
   @selected_joint = none
   joining.let_go()
+  notes.forget()
 }
 
 // This puts the spring tool down, so that the next press plays the result.
@@ -98,5 +100,7 @@ fn start_afresh() {
   settle()
   @selected_joint = none
   joining.put_down()
+  notes.forget()
+  engine.transpose(0)
   playing.hush()
 }

@@ -1,0 +1,39 @@
+import test_tabs { css, wait }
+import ../helpers { click_at, open_muted, sounding }
+
+with test_tabs
+
+test "a held key keeps the selected part sounding, until the last key is up" {
+  tab = open_muted()
+  tab.click(css(".tag", showing: "Tube C"))
+  tab.click("Breath")
+  tab.key_down("a")
+  tab.key_down("g")
+  expect tab.texts(css(".keys .down")) == ["A", "G"]
+  expect tab.texts(css(".shift")) == ["all parts 2 semitones down"]
+  tab.key_up("g")
+  wait(2s)
+  expect tab.texts(css(".shift")) == ["all parts 9 semitones down"]
+  expect sounding(tab) == [false, false, true]
+  tab.key_up("a")
+  wait(2s)
+  expect sounding(tab) == [false, false, false]
+}
+
+test "a key on the screen plays too, and touching the bench returns to the written pitch" {
+  tab = open_muted()
+  if each(true, false) { tab.click("B♭2") } else { tab.press_in("B♭2", "enter") }
+  wait(500ms)
+  expect sounding(tab) == [true, true, false] and tab.count(css(".keys .down")) == 0
+  expect tab.texts(css(".shift")) == ["all parts 1 semitone up"]
+  click_at(tab, 180.0, 140.0)
+  expect tab.count(css(".shift")) == 0
+}
+
+test "the keys play where the part was last touched, even at the string's dead end" {
+  tab = open_muted()
+  click_at(tab, 50.0, 140.0)
+  tab.press("h")
+  wait(100ms)
+  expect sounding(tab) == [false, false, false]
+}

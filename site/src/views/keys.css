@@ -1,0 +1,28 @@
+.keys { display: flex; height: 5.4rem; touch-action: none; user-select: none; -webkit-user-select: none; }
+
+button {
+  flex: 1;
+  display: flex;
+  align-items: end;
+  justify-content: center;
+  min-width: 0;
+  padding: 0 0 0.3rem;
+  border: 1px solid #111;
+  border-radius: 2px 2px 7px 7px;
+  background: linear-gradient(#a79f8e, #ddd4c0);
+  color: #4a4334;
+  font-size: 0.75rem;
+}
+
+button.black {
+  flex: 0 0 8%;
+  z-index: 1;
+  height: 60%;
+  min-height: 0;
+  margin-inline: -4%;
+  background: linear-gradient(#14161b, #2b2f38);
+  color: #a9afba;
+}
+
+button.down { background: #e9b35f; color: #221806; }
+.shift { float: right; }

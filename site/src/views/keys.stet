@@ -1,0 +1,49 @@
+// An octave of piano keys.
+import ../rules/parts { Part }
+import ../rules/pitch
+import ../state/engine
+import ../state/notes { Key }
+import ../state/workshop
+import ./controls { PartName }
+
+pub view Keys() {
+  part = workshop.selected_part else return
+  <section class="strip" aria-label="Keys">
+    <h2>"Play " <PartName part={part}/> " from the keys" <Shift/></h2>
+    <div class="keys">
+      for key in 0..=12 { <PianoKey semitones={key} part={part}/> }
+    </div>
+  </section>
+}
+
+view Shift() {
+  semitones = engine.transposition / 100
+  if semitones == 0 { return }
+  way = if semitones > 0 { "up" } else { "down" }
+  <span class="shift">"all parts {semitones.abs().with_noun("semitone", "semitones")} {way}"</span>
+}
+
+view PianoKey(semitones: Key, part: Part) {
+  <button
+    class="plain"
+    class.black={semitones is 1 | 3 | 6 | 8 | 10}
+    class.down={notes.down.has(semitones)}
+    aria-label={pitch.note_name(notes.note_of(semitones, part))}
+    on.pointerdown={if event.button == 0 { notes.press(semitones) }}
+    on.pointermove={}
+    on.pointerup={notes.release(semitones)}
+    on.pointercancel={notes.release(semitones)}
+    on.click={if event.click_count == 0 { play_briefly(semitones) }}
+  >
+    {notes.letters[semitones]}
+  </button>
+}
+
+// Enter, or a screen reader, gives a click with no press or release around it.
+action play_briefly(key: Key) {
+  overlap if running
+
+  notes.press(key)
+  await sleep(400ms)
+  notes.release(key)
+}
