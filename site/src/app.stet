@@ -1,6 +1,7 @@
 import widgets/tooltips
 import ./state/notes
 import ./views/bench { Bench }
+import ./views/history { EnergyHistory }
 import ./views/inspector { Inspector }
 import ./views/keys { Keys }
 import ./views/masthead { Masthead }
@@ -18,7 +19,7 @@ view Page() {
     <main class="stage">
       <Toolbar/>
       <Bench/>
-      <div class="strips"><Keys/></div>
+      <div class="strips"><Keys/><EnergyHistory/></div>
     </main>
     <aside class="panels">
       <Inspector/>

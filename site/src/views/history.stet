@@ -1,0 +1,40 @@
+// A chart of where the energy has been. It stops when the instrument does.
+import ../drawing/colors { color_of }
+import ../drawing/paths
+import ../drawing/stream
+import ../rules/parts { max_parts }
+import ../state/engine
+
+pub view EnergyHistory() {
+  var moments = List<List<F64>>()
+
+  task record {
+    loop {
+      await until not engine.is_at_rest
+      await sleep(50ms)
+      @moments.push(List.filled_by(max_parts, part => engine.levels.in_part(part)))
+      if @moments.size > stream.moments_shown { _ = @moments.remove(0) }
+    }
+  }
+
+  <section class="strip">
+    <h2>"Who held the energy, over the last 7 seconds of sound"</h2>
+    <svg
+      class="stream"
+      viewBox="0 -38 {stream.width} 76"
+      preserveAspectRatio="none"
+      role="img"
+      aria-label="Each part's share of the energy over time"
+    >
+      <line x2={stream.width}/>
+      for part in 0..max_parts {
+        if @moments.all(energies => energies[part] == 0.0) { continue }
+        color = color_of(part)
+        <path
+          d={paths.through(stream.band(@moments, part))}
+          fill="rgb({color.red} {color.green} {color.blue})"
+        />
+      }
+    </svg>
+  </section>
+}
