@@ -1,3 +1,4 @@
+import widgets/toasts
 import widgets/tooltips
 import ./state/notes
 import ./views/bench { Bench }
@@ -14,7 +15,11 @@ fn key_down(event: KeyEvent) {
 }
 
 view Page() {
-  <div class="app dark" on.keydown={key_down(event)} on.keyup={notes.release(notes.key_for(event) else return)}>
+  <div
+    class="app dark"
+    on.keydown={key_down(event)}
+    on.keyup={notes.release(notes.key_for(event) else return)}
+  >
     <Masthead/>
     <main class="stage">
       <Toolbar/>
@@ -25,6 +30,7 @@ view Page() {
       <Inspector/>
       <Resonances/>
     </aside>
+    <toasts.ToastList/>
     <tooltips.Tooltips/>
   </div>
 }

@@ -12,10 +12,15 @@ pub live partners: Partners? = chosen_partners() else newest_partners()
 pub live shared: List<Match> = @partners?.shared() else []
 
 // The shared resonance that the suggestion is for.
-pub live focus: Match? = @shared.first_where(it => (it.first, it.second) == @chosen_modes) else @shared.first()
+pub live focus: Match? =
+  @shared.first_where(it => (it.first, it.second) == @chosen_modes) else @shared.first()
 
 // There's nothing to suggest once a joint couples that resonance fully.
-pub live suggestion: Joint? = if @focus is some(pair) and coupling(pair) != 100 { @partners?.suggest(pair) } else { none }
+pub live suggestion: Joint? = if @focus is some(pair) and coupling(pair) != 100 {
+  @partners?.suggest(pair)
+} else {
+  none
+}
 
 fn chosen_partners() -> Partners? {
   (first, second) = try @chosen_parts

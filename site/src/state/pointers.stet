@@ -25,7 +25,12 @@ var gestures = Map<Int, Gesture>()
 // Where the pointer is, while it's over the bench.
 pub var cursor: Point? = none
 pub live is_over_pin = @cursor is some(point) and pin_under(point) is not none
-pub live aim: Place? = if @cursor is some(point) and not @is_over_pin { place_under(point) } else { none }
+
+pub live aim: Place? = if @cursor is some(point) and not @is_over_pin {
+  place_under(point)
+} else {
+  none
+}
 
 fn bench_point(event: PointerEvent) -> Point {
   bench = page.rect("#bench") else panic("the bench is always drawn")

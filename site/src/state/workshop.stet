@@ -1,4 +1,5 @@
 // The design that's on the bench, its history, and what's selected in it.
+import storage
 import extra/undo
 import ../rules/instrument { Instrument, Joint, max_joints }
 import ../rules/layout
@@ -11,7 +12,10 @@ import ./joining
 import ./notes
 import ./playing
 
-pub var design = Preset.gong_string.build()
+live saved =
+  storage.slot("instrument", Preset.gong_string.build(), on.outside_change: follow_other_tab())
+
+pub var design: Instrument = @saved.value
 pub var history = undo.History<Instrument>.new()
 
 // A drag or a slider's travel is under way, and all of it will be one step to undo.
@@ -39,7 +43,10 @@ pub fn adjust(make_change: fn(edit Instrument)) {
   (@design, @is_adjusting) = (changed, true)
 }
 
-pub fn settle() { @is_adjusting = false }
+pub fn settle() {
+  if @is_adjusting { @saved.set(@design) }
+  @is_adjusting = false
+}
 
 pub fn change(make_change: fn(edit Instrument)) {
   settle()
@@ -87,17 +94,34 @@ pub fn open(opened: Instrument) {
   start_afresh()
 }
 
+// Puts someone else's instrument on the bench. It isn't saved until it's changed.
+pub fn borrow(borrowed: Instrument) {
+  @history.record(replace(edit @design, borrowed))
+  start_afresh()
+}
+
+// Undo would now erase the other tab's work, so the history goes.
+fn follow_other_tab() {
+  @design = @saved.value
+  @history.clear()
+  start_afresh()
+}
+
 pub fn go_back() {
-  if @history.undo(edit @design) { start_afresh() }
+  if not @history.undo(edit @design) { return }
+  @saved.set(@design)
+  start_afresh()
 }
 
 pub fn go_forward() {
-  if @history.redo(edit @design) { start_afresh() }
+  if not @history.redo(edit @design) { return }
+  @saved.set(@design)
+  start_afresh()
 }
 
 // The whole design has been replaced, so its parts mustn't inherit the old ones' motion.
 fn start_afresh() {
-  settle()
+  @is_adjusting = false
   @selected_joint = none
   joining.put_down()
   notes.forget()

@@ -30,7 +30,9 @@ pub view Bench() {
       on.pointercancel={pointers.cancel(event)}
     >
       <Suggestion/>
-      for i, joint in workshop.design.joints key i { <Spring joint={joint} is_selected={workshop.selected_joint == i}/> }
+      for i, joint in workshop.design.joints key i {
+        <Spring joint={joint} is_selected={workshop.selected_joint == i}/>
+      }
       <LooseSpring/>
       <Aim/>
     </svg>
@@ -42,5 +44,6 @@ pub view Bench() {
 // A ring round the exact spot that a press would touch.
 view Aim() {
   point = layout.point_at(workshop.design, pointers.aim else return)
+
   <circle class="aim" cx={point.x} cy={point.y} r="11"/>
 }

@@ -7,13 +7,23 @@ import ../state/workshop
 pub view Slider(label: Str, level: Int, least: Int, most: Int, reading: Str, on.slide: Int) {
   <label class="slider">
     <span>{label}</span>
-    <input type="range" aria-label={label} aria-valuetext={reading} min={least} max={most} value={level}
-      on.input={on.slide(value)} on.change={workshop.settle()} on.blur={workshop.settle()}/>
+    <input
+      type="range"
+      aria-label={label}
+      aria-valuetext={reading}
+      min={least}
+      max={most}
+      value={level}
+      on.input={on.slide(value)}
+      on.change={workshop.settle()}
+      on.blur={workshop.settle()}
+    />
     <span class="reading">{reading}</span>
   </label>
 }
 
 pub view PartName(part: Part) {
   color = color_of(part.id)
+
   <b style.color="rgb({color.red} {color.green} {color.blue})">{part.name()}</b>
 }

@@ -23,26 +23,54 @@ pub view Inspector() {
 view PartSettings(part: Part) {
   <header class="row">
     <h2><PartName part={part}/></h2>
-    <button class="ghost small end" on.click={workshop.remove_part(part.id)}><Icon name={icons.trash_2}/>"Remove"</button>
+    <button class="ghost small end" on.click={workshop.remove_part(part.id)}>
+      <Icon name={icons.trash_2}/>"Remove"
+    </button>
   </header>
-  <Slider label="Pitch" level={part.note} least={pitch.lowest_note} most={pitch.highest_note}
+  <Slider
+    label="Pitch"
+    level={part.note}
+    least={pitch.lowest_note}
+    most={pitch.highest_note}
     reading="{pitch.note_name(part.note)} · {part.hertz(0).to_fixed(0)} Hz"
-    on.slide={adjust_part(Part { ..part, note: value })}/>
-  <Slider label="Fine tuning" level={part.cents} least={-50} most={50} reading={pitch.signed_cents(part.cents)}
-    on.slide={adjust_part(Part { ..part, cents: value })}/>
-  <Slider label="Rings for" level={part.ring} least={2} most={120} reading="{part.ring / 10}.{part.ring % 10} s"
-    on.slide={adjust_part(Part { ..part, ring: value })}/>
+    on.slide={adjust_part(Part { ..part, note: value })}
+  />
+  <Slider
+    label="Fine tuning"
+    level={part.cents}
+    least={-50}
+    most={50}
+    reading={pitch.signed_cents(part.cents)}
+    on.slide={adjust_part(Part { ..part, cents: value })}
+  />
+  <Slider
+    label="Rings for"
+    level={part.ring}
+    least={2}
+    most={120}
+    reading="{part.ring / 10}.{part.ring % 10} s"
+    on.slide={adjust_part(Part { ..part, ring: value })}
+  />
 }
 
 view JointSettings(index: Size, joint: Joint) {
   <header class="row">
     <h2>"Joint {index + 1}"</h2>
-    <button class="ghost small end" on.click={workshop.cut(index)}><Icon name={icons.scissors}/>"Cut"</button>
+    <button class="ghost small end" on.click={workshop.cut(index)}>
+      <Icon name={icons.scissors}/>"Cut"
+    </button>
   </header>
-  <Slider label="Stiffness" level={joint.stiffness} least={1} most={instrument.stiffest}
+  <Slider
+    label="Stiffness"
+    level={joint.stiffness}
+    least={1}
+    most={instrument.stiffest}
     reading="{joint.stiffness} of {instrument.stiffest}"
-    on.slide={workshop.adjust(it => it.set_stiffness(index, value))}/>
-  for end in End.all { <EndSettings index={index} end={end} place={joint.end(end)}/> }
+    on.slide={workshop.adjust(it => it.set_stiffness(index, value))}
+  />
+  for end in End.all {
+    <EndSettings index={index} end={end} place={joint.end(end)}/>
+  }
 }
 
 view EndSettings(index: Size, end: End, place: Place) {
@@ -53,10 +81,23 @@ view EndSettings(index: Size, end: End, place: Place) {
 
   part = workshop.design.part_under(place)
   Spot { x, y } = place.spot
-  <Slider label="{part.name()} →" level={x} least={0} most={1000} reading="{x / 10}.{x % 10}%"
-    on.slide={slide_to(Spot { x: value, y })}/>
+
+  <Slider
+    label="{part.name()} →"
+    level={x}
+    least={0}
+    most={1000}
+    reading="{x / 10}.{x % 10}%"
+    on.slide={slide_to(Spot { x: value, y })}
+  />
   if part.kind.is_flat {
-    <Slider label="{part.name()} ↓" level={y} least={0} most={1000} reading="{y / 10}.{y % 10}%"
-      on.slide={slide_to(Spot { x, y: value })}/>
+    <Slider
+      label="{part.name()} ↓"
+      level={y}
+      least={0}
+      most={1000}
+      reading="{y / 10}.{y % 10}%"
+      on.slide={slide_to(Spot { x, y: value })}
+    />
   }
 }

@@ -8,6 +8,7 @@ import ./controls { PartName }
 
 pub view Keys() {
   part = workshop.selected_part else return
+
   <section class="strip" aria-label="Keys">
     <h2>"Play " <PartName part={part}/> " from the keys" <Shift/></h2>
     <div class="keys">
@@ -18,8 +19,11 @@ pub view Keys() {
 
 view Shift() {
   semitones = engine.transposition / 100
+
   if semitones == 0 { return }
+
   way = if semitones > 0 { "up" } else { "down" }
+
   <span class="shift">"all parts {semitones.abs().with_noun("semitone", "semitones")} {way}"</span>
 }
 

@@ -2,6 +2,7 @@
 import icons { Icon }
 import widgets/menus
 import ../rules/presets { Preset }
+import ../state/links
 import ../state/workshop
 
 pub view Masthead() {
@@ -15,11 +16,31 @@ pub view Masthead() {
           <menus.MenuItem on.click={workshop.open(preset.build())}>{preset.title}</menus.MenuItem>
         }
       </menus.Menu>
-      <button class="ghost icon" aria-label="Undo" data-tip="Undo" disabled={not workshop.history.can_undo()} on.click={workshop.go_back()}>
+      <button
+        class="ghost icon"
+        aria-label="Undo"
+        data-tip="Undo"
+        disabled={not workshop.history.can_undo()}
+        on.click={workshop.go_back()}
+      >
         <Icon name={icons.undo_2}/>
       </button>
-      <button class="ghost icon" aria-label="Redo" data-tip="Redo" disabled={not workshop.history.can_redo()} on.click={workshop.go_forward()}>
+      <button
+        class="ghost icon"
+        aria-label="Redo"
+        data-tip="Redo"
+        disabled={not workshop.history.can_redo()}
+        on.click={workshop.go_forward()}
+      >
         <Icon name={icons.redo_2}/>
+      </button>
+      <button
+        class="ghost icon"
+        aria-label="Copy a link"
+        data-tip="Copy a link"
+        on.click={links.copy_link()}
+      >
+        <Icon name={icons.link}/>
       </button>
     </div>
   </header>

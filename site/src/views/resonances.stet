@@ -69,7 +69,7 @@ view SharedTable(partners: Partners) {
   // One page has room for every possible pair.
   var query = data_table.Query { page_size: mode_count * mode_count }
   live columns = [
-    data_table.column("hertz", "Pitch"),
+    data_table.column("hertz", "Frequency"),
     data_table.column("numbers", "Numbers", sortable: false),
     data_table.column("cents", "Apart", numeric: true),
     data_table.column("coupling", "Coupled", numeric: true),

@@ -15,18 +15,28 @@ fn x_of(hertz: F64) -> F64 {
 }
 
 pub view Spectrum(partners: Partners) {
-  <svg class="spectrum" viewBox="0 -42 334 98" role="img"
-    aria-label="The resonances of {partners.first.name()} above those of {partners.second.name()}">
+  <svg
+    class="spectrum"
+    viewBox="0 -42 334 98"
+    role="img"
+    aria-label="The resonances of {partners.first.name()} above those of {partners.second.name()}"
+  >
     for hertz in [100, 200, 500, 1000, 2000, 5000] {
       x = x_of(F64(hertz))
       <line class="scale" x1={x} x2={x} y1="-40" y2="42"/>
-      <text x={x} y="53">if hertz < 1000 { "{hertz} Hz" } else { "{hertz / 1000} kHz" }</text>
+      <text x={x} y="53">
+        if hertz < 1000 { "{hertz} Hz" } else { "{hertz / 1000} kHz" }
+      </text>
     }
     <Bars part={partners.first} direction={-1.0}/>
     <Bars part={partners.second} direction={1.0}/>
     for i, pair in comparing.shared key i {
       is_chosen = comparing.focus == pair
-      <circle class.chosen={is_chosen} cx={x_of(partners.first.hertz(pair.first))} r={if is_chosen { 4.5 } else { 2.5 }}/>
+      <circle
+        class.chosen={is_chosen}
+        cx={x_of(partners.first.hertz(pair.first))}
+        r={if is_chosen { 4.5 } else { 2.5 }}
+      />
     }
   </svg>
 }
@@ -36,6 +46,7 @@ view Bars(part: Part, direction: F64) {
 
   color = color_of(part.id)
   energies = engine.levels.by_mode(part.id)
+
   <g class="bars" stroke="rgb({color.red} {color.green} {color.blue})">
     for mode, x in @positions key mode {
       // A resonance has no energy until the synth has started.

@@ -8,6 +8,7 @@ import ../state/workshop
 
 pub view Spring(joint: Joint, is_selected: Bool) {
   (from, to) = layout.ends_of(workshop.design, joint)
+
   <g class="spring joint" class.selected={is_selected}>
     <path
       d={paths.spring(from, to, joint.stiffness)}
@@ -22,6 +23,7 @@ pub view Spring(joint: Joint, is_selected: Bool) {
 pub view LooseSpring() {
   start = joining.start else return
   from = layout.point_of(workshop.design.part(start.part) else return, start.spot)
+
   <g class="spring loose selected">
     if pointers.cursor is some(to) { <path d={paths.spring(from, to, 6)} stroke-width="2"/> }
     <circle class="pin" cx={from.x} cy={from.y} r="6"/>

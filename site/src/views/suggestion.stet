@@ -9,14 +9,19 @@ import ../state/workshop
 
 pub view Suggestion() {
   (some(partners), some(pair)) = (comparing.partners, comparing.focus) else return
+
   <Sand part={partners.first} kind={partners.first.kind} mode={pair.first}/>
   <Sand part={partners.second} kind={partners.second.kind} mode={pair.second}/>
+
   (from, to) = layout.ends_of(workshop.design, comparing.suggestion else return)
+
   <g class="suggested">
     <path d={paths.through([from, to])}/>
     <circle cx={from.x.round()} cy={from.y.round()} r="9"/>
     <circle cx={to.x.round()} cy={to.y.round()} r="9"/>
-    <text x={(from.x + to.x) / 2.0} y={(from.y + to.y) / 2.0 - 16.0}>"best for {partners.first.hertz(pair.first).to_fixed(0)} Hz"</text>
+    <text x={(from.x + to.x) / 2.0} y={(from.y + to.y) / 2.0 - 16.0}>
+      "best for {partners.first.hertz(pair.first).to_fixed(0)} Hz"
+    </text>
   </g>
 }
 

@@ -44,6 +44,7 @@ pub view PartTag(part: Part) {
 
 pub view JointTag(index: Size, joint: Joint) {
   (from, to) = layout.ends_of(workshop.design, joint)
+
   <button
     class="plain tag round"
     aria-label="Joint {index + 1}"

@@ -14,7 +14,11 @@ pub view Toolbar() {
       <ExciterButton exciter={:mallet}><Icon name={icons.gavel}/>"Mallet"</ExciterButton>
       <ExciterButton exciter={:bow}><Icon name={icons.audio_waveform}/>"Bow"</ExciterButton>
       <ExciterButton exciter={:breath}><Icon name={icons.wind}/>"Breath"</ExciterButton>
-      <button aria-pressed={joining.is_on} disabled={not workshop.has_room_for_joint} on.click={joining.pick_up()}>
+      <button
+        aria-pressed={joining.is_on}
+        disabled={not workshop.has_room_for_joint}
+        on.click={joining.pick_up()}
+      >
         <Icon name={icons.spline}/>"Spring"
       </button>
     </div>
@@ -32,7 +36,8 @@ pub view Toolbar() {
     <button class="ghost end" on.click={playing.hush()}><Icon name={icons.hand}/>"Damp"</button>
     <button
       class="ghost icon"
-      aria-label="Mute" data-tip="Mute"
+      aria-label="Mute"
+      data-tip="Mute"
       aria-pressed={engine.is_muted}
       on.click={engine.toggle_mute()}
     >
@@ -56,7 +61,10 @@ view AddMenu() {
 }
 
 view ExciterButton(exciter: Exciter, children: view()) {
-  <button aria-pressed={playing.exciter == exciter and not joining.is_on} on.click={playing.choose(exciter)}>
+  <button
+    aria-pressed={playing.exciter == exciter and not joining.is_on}
+    on.click={playing.choose(exciter)}
+  >
     children()
   </button>
 }
