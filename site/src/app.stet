@@ -1,7 +1,8 @@
 import widgets/toasts
 import widgets/tooltips
-import ./state/notes
+import ./state/commands
 import ./views/bench { Bench }
+import ./views/help { Help, Hint }
 import ./views/history { EnergyHistory }
 import ./views/inspector { Inspector }
 import ./views/keys { Keys }
@@ -9,27 +10,20 @@ import ./views/masthead { Masthead }
 import ./views/resonances { Resonances }
 import ./views/toolbar { Toolbar }
 
-fn key_down(event: KeyEvent) {
-  if event.repeat or event.in_text_field or event.ctrl or event.meta or event.alt { return }
-  notes.press(notes.key_for(event) else return)
-}
-
 view Page() {
-  <div
-    class="app dark"
-    on.keydown={key_down(event)}
-    on.keyup={notes.release(notes.key_for(event) else return)}
-  >
+  <div class="app dark" on.keydown={commands.key_down(event)} on.keyup={commands.key_up(event)}>
     <Masthead/>
     <main class="stage">
       <Toolbar/>
       <Bench/>
+      <Hint/>
       <div class="strips"><Keys/><EnergyHistory/></div>
     </main>
     <aside class="panels">
       <Inspector/>
       <Resonances/>
     </aside>
+    if commands.shows_help { <Help/> }
     <toasts.ToastList/>
     <tooltips.Tooltips/>
   </div>

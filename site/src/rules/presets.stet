@@ -1,15 +1,25 @@
 // Instruments to start from.
+import ../physics/hands { Exciter }
 import ./instrument { Instrument, Joint, Place }
 import ./parts { Part, PartId }
 import ./shapes { Spot, Thousandths }
 
-pub table Preset | title: Str                | idea: Str {
-  gong_string    | "Gong on a guitar string" | "Strike the string, and the gong answers. The tube has no joint, so it stays silent."
-  twins          | "Tug of war"              | "Strike either string, and watch the note cross to its twin and come back."
-  bell_pipe      | "Bell clarinet"           | "Blow near the tube's closed end, then stop. The metal goes on singing."
-  halo           | "Cello with a halo"       | "Bow the middle string near its left end, and three partners ring in sympathy."
-  chain          | "Scrapyard gamelan"       | "The springs are stiff, so every part sounds like all the others."
-  empty          | "Empty bench"             | "Add two parts, and join them with a spring."
+pub table Preset | title: Str                | exciter: Exciter {
+  gong_string    | "Gong on a guitar string" | :mallet
+  twins          | "Tug of war"              | :mallet
+  bell_pipe      | "Bell clarinet"           | :breath
+  halo           | "Cello with a halo"       | :bow
+  chain          | "Scrapyard gamelan"       | :mallet
+  empty          | "Empty bench"             | :mallet
+}
+
+pub table what_to_try(preset: Preset) -> Str {
+  :gong_string => "Strike the string, and the gong answers. The loose tube stays silent."
+  :twins       => "Strike either string, and watch the note cross to its twin and come back."
+  :bell_pipe   => "Blow near the tube's closed end, then stop. The metal goes on singing."
+  :halo        => "Hold the bow near the middle string's left end, and three partners join in."
+  :chain       => "Strike anything. The springs are stiff, so each part colors all the others."
+  :empty       => "Add two parts, and join them with a spring."
 }
 
 pub fn Preset.build(self) -> Instrument {

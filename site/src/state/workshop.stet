@@ -87,8 +87,9 @@ pub fn cut(index: Size) {
   @selected_joint = none
 }
 
-pub fn open(opened: Instrument) {
-  change((edit it) => it = opened)
+pub fn open(preset: Preset) {
+  change((edit it) => it = preset.build())
+  playing.choose(preset.exciter)
   @chosen_part = 0
   comparing.compare_newest()
   start_afresh()

@@ -2,6 +2,7 @@
 import icons { Icon }
 import widgets/menus
 import ../rules/presets { Preset }
+import ../state/commands
 import ../state/links
 import ../state/workshop
 
@@ -13,7 +14,7 @@ pub view Masthead() {
       <menus.Menu>
         view label() { "Instruments" <Icon name={icons.chevron_down}/> }
         for preset in Preset.all {
-          <menus.MenuItem on.click={workshop.open(preset.build())}>{preset.title}</menus.MenuItem>
+          <menus.MenuItem on.click={workshop.open(preset)}>{preset.title}</menus.MenuItem>
         }
       </menus.Menu>
       <button
@@ -41,6 +42,14 @@ pub view Masthead() {
         on.click={links.copy_link()}
       >
         <Icon name={icons.link}/>
+      </button>
+      <button
+        class="ghost icon"
+        aria-label="Help"
+        data-tip="Help"
+        on.click={commands.show_help(true)}
+      >
+        <Icon name={icons.circle_question_mark}/>
       </button>
     </div>
   </header>

@@ -1,0 +1,44 @@
+// What the computer's keyboard does.
+import widgets/shortcuts { Command }
+import ../physics/hands { Exciter }
+import ./joining
+import ./notes
+import ./playing
+import ./workshop
+
+pub type Action = use(Exciter) | spring | stop | undo | redo | help
+
+pub live all = [
+  Command { id: Action.use(:mallet), label: "Mallet", keys: "1" },
+  Command { id: Action.use(:bow), label: "Bow", keys: "2" },
+  Command { id: Action.use(:breath), label: "Breath", keys: "3" },
+  Command { id: Action.spring, label: "Spring", keys: "4" },
+  Command { id: Action.stop, label: "Put the spring down, or damp", keys: "escape" },
+  Command { id: Action.undo, label: "Undo", keys: "mod+z" },
+  Command { id: Action.redo, label: "Redo", keys: "mod+shift+z" },
+  Command { id: Action.help, label: "This help", keys: "?" },
+]
+
+pub var shows_help = false
+var listener = shortcuts.Listener()
+
+pub fn show_help(is_shown: Bool) { @shows_help = is_shown }
+
+pub fn key_down(event: KeyEvent) {
+  if @listener.press(event, @all) is some(chosen) { return run(chosen) }
+  if event.repeat or event.in_text_field or event.ctrl or event.meta or event.alt { return }
+  notes.press(notes.key_for(event) else return)
+}
+
+pub fn key_up(event: KeyEvent) { notes.release(notes.key_for(event) else return) }
+
+fn run(chosen: Action) {
+  match chosen {
+    :use(exciter) => playing.choose(exciter)
+    :spring => if workshop.has_room_for_joint { joining.pick_up() }
+    :stop => if joining.is_on { joining.put_down() } else { playing.hush() }
+    :undo => workshop.go_back()
+    :redo => workshop.go_forward()
+    :help => show_help(true)
+  }
+}

@@ -1,0 +1,50 @@
+// The line of advice on the bench, and the longer explanation.
+import widgets/dialog
+import widgets/shortcuts
+import ../physics/hands { Exciter }
+import ../rules/presets { Preset }
+import ../state/commands
+import ../state/joining
+import ../state/playing
+import ../state/workshop
+
+table how_to_use(exciter: Exciter) -> Str {
+  :mallet => "Press anywhere on a part to strike it. Each spot has its own voice."
+  :bow    => "Press and hold on a part to bow it. Slide along to find other voices."
+  :breath => "Press and hold on a part to blow. A tube speaks best at its closed end."
+}
+
+fn hint() -> Str {
+  if joining.start is not none { return "Now choose a spot on another part." }
+  if joining.is_on { return "Drag from a spot on one part to a spot on another." }
+  for preset in Preset.all {
+    if preset.exciter == playing.exciter and preset.build() == workshop.design {
+      return presets.what_to_try(preset)
+    }
+  }
+
+  how_to_use(playing.exciter)
+}
+
+pub view Hint() {
+  <p class="hint" role="status">{hint()}</p>
+}
+
+pub view Help() {
+  <dialog.Dialog class="help" aria-label="How it works" on.close={commands.show_help(false)}>
+    <h2>"How it works"</h2>
+    <p>
+      "Nothing here is recorded. Each part is up to twenty resonances, and each spring pulls on both of its ends, 32,000 times a second. The glow is that same motion."
+    </p>
+    <p>
+      <b>"Build."</b>
+      " Add parts, move them by their name tags, and join them with the spring. Drag a spring's pin to move it, or press its number to set it exactly."
+    </p>
+    <p>
+      <b>"Couple."</b>
+      " A soft spring passes mostly the resonances that two parts share. Sand marks the still points of the one that you've chosen, where a joint would pass none of it. The dotted line shows where both parts move the most, and “Coupled” says how near your best joint comes to that. A stiff spring mixes everything, and bends the pitch."
+    </p>
+    <shortcuts.Sheet commands={commands.all}/>
+    <footer><button class="primary" on.click={commands.show_help(false)}>"Close"</button></footer>
+  </dialog.Dialog>
+}
