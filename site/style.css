@@ -11,7 +11,7 @@
 /* The stage is as wide as it can be while the bench and the keys still fit in the window. */
 .app {
   display: grid;
-  grid-template-columns: minmax(0, max(44rem, (100dvh - 17.5rem) / 0.6)) 23rem;
+  grid-template-columns: minmax(0, max(44rem, (100dvh - 14rem) / 0.6)) 23rem;
   justify-content: center;
   align-content: start;
   gap: 0.6rem 1.25rem;

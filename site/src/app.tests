@@ -10,3 +10,17 @@ test "the page opens with a gong on the end of a string, and a loose tube" {
   // The string runs from 60 to 500, and the joint is 85% of the way along.
   expect tab.attribute(css(".joint .pin:first-of-type"), "cx") == "434"
 }
+
+test "the page fits a phone" {
+  tab = open_tab("/")
+  tab.resize(360, 740)
+  expect not tab.overflows_horizontally(css("html"))
+}
+
+test "random use doesn't break the page" {
+  set_time_limit(180s)
+  tab = open_tab("/")
+  tab.set_frame_rate(4)
+  tab.run_random_steps(80)
+  expect tab.count(css("#bench")) == 1
+}

@@ -19,6 +19,9 @@ pub table extent(kind: Kind) -> (F64, F64) {
 const tag_room = 44.0
 const margin = 20.0
 
+// The foot of the bench is kept clear for the hint.
+const foot = 30.0
+
 pub fn point_of(part: Part, spot: Spot) -> Point {
   (width, height) = extent(part.kind)
   down = if part.kind.is_flat { F64(spot.y - 500) } else { 0.0 }
@@ -54,7 +57,7 @@ fn gap(part: Part, point: Point) -> F64 {
 pub fn moved_to(part: Part, center: Point) -> Part {
   (width, height) = extent(part.kind)
   x = center.x.clamp(width / 2.0 + margin, F64(bench_width) - width / 2.0 - margin)
-  y = center.y.clamp(height / 2.0 + margin, F64(bench_height) - height / 2.0 - tag_room)
+  y = center.y.clamp(height / 2.0 + margin, F64(bench_height) - height / 2.0 - tag_room - foot)
   Part {
     ..part,
     x: x.round().to_int_clamped(0, bench_width),

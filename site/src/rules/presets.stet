@@ -46,12 +46,12 @@ fn parts_of(preset: Preset) -> List<Part> {
     :bell_pipe => [
       Part(0, :tube, x: 240, y: 290),
       Part(1, :gong, x: 760, y: 150),
-      Part(2, :plate, x: 720, y: 450),
+      Part(2, :plate, x: 720, y: 445),
     ]
     :halo => [
       Part { ..Part(0, :string, x: 270, y: 290), note: 48, ring: 30 },
       Part { ..Part(1, :string, x: 560, y: 80), note: 55, ring: 120 },
-      Part { ..Part(2, :string, x: 560, y: 510), note: 60, ring: 120 },
+      Part { ..Part(2, :string, x: 560, y: 500), note: 60, ring: 120 },
       Part { ..Part(3, :plate, x: 820, y: 290), note: 60, ring: 120 },
     ]
     :chain => [

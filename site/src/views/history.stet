@@ -26,7 +26,11 @@ pub view EnergyHistory() {
       role="img"
       aria-label="Each part's share of the energy over time"
     >
-      <line x2={stream.width}/>
+      if @moments.is_empty() {
+        <text x={stream.width / 2.0} y="4">"Nothing has been played yet."</text>
+      } else {
+        <line x2={stream.width}/>
+      }
       for part in 0..max_parts {
         if @moments.all(energies => energies[part] == 0.0) { continue }
         color = color_of(part)

@@ -1,7 +1,9 @@
 .resonances { gap: 0.6rem; }
 .partners { display: grid; grid-template-columns: 1fr auto 1fr; align-items: center; gap: 0.6rem; }
-.shared { --background: var(--card); max-height: 10.5rem; font-size: 0.92rem; }
+.shared { max-height: 10.5rem; font-size: 0.92rem; }
 .shared :global(td), .shared :global(th) { height: auto; padding: 0.25rem 0.45rem; white-space: nowrap; }
+.shared :global(th) { background: var(--card); }
+.shared :global(tr) { --row-background: var(--card); }
 .shared :global(tr:has(:checked)) { --row-background: #3a3122; }
 .choice input { margin: 0; }
 .choice { display: flex; justify-content: space-between; align-items: center; gap: 0.45rem; cursor: pointer; }

@@ -10,3 +10,7 @@ text {
   font: italic 17px var(--font-heading);
   text-anchor: middle;
 }
+
+@media (max-width: 40rem) {
+  text { font-size: 28px; }
+}

@@ -19,9 +19,12 @@ pub view Suggestion() {
     <path d={paths.through([from, to])}/>
     <circle cx={from.x.round()} cy={from.y.round()} r="9"/>
     <circle cx={to.x.round()} cy={to.y.round()} r="9"/>
-    <text x={(from.x + to.x) / 2.0} y={(from.y + to.y) / 2.0 - 16.0}>
-      "best for {partners.first.hertz(pair.first).to_fixed(0)} Hz"
-    </text>
+    // A spring between the same parts would run through the label.
+    if comparing.coupling(pair) is none {
+      <text x={(from.x + to.x) / 2.0} y={(from.y + to.y) / 2.0 - 16.0}>
+        "best for {partners.first.hertz(pair.first).to_fixed(0)} Hz"
+      </text>
+    }
   </g>
 }
 

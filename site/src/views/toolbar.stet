@@ -33,7 +33,9 @@ pub view Toolbar() {
       />
     </label>
     <AddMenu/>
-    <button class="ghost end" on.click={playing.hush()}><Icon name={icons.hand}/>"Damp"</button>
+    <button class="ghost end" aria-label="Damp" on.click={playing.hush()}>
+      <Icon name={icons.hand}/><span class="wide-only">"Damp"</span>
+    </button>
     <button
       class="ghost icon"
       aria-label="Mute"
