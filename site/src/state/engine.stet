@@ -89,12 +89,17 @@ fn play_aloud(context: AudioContext) {
 
 // With no sound, the instrument runs on the page's own thread, so that it still glows.
 fn play_silently() {
-  var silent = Synth(), block = List.filled(2 * steps_per_second * tick.ms() / 1000, F32(0.0))
+  var silent = Synth()
   loop {
     commands = await next_commands()
     show(obey_and_read(edit silent, commands))
-    silent.fill(edit block)
+    began = Clock.monotonic()
     await sleep(tick)
+
+    // A busy page wakes late, so this goes by the time that has really passed.
+    passed = min(Clock.monotonic() - began, 100ms)
+    var block = List.filled(2 * steps_per_second * passed.ms() / 1000, F32(0.0))
+    silent.fill(edit block)
   }
 }
 

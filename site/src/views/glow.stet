@@ -9,14 +9,12 @@ import ../rules/shapes { Kind }
 import ../state/engine
 import ../state/workshop
 
-// The canvas has this many pixels for each of the bench's units.
-const sharpness = 1.5
-
+// The light is soft, so one pixel for each of the bench's units is enough.
 pub view Glow() {
   <canvas
     id="glow"
-    width="1500"
-    height="900"
+    width={bench_width}
+    height={bench_height}
     aria-hidden="true"
     on.mount={await animate(element)}
   ></canvas>
@@ -26,7 +24,6 @@ fn animate(canvas: HTMLCanvasElement) {
   pen = canvas.get_context("2d") else return
   scratch = OffscreenCanvas(1, 1)
   grids = Kind.all.map(kind => Grid(kind))
-  pen.scale(sharpness, sharpness)
   loop {
     await until not engine.is_at_rest
     _ = await Window.next_frame()

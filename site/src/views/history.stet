@@ -9,11 +9,15 @@ pub view EnergyHistory() {
   var moments = List<List<F64>>()
 
   task record {
+    run while not engine.is_at_rest
+
+    // Each moment has a set time, so that late timers don't add up.
+    var due = Clock.monotonic()
     loop {
-      await until not engine.is_at_rest
-      await sleep(50ms)
       @moments.push(List.filled_by(max_parts, part => engine.levels.in_part(part)))
       if @moments.size > stream.moments_shown { _ = @moments.remove(0) }
+      due += 50ms
+      await sleep(max(0s, due - Clock.monotonic()))
     }
   }
 
