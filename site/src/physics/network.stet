@@ -36,7 +36,13 @@ pub spec fn is_idle(spring: Spring, island: Set<Int>) -> Bool {
     and (spring.stretch == 0 or not island.has(spring.from.body))
 }
 
+// The two bodies that each spring links.
+pub spec fn links(network: Network) -> [(Int, Int)] {
+  network.springs.map(spring => (Int(spring.from.body), Int(spring.to.body)))
+}
+
 pub fn Network.step(edit self) {
+  claim links(self) == links(old self)
   claim has_faded(energy(old self), energy(self))
   claim every island: Set<Int> {
     if is_quiet_island(old self, island) { is_quiet_island(self, island) }

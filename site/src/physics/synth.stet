@@ -23,14 +23,24 @@ pub type Synth {
   network: Network = wiring.empty_network(),
   hands: List<Hand> = [],
 }
+  claim wiring.follows(@network, @design)
 
-pub fn Synth.new() -> Synth { Synth {} }
+pub fn Synth.new() -> Synth {
+  claim every island: Set<Int> { is_left_alone(result, island) }
+
+  Synth {}
+}
 
 pub fn Synth.obey(edit self, command: Command) {
+  claim if command is :build(design) { @design == design }
+
+  // Only a hand can add energy or wake a part, and no change to the design can.
   claim energy(@network) <= energy(old @network)
   claim every island: Set<Int> {
-    if is_quiet_island(old @network, island) and wiring.is_island(@design, island) {
-      is_quiet_island(@network, island)
+    if is_left_alone(old self, island)
+        and wiring.is_island(@design, island)
+        and not touches_island(command, island) {
+      is_left_alone(self, island)
     }
   }
 
@@ -47,6 +57,14 @@ pub fn Synth.obey(edit self, command: Command) {
       (@network, @hands) = (wiring.empty_network(), [])
       wiring.rewire(edit @network, @design, @scale)
     }
+  }
+}
+
+spec fn touches_island(command: Command, island: Set<Int>) -> Bool {
+  match command {
+    :strike(touch) => island.has(touch.place.part)
+    :hold(touches) => any touch in touches { island.has(touch.place.part) }
+    else => false
   }
 }
 

@@ -17,9 +17,15 @@ pub spec fn is_island(design: Instrument, island: Set<Int>) -> Bool {
   every joint in design.joints { island.has(joint.from.part) == island.has(joint.to.part) }
 }
 
+// The network has a spring for each joint, between the same parts, and no others.
+pub spec fn follows(wired: Network, design: Instrument) -> Bool {
+  network.links(wired) == design.joints.map(joint => (Int(joint.from.part), Int(joint.to.part)))
+}
+
 // Makes the network match a design, with every frequency multiplied by `scale`. The bodies go on
 // ringing, and the springs start slack, so a change never adds energy or wakes a silent part.
 pub fn rewire(edit wired: Network, design: Instrument, scale: F64) {
+  claim follows(wired, design)
   claim energy(wired) <= energy(old wired)
   claim every island: Set<Int> {
     if is_island(design, island) and network.are_still(old wired.bodies, island) {
