@@ -2,7 +2,7 @@ import math
 import ../rules/instrument { Joint, Place, Stiffness }
 import ../rules/parts { Part }
 import ../rules/shapes { Kind, Spot, Thousandths }
-import ../rules/sharing { Partners }
+import ../rules/sharing { Match, Partners }
 import ./hands { Exciter }
 
 fn built(all: [Part], joints: List<Joint> = []) -> Synth {
@@ -157,4 +157,47 @@ test "the largest, stiffest and longest ringing instrument comes to rest" {
   synth.obey(:hold([]))
   run(edit synth, 12_000)
   expect synth.is_at_rest()
+}
+
+// Sets one resonance of the first part ringing, and returns the most of its energy that the second
+// part ever holds.
+fn most_passed(partners: Partners, pair: Match) -> F64 {
+  joint = partners.suggest(pair) else panic("every shared resonance has a suggestion")
+  var synth = built([partners.first, partners.second], joints: [joint])
+  only_that_mode = List.filled_by(20, mode => if mode == pair.first { 1.0 } else { 0.0 })
+  synth.network.bodies[0].push(only_that_mode, full_speed)
+  var most = 0.0
+  for _ in 0..150 {
+    run(edit synth, 2)
+    most = max(most, math.sum(synth.energies()[1]))
+  }
+
+  most
+}
+
+test "between any two kinds, a suggested joint delivers a fifth of the energy before it fades" {
+  set_time_limit(120s)
+  for first in Kind.all {
+    for second in Kind.all {
+      partners = Partners { first: Part { ..Part(0, first), note: 45 }, second: Part(1, second) }
+      for pair in partners.shared() { expect most_passed(partners, pair) > 0.2 }
+    }
+  }
+}
+
+test "a harder blow is louder and brighter" {
+  var levels = List<(F64, F64)>()
+  for force in [0, 100] {
+    var synth = built([Part(0, :string)])
+    synth.obey(:strike(Touch {
+      exciter: :mallet,
+      place: Place { part: 0, spot: Spot { x: 500 } },
+      force,
+    }))
+
+    sound = run(edit synth, 200)
+    levels.push((level_of(sound, 110.0), level_of(sound, 990.0) / level_of(sound, 110.0)))
+  }
+
+  expect levels[1].0 > 3.0 * levels[0].0 and levels[1].1 > 3.0 * levels[0].1
 }

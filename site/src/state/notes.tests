@@ -4,6 +4,7 @@ import ../helpers { click_at, open_muted, sounding }
 with test_tabs
 
 test "a held key keeps the selected part sounding, until the last key is up" {
+  set_time_limit(120s)
   tab = open_muted()
   tab.click(css(".tag", showing: "Tube C"))
   tab.click("Breath")

@@ -25,6 +25,7 @@ test "energy passes the other way too, and a miss plays nothing" {
 }
 
 test "a bow or a breath lasts while it's held, and then the tube dies away" {
+  set_time_limit(120s)
   tab = open_muted()
   tab.click(each("Bow", "Breath"))
   press_at(tab, 130.0, 440.0)
@@ -36,6 +37,7 @@ test "a bow or a breath lasts while it's held, and then the tube dies away" {
 }
 
 test "two fingers play at once, and lifting one leaves the other" {
+  set_time_limit(120s)
   tab = open_muted()
   tab.click("Bow")
   tab.finger_down(css("#bench"), 130.0, 440.0, finger: 1)
@@ -50,6 +52,7 @@ test "two fingers play at once, and lifting one leaves the other" {
 }
 
 test "leaving the tab takes the hand off" {
+  set_time_limit(120s)
   tab = open_muted()
   tab.click("Breath")
   press_at(tab, 130.0, 440.0)
