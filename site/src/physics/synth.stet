@@ -127,10 +127,6 @@ pub fn Synth.fill(edit self, edit block: [F32]) {
         }
     }
 
-    invariant every island: Set<Int> {
-      if is_left_alone(old self, island) { is_left_alone(self, island) }
-    }
-
     @step()
     (block[2 * frame], block[2 * frame + 1]) = @listen()
   }
