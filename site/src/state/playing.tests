@@ -1,5 +1,5 @@
 import test_tabs { css, wait }
-import ../helpers { click_at, open_muted, press_at, shares, sounding }
+import ../helpers { click_at, open_muted, point, press_at, shares, sounding }
 
 with test_tabs
 
@@ -61,5 +61,17 @@ test "leaving the tab takes the hand off" {
   tab.hide()
   wait(2s)
   tab.show()
+  expect sounding(tab) == [false, false, false]
+}
+
+test "a breath that slides to the tube's open end stops sounding" {
+  set_time_limit(120s)
+  tab = open_muted()
+  tab.click("Breath")
+  press_at(tab, 130.0, 440.0)
+  wait(200ms)
+  expect sounding(tab) == [false, false, true]
+  point(tab, 520.0, 440.0)
+  wait(2s)
   expect sounding(tab) == [false, false, false]
 }

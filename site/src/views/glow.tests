@@ -22,3 +22,17 @@ test "the joined parts glow in their own colors where they move, and go dark whe
   wait(300ms)
   expect glow_at(tab, 280.0, 140.0).a == 0
 }
+
+test "a gentle blow glows less than a hard one" {
+  tab = open_muted()
+  var glows = List<Int>()
+  for force in ["0", "100"] {
+    tab.click("Damp")
+    tab.type("Force", force)
+    click_at(tab, 115.0, 440.0)
+    wait(250ms)
+    glows.push(glow_at(tab, 115.0, 440.0).a)
+  }
+
+  expect 0 < glows[0] < glows[1] - 40
+}

@@ -93,3 +93,23 @@ test "the bench and the spectrum mark the chosen resonance" {
   tab.click("Join them there")
   expect tab.count(css(".suggested")) == 0
 }
+
+// The distinct places along a part that have sand, in sixths of its length.
+fn sandy_sixths(tab: BrowserTab, position: Int, length: F64) -> List<F64> {
+  dots = tab.attribute(css(".sand:nth-of-type({position})"), "d") else ""
+  var found = List<F64>()
+  for dot in dots.split('M') {
+    x = dot.cut(' ').0.to_float() else continue
+    sixths = (6.0 * (x / length + 0.5)).round()
+    if not found.has(sixths) { found.push(sixths) }
+  }
+
+  found.sorted()
+}
+
+test "each partner has sand at its own still points" {
+  tab = open_string_and_tube()
+  expect sandy_sixths(tab, 1, 440.0) == [0.0, 3.0, 6.0] and sandy_sixths(tab, 2, 360.0) == [6.0]
+  tab.click("660 Hz")
+  expect sandy_sixths(tab, 2, 360.0) == [2.0, 6.0]
+}
