@@ -1,6 +1,7 @@
 import math
 import ../rules/instrument { Joint, Place, Stiffness }
 import ../rules/parts { Part }
+import ../rules/presets { Preset }
 import ../rules/shapes { Kind, Spot, Thousandths }
 import ../rules/sharing { Match, Partners }
 import ./hands { Exciter }
@@ -200,4 +201,16 @@ test "a harder blow is louder and brighter" {
   }
 
   expect levels[1].0 > 3.0 * levels[0].0 and levels[1].1 > 3.0 * levels[0].1
+}
+
+test "the bell clarinet's metal goes on singing after the breath, as its hint says" {
+  var synth = Synth()
+  synth.obey(:build(Preset.bell_pipe.build()))
+  play(edit synth, :breath, 0, each(0, 60, 150))
+  run(edit synth, 1500)
+  synth.obey(:hold([]))
+  run(edit synth, 1000)
+  [tube, gong, plate, ..] =
+    synth.energies().map(modes => math.sum(modes)) else panic("it has six bodies")
+  expect gong > 0.05 and plate > 0.005 and tube < gong / 20.0
 }

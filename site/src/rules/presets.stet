@@ -46,7 +46,7 @@ fn parts_of(preset: Preset) -> List<Part> {
     :bell_pipe => [
       Part(0, :tube, x: 240, y: 290),
       Part(1, :gong, x: 760, y: 150),
-      Part(2, :plate, x: 720, y: 445),
+      Part { ..Part(2, :plate, x: 620, y: 435), note: 76, cents: 2, ring: 120 },
     ]
     :halo => [
       Part { ..Part(0, :string, x: 270, y: 290), note: 48, ring: 30 },
@@ -69,8 +69,8 @@ fn joints_of(preset: Preset) -> List<Joint> {
     :gong_string => [Joint { from: on(0, 850), to: on(1, 40, y: 420), stiffness: 8 }]
     :twins => [Joint { from: on(0, 818), to: on(1, 182), stiffness: 3 }]
     :bell_pipe => [
-      Joint { from: on(0, 400), to: on(1, 30), stiffness: 6 },
-      Joint { from: on(0, 667), to: on(2, 250, y: 400), stiffness: 8 },
+      Joint { from: on(0, 400), to: on(1, 30), stiffness: 2 },
+      Joint { from: on(0, 667), to: on(2, 450, y: 450), stiffness: 4 },
     ]
     :halo => [
       Joint { from: on(0, 830), to: on(1, 250), stiffness: 4 },
