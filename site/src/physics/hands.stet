@@ -13,7 +13,18 @@ pub data Touch { exciter: Exciter, place: Place, force: Percent }
 // The velocity of a firm blow or a brisk bow. Speeds in this file are fractions of it.
 pub const full_speed = 100_000_000.0
 
-pub type Hand { pub readonly touch: Touch, contact: Contact, age: Int = 0, noise: u32 = 1 }
+// A bow or a breath, which stays on for as long as it's held.
+pub type Stroke = Touch where it.exciter != :mallet
+
+// The softest blow lasts this many steps.
+pub const longest_blow = 40
+
+pub type Hand {
+  pub readonly touch: Touch,
+  contact: Contact,
+  pub readonly age: Int where it >= 0 = 0,
+  noise: u32 = 1,
+}
 
 // How the spot under a hand responds.
 // - `motions`: how much each resonance moves there
@@ -38,11 +49,15 @@ pub fn Hand.take_over_from(edit self, earlier: Hand) {
   (@age, @noise) = (earlier.age, earlier.noise)
 }
 
-pub fn Hand.has_bounced_off(self) -> Bool { @touch.exciter == :mallet and @age >= @blow_steps() }
+pub fn Hand.has_bounced_off(self) -> Bool {
+  claim if @touch.exciter != :mallet { not result } else if @age >= longest_blow { result }
+
+  @touch.exciter == :mallet and @age >= @blow_steps()
+}
 
 // Plays for one step.
 pub fn Hand.play(edit self, edit body: Body) {
-  claim @touch == old @touch
+  claim @touch == old @touch and @age == old @age + 1
 
   speed = body.velocity_at(@contact.motions) / full_speed
   impulse = match @touch.exciter {
@@ -63,7 +78,7 @@ fn Hand.loudness(self) -> F64 { 0.25 + 0.75 * @force() }
 fn Hand.swell(self) -> F64 { min(1.0, F64(@age) / (0.03 * F64(steps_per_second))) }
 
 // A harder blow is shorter, and so brighter.
-fn Hand.blow_steps(self) -> Int { 40 - @touch.force * 32 / 100 }
+fn Hand.blow_steps(self) -> Int { longest_blow - @touch.force * 32 / 100 }
 
 fn Hand.strike(self) -> F64 {
   if @has_bounced_off() { return 0.0 }

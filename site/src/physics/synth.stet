@@ -3,7 +3,7 @@ import ../rules/instrument { Instrument }
 import ../rules/parts { PartId, bench_width }
 import ../rules/pitch
 import ./body { Body }
-import ./hands { Hand, Touch, full_speed }
+import ./hands { Hand, Stroke, Touch, full_speed, longest_blow }
 import ./network { Network, energy, is_quiet_island }
 import ./rotation { has_faded }
 import ./wiring
@@ -13,7 +13,7 @@ pub type Command =
   | transpose(cents: Int)
   | strike(Touch)
   // These are all the bows and breaths from now on, so none can be left on by mistake.
-  | hold(List<Touch>)
+  | hold(List<Stroke>)
   | hush
   | hush_part(PartId)
 
@@ -25,14 +25,39 @@ pub type Synth {
 }
   claim wiring.follows(@network, @design)
 
+pub spec fn is_on(synth: Synth, stroke: Stroke) -> Bool {
+  any hand in synth.hands { hand.touch == stroke }
+}
+
+// No bow or breath is on it, though a mallet may be.
+pub spec fn is_let_go(synth: Synth) -> Bool {
+  every hand in synth.hands { hand.touch.exciter == :mallet }
+}
+
+// Nothing at all is on it, not even a mallet.
+pub spec fn is_untouched(synth: Synth) -> Bool { synth.hands.is_empty() }
+
 pub fn Synth.new() -> Synth {
+  claim is_untouched(result)
   claim every island: Set<Int> { is_left_alone(result, island) }
 
   Synth {}
 }
 
 pub fn Synth.obey(edit self, command: Command) {
-  claim if command is :build(design) { @design == design }
+  claim @design == if command is :build(design) { design } else { old @design }
+
+  // A bow or a breath is on just if it's held and its part is there, so letting go takes it off.
+  claim if command is :hold(touches) {
+    every stroke: Stroke {
+      is_on(self, stroke) == (touches.has(stroke) and @design.part(stroke.place.part) is not none)
+    }
+  }
+
+  claim if command is :hold([]) { is_let_go(self) }
+
+  claim if command is :hush { is_untouched(self) and energy(@network) == 0 }
+  claim if is_untouched(old self) and not puts_hand_on(command) { is_untouched(self) }
 
   // Only a hand can add energy or wake a part, and no change to the design can.
   claim energy(@network) <= energy(old @network)
@@ -57,6 +82,14 @@ pub fn Synth.obey(edit self, command: Command) {
       (@network, @hands) = (wiring.empty_network(), [])
       wiring.rewire(edit @network, @design, @scale)
     }
+  }
+}
+
+pub spec fn puts_hand_on(command: Command) -> Bool {
+  match command {
+    :strike(_) => true
+    :hold(touches) => not touches.is_empty()
+    else => false
   }
 }
 
@@ -86,7 +119,7 @@ fn Synth.hand_after(self, earlier: Hand, touch: Touch) -> Hand? {
   hand
 }
 
-fn Synth.hold(edit self, touches: [Touch]) {
+fn Synth.hold(edit self, touches: [Stroke]) {
   var kept = @hands.filter(hand => hand.touch.exciter == :mallet)
   for touch in touches {
     earlier = @hands.find_where(
@@ -107,6 +140,14 @@ spec fn is_left_alone(synth: Synth, island: Set<Int>) -> Bool {
 
 // Fills a block with samples for the left and the right ear in turn.
 pub fn Synth.fill(edit self, edit block: [F32]) {
+  // A mallet leaves by itself, so once the rest have been let go, one block leaves it untouched.
+  claim every stroke: Stroke { is_on(self, stroke) == is_on(old self, stroke) }
+  claim if block.size >= 2 * longest_blow {
+    every hand in @hands { hand.touch.exciter != :mallet }
+  }
+
+  claim if block.size >= 2 * longest_blow and is_let_go(old self) { is_untouched(self) }
+
   // With no hand on it, the instrument dies away.
   claim if old @hands.is_empty() and block.size >= 2 {
     @hands.is_empty() and has_faded(energy(old @network), energy(@network))
@@ -118,6 +159,8 @@ pub fn Synth.fill(edit self, edit block: [F32]) {
   }
 
   for frame in 0..block.size / 2 {
+    invariant @hands.size == old @hands.size
+    invariant every i, hand in @hands { hand.touch == (old @hands)[i].touch and hand.age >= frame }
     invariant if old @hands.is_empty() {
       @hands.is_empty()
         and if frame == 0 {
@@ -135,6 +178,11 @@ pub fn Synth.fill(edit self, edit block: [F32]) {
 }
 
 fn Synth.step(edit self) {
+  claim @hands.size == old @hands.size
+  claim every i, hand in @hands {
+    hand.touch == (old @hands)[i].touch and hand.age == (old @hands)[i].age + 1
+  }
+
   claim if old @hands.is_empty() {
     @hands.is_empty() and has_faded(energy(old @network), energy(@network))
   }

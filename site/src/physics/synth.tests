@@ -142,6 +142,17 @@ test "any instrument keeps its unjoined parts silent, and no hand stays on it" (
   expect synth.hands.is_empty()
 }
 
+test "a mallet of any force leaves within one of the browser's blocks, and a bow stays" {
+  var synth = built([Part(0, :string)])
+  place = Place { part: 0, spot: Spot { x: 120 } }
+  synth.obey(:strike(Touch { exciter: :mallet, place, force: each(0, 50, 100) }))
+  play(edit synth, :bow, 0, 300)
+  expect synth.hands.map(hand => hand.touch.exciter) == [:mallet, :bow]
+  var block = List.filled(2 * 128, F32(0.0))
+  synth.fill(edit block)
+  expect synth.hands.map(hand => hand.touch.exciter) == [:bow]
+}
+
 test "the largest, stiffest and longest ringing instrument comes to rest" {
   set_time_limit(120s)
   all = List.filled_by(6, id => Part { ..Part(id, Kind.all[id % 4]), ring: 120 })

@@ -1,7 +1,7 @@
 // Runs the synth, and keeps the page's copy of where the energy is.
 import browser
 import sound
-import ../physics/hands { Touch }
+import ../physics/hands { Stroke, Touch }
 import ../physics/rotation { steps_per_second }
 import ../physics/synth { Command, Synth }
 import ../rules/energies { Energies }
@@ -22,7 +22,7 @@ var has_started = false
 var audio: AudioContext? = none
 
 var waiting: List<Command> = []
-var held: List<Touch> = []
+var held: List<Stroke> = []
 
 // How many cents the keys have moved the whole instrument.
 pub var transposition = 0
@@ -32,7 +32,7 @@ pub fn strike(touch: Touch) {
   wake()
 }
 
-pub fn hold(take touches: List<Touch>) {
+pub fn hold(take touches: List<Stroke>) {
   @held = touches
   if not @held.is_empty() { wake() }
 }

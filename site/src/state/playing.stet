@@ -1,5 +1,5 @@
 // The hands that are on the instrument.
-import ../physics/hands { Exciter, Touch }
+import ../physics/hands { Exciter, Stroke, Touch }
 import ../rules/instrument { Place }
 import ../rules/shapes { Percent }
 import ./engine
@@ -11,7 +11,7 @@ pub type Holder = pointer(Int) | keys
 
 pub var exciter = Exciter.mallet
 pub var force: Percent = 60
-pub var held = Map<Holder, Touch>()
+pub var held = Map<Holder, Stroke>()
 
 pub fn choose(chosen: Exciter) {
   @exciter = chosen
