@@ -1,9 +1,11 @@
 // A vibrating part, as the sum of its resonances.
+import ../rules/shapes { mode_count }
 import ./rotation { Fading, Level, Rotation, has_faded, max_level, square }
 
 type Mode { swing: Fading, position: Level = 0, velocity: Level = 0 }
 
 pub type Body { modes: List<Mode> }
+  claim @modes.size <= mode_count
 
 spec fn mode_energy(mode: Mode) -> Int {
   claim result >= 0
@@ -15,6 +17,14 @@ pub spec fn body_energy(body: Body) -> Int {
   claim result >= 0
 
   body.modes.sum(mode_energy)
+}
+
+pub spec fn most_energy() -> Int { mode_count * 2 * square(max_level) }
+
+pub proof fn energy_is_bounded(body: Body) {
+  claim body_energy(body) <= most_energy()
+
+  sum_bounds(body.modes, mode_energy, 0, 2 * square(max_level))
 }
 
 pub fn Body.new() -> Body {
@@ -29,6 +39,8 @@ pub fn Body.is_still(self) -> Bool {
 
 // Gives the body other resonances, which take over the motion of the old ones.
 pub fn Body.retune(edit self, swings: [Fading]) {
+  proved require swings.size <= mode_count
+
   claim body_energy(self) <= body_energy(old self)
   claim if old @is_still() { @is_still() }
 

@@ -1,7 +1,7 @@
 // Bodies, and the springs between them. The claims on `step` are why an instrument dies away, and
 // why a part that isn't joined to the played one stays silent.
-import ./body { Body, body_energy }
-import ./rotation { Fading, Level, Rotation, has_faded, square }
+import ./body { Body, body_energy, most_energy }
+import ./rotation { Fading, Level, Rotation, has_faded, max_level, square }
 
 // A spring slowly relaxes, so it can't hold energy forever either.
 const relaxing = rotation.ringing(0.0, 2.0)
@@ -17,6 +17,18 @@ pub spec fn energy(network: Network) -> Int {
   claim result >= 0
 
   network.bodies.sum(body_energy) + network.springs.sum(spring_energy)
+}
+
+pub proof fn energy_is_bounded(network: Network) {
+  claim energy(network)
+    <= network.bodies.size * most_energy() + network.springs.size * square(max_level)
+
+  prove every it in network.bodies { body_energy(it) <= most_energy() } by {
+    body.energy_is_bounded(it)
+  }
+
+  sum_bounds(network.bodies, body_energy, 0, most_energy())
+  sum_bounds(network.springs, spring_energy, 0, square(max_level))
 }
 
 // No spring leads out of this group of bodies, and nothing in it is moving. The bodies that have no

@@ -1,11 +1,12 @@
 // The instrument as it sounds: a network, the hands on it, and the samples that come out.
 import ../rules/instrument { Instrument }
-import ../rules/parts { PartId, bench_width }
+import ../rules/parts { PartId, bench_width, max_parts }
 import ../rules/pitch
 import ./body { Body }
+import ./fading { left_after }
 import ./hands { Hand, Stroke, Touch, full_speed, longest_blow }
 import ./network { Network, energy, is_quiet_island }
-import ./rotation { has_faded }
+import ./rotation { has_faded, steps_per_second }
 import ./wiring
 
 pub type Command =
@@ -24,6 +25,7 @@ pub type Synth {
   hands: List<Hand> = [],
 }
   claim wiring.follows(@network, @design)
+  claim @network.bodies.size == max_parts
 
 pub spec fn is_on(synth: Synth, stroke: Stroke) -> Bool {
   any hand in synth.hands { hand.touch == stroke }
@@ -149,8 +151,8 @@ pub fn Synth.fill(edit self, edit block: [F32]) {
   claim if block.size >= 2 * longest_blow and is_let_go(old self) { is_untouched(self) }
 
   // With no hand on it, the instrument dies away.
-  claim if old @hands.is_empty() and block.size >= 2 {
-    @hands.is_empty() and has_faded(energy(old @network), energy(@network))
+  claim if is_untouched(old self) {
+    is_untouched(self) and energy(@network) <= left_after(energy(old @network), block.size / 2)
   }
 
   // Parts that no spring links to a hand stay exactly still.
@@ -161,13 +163,8 @@ pub fn Synth.fill(edit self, edit block: [F32]) {
   for frame in 0..block.size / 2 {
     invariant @hands.size == old @hands.size
     invariant every i, hand in @hands { hand.touch == (old @hands)[i].touch and hand.age >= frame }
-    invariant if old @hands.is_empty() {
-      @hands.is_empty()
-        and if frame == 0 {
-          energy(@network) == energy(old @network)
-        } else {
-          has_faded(energy(old @network), energy(@network))
-        }
+    invariant if is_untouched(old self) {
+      energy(@network) <= left_after(energy(old @network), frame)
     }
 
     @step()
@@ -175,6 +172,14 @@ pub fn Synth.fill(edit self, edit block: [F32]) {
   }
 
   @hands.retain(hand => not hand.has_bounced_off())
+}
+
+// However hard it was played, 68 untouched seconds leave no energy at all.
+pub proof fn comes_to_rest(synth: Synth) {
+  claim left_after(energy(synth.network), 68 * steps_per_second) == 0
+
+  network.energy_is_bounded(synth.network)
+  fading.reaches_zero(energy(synth.network), 68)
 }
 
 fn Synth.step(edit self) {
