@@ -103,5 +103,8 @@ pub fn Body.sound(self) -> Int {
 
 // The energy in each resonance.
 pub fn Body.energies(self) -> List<F64> {
+  claim @is_still() == every energy in result { energy == 0.0 }
+  claim every energy in result { energy == 0.0 or 0.5 <= energy <= 2.5e18 }
+
   @modes.map(mode => F64(mode.position).powi(2) + F64(mode.velocity).powi(2))
 }

@@ -1,10 +1,12 @@
 // The instrument as it sounds: a network, the hands on it, and the samples that come out.
+import ../rules/energies { Energy, are_zero }
 import ../rules/instrument { Instrument }
-import ../rules/parts { PartId, bench_width, max_parts }
+import ../rules/parts { PartId, max_parts }
 import ../rules/pitch
 import ./body { Body }
 import ./fading { left_after }
 import ./hands { Hand, Stroke, Touch, full_speed, longest_blow }
+import ./mixing
 import ./network { Network, energy, is_quiet_island }
 import ./rotation { has_faded, steps_per_second }
 import ./wiring
@@ -160,7 +162,16 @@ pub fn Synth.fill(edit self, edit block: [F32]) {
     if is_left_alone(old self, island) { is_left_alone(self, island) }
   }
 
+  // Once it's at rest, the speakers get exact silence.
+  claim if old @is_at_rest() {
+    @is_at_rest() and every i in 0..block.size / 2 * 2 { block[i] == 0.0 }
+  }
+
   for frame in 0..block.size / 2 {
+    invariant if old @is_at_rest() {
+      @is_at_rest() and every i in 0..2 * frame { block[i] == 0.0 }
+    }
+
     invariant @hands.size == old @hands.size
     invariant every i, hand in @hands { hand.touch == (old @hands)[i].touch and hand.age >= frame }
     invariant if is_untouched(old self) {
@@ -200,26 +211,26 @@ fn Synth.step(edit self) {
   if not @network.is_still() { @network.step() }
 }
 
-// Each part is heard from its side of the bench.
 fn Synth.listen(self) -> (F32, F32) {
-  var left = 0.0, right = 0.0
-  for part in @design.parts {
-    sound = 0.22 * F64(@network.bodies[part.id].sound()) / full_speed
-    pan = 0.2 + 0.6 * F64(part.x) / F64(bench_width)
-    left += sound * (1.0 - pan)
-    right += sound * pan
-  }
+  claim if @network.is_still() { result == (0.0, 0.0) }
 
-  (limited(left), limited(right))
+  mixing.mix(@design.parts, @network.bodies)
 }
 
-// Bends a loud sample smoothly, so that it's never clipped.
-fn limited(sample: F64) -> F32 { F32(sample / (1.0 + sample * sample).sqrt()) }
+pub spec fn is_still(synth: Synth, part: PartId) -> Bool { synth.network.bodies[part].is_still() }
 
-// The energy in each resonance of each part, by the part's id. A firm blow gives a resonance
-// about 1.
-pub fn Synth.energies(self) -> List<List<F64>> {
-  @network.bodies.map(body => body.energies().map(it => it / (full_speed * full_speed)))
+// The energy in each resonance of each part, by the part's id.
+pub fn Synth.energies(self) -> List<List<Energy>> {
+  claim result.size == max_parts
+  claim every part: PartId { are_zero(result[part]) == is_still(self, part) }
+
+  @network.bodies.map(body => energies_in(body))
+}
+
+fn energies_in(moving: Body) -> List<Energy> {
+  claim are_zero(result) == moving.is_still()
+
+  moving.energies().map(it => it / (full_speed * full_speed))
 }
 
 pub fn Synth.is_at_rest(self) -> Bool { @hands.is_empty() and @network.is_still() }

@@ -142,6 +142,27 @@ test "any instrument keeps its unjoined parts silent, and no hand stays on it" (
   expect synth.hands.is_empty()
 }
 
+test "a part that isn't joined changes not one sample of what's heard" (
+  played: Part,
+  loose: Part,
+  exciter: Exciter,
+  x: Thousandths,
+) {
+  var alone = built([Part { ..played, id: 0 }])
+  var beside = built([Part { ..loose, id: 1 }, Part { ..played, id: 0 }])
+  play(edit alone, exciter, 0, x)
+  play(edit beside, exciter, 0, x)
+  expect run(edit beside, 4) == run(edit alone, 4)
+}
+
+test "each part is heard from its side of the bench" {
+  var synth = built([Part(0, :string, x: 0)])
+  play(edit synth, :mallet, 0, 250)
+  var block = List.filled(200, F32(0.0))
+  synth.fill(edit block)
+  expect F64(block[198] / block[199]).is_near(4.0, 0.1)
+}
+
 test "a mallet of any force leaves within one of the browser's blocks, and a bow stays" {
   var synth = built([Part(0, :string)])
   place = Place { part: 0, spot: Spot { x: 120 } }

@@ -4,13 +4,13 @@ import sound
 import ../physics/hands { Stroke, Touch }
 import ../physics/rotation { steps_per_second }
 import ../physics/synth { Command, Synth }
-import ../rules/energies { Energies }
+import ../rules/energies { Energies, Energy }
 import ../rules/parts { PartId }
 import ./workshop
 
 const tick = 16ms
 
-data Reading { energies: List<List<F64>>, is_at_rest: Bool }
+data Reading { energies: List<List<Energy>>, is_at_rest: Bool }
 
 pub var levels = Energies()
 pub var is_at_rest = true

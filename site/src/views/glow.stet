@@ -28,10 +28,8 @@ fn animate(canvas: HTMLCanvasElement) {
     await until not engine.is_at_rest
     _ = await Window.next_frame()
     pen.clear_rect(0, 0, bench_width, bench_height)
-    for part in workshop.design.parts {
-      if engine.levels.in_part(part.id) > 0.0 {
-        draw_part(pen, scratch, part, grids[Int(part.kind)])
-      }
+    for part in engine.levels.glowing(workshop.design.parts) {
+      draw_part(pen, scratch, part, grids[Int(part.kind)])
     }
   }
 }

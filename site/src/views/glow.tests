@@ -1,5 +1,5 @@
 import test_tabs { BrowserTab, TestColor, css, wait }
-import ../helpers { click_at, open_muted }
+import ../helpers { click_at, open_muted, sounding }
 
 with test_tabs
 
@@ -35,4 +35,15 @@ test "a gentle blow glows less than a hard one" {
   }
 
   expect 0 < glows[0] < glows[1] - 40
+}
+
+test "the glow and the tag go out when a part dies away by itself" {
+  tab = open_muted()
+  tab.click("Tube C")
+  tab.type("Rings for", "2")
+  click_at(tab, 115.0, 440.0)
+  wait(120ms)
+  expect glow_at(tab, 115.0, 440.0).a > 0 and sounding(tab) == [false, false, true]
+  wait(600ms)
+  expect glow_at(tab, 115.0, 440.0).a == 0 and sounding(tab) == [false, false, false]
 }
