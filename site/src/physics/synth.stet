@@ -29,6 +29,8 @@ pub type Synth {
   claim wiring.follows(@network, @design)
   claim @network.bodies.size == max_parts
 
+pub spec fn energy_in(synth: Synth) -> Int { energy(synth.network) }
+
 pub spec fn is_on(synth: Synth, stroke: Stroke) -> Bool {
   any hand in synth.hands { hand.touch == stroke }
 }
@@ -89,7 +91,7 @@ pub fn Synth.obey(edit self, command: Command) {
   }
 }
 
-pub spec fn puts_hand_on(command: Command) -> Bool {
+spec fn puts_hand_on(command: Command) -> Bool {
   match command {
     :strike(_) => true
     :hold(touches) => not touches.is_empty()
@@ -137,7 +139,7 @@ fn Synth.hold(edit self, touches: [Stroke]) {
 }
 
 // These parts are still, no spring leads out of them, and no hand is on them.
-spec fn is_left_alone(synth: Synth, island: Set<Int>) -> Bool {
+pub spec fn is_left_alone(synth: Synth, island: Set<Int>) -> Bool {
   is_quiet_island(synth.network, island)
     and every hand in synth.hands { not island.has(hand.touch.place.part) }
 }

@@ -2,15 +2,14 @@
 import browser
 import sound
 import ../physics/hands { Stroke, Touch }
+import ../physics/orders { Event, Orders, Reading }
 import ../physics/rotation { steps_per_second }
-import ../physics/synth { Command, Synth }
-import ../rules/energies { Energies, Energy }
+import ../physics/synth { Synth }
+import ../rules/energies { Energies }
 import ../rules/parts { PartId }
 import ./workshop
 
 const tick = 16ms
-
-data Reading { energies: List<List<Energy>>, is_at_rest: Bool }
 
 pub var levels = Energies()
 pub var is_at_rest = true
@@ -21,7 +20,7 @@ pub var has_no_audio = false
 var has_started = false
 var audio: AudioContext? = none
 
-var waiting: List<Command> = []
+var waiting: List<Event> = []
 var held: List<Stroke> = []
 
 // How many cents the keys have moved the whole instrument.
@@ -81,8 +80,8 @@ fn play_aloud(context: AudioContext) {
   var (node, kept) = await sound.keep(context, () => Synth(), Synth.fill, channels: 2) else return
   node.connect(context.destination)
   loop {
-    commands = await next_commands()
-    show(await kept.run((edit it) => obey_and_read(edit it, commands)))
+    batch = await next_orders()
+    show(await kept.run((edit it) => batch.carry_out(edit it)))
     await sleep(tick)
   }
 }
@@ -91,8 +90,8 @@ fn play_aloud(context: AudioContext) {
 fn play_silently() {
   var silent = Synth()
   loop {
-    commands = await next_commands()
-    show(obey_and_read(edit silent, commands))
+    batch = await next_orders()
+    show(batch.carry_out(edit silent))
     began = Clock.monotonic()
     await sleep(tick)
 
@@ -103,19 +102,10 @@ fn play_silently() {
   }
 }
 
-// Each batch says all that the synth should be doing, so the two can't drift apart.
-fn next_commands() -> List<Command> {
+fn next_orders() -> Orders {
   await until not @is_at_rest
-  var commands: List<Command> = [:build(workshop.design), :transpose(@transposition)]
-  commands.append(replace(edit @waiting, []))
-  commands.push(:hold(@held))
-  commands
-}
-
-fn obey_and_read(edit target: Synth, commands: [Command]) -> Reading {
-  for command in commands { target.obey(command) }
-
-  Reading { energies: target.energies(), is_at_rest: target.is_at_rest() }
+  events = replace(edit @waiting, [])
+  Orders { design: workshop.design, transposition: @transposition, events, held: @held }
 }
 
 fn show(reading: Reading) {
