@@ -1,9 +1,21 @@
-import test_tabs { BrowserTab, css, open_tab }
+import test_tabs { BrowserTab, css, open_blank_tab, open_tab }
 
 // A test's browser never asks the audio thread for sound. Muted, the same synth runs on the page.
 pub fn open_muted() -> BrowserTab {
   tab = open_tab("/")
   tab.set_frame_rate(10)
+  tab.click("Mute")
+  tab
+}
+
+// The bench has only a tube, in the same place as on the first bench. It's exactly silent a third of
+// a second after it's let go, so a test can soon tell whether a hand is still on it.
+pub fn open_short_tube() -> BrowserTab {
+  tab = open_blank_tab()
+  tube = `{"id":0,"kind":"tube","note":57,"ring":2,"x":290,"y":440}`
+  tab.store(:local, "instrument", `{"joints":[],"parts":[` + tube + "]}")
+  tab.visit("/")
+  tab.set_frame_rate(4)
   tab.click("Mute")
   tab
 }

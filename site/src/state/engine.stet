@@ -1,12 +1,13 @@
 // Runs the synth, and keeps the page's copy of where the energy is.
 import browser
 import sound
-import ../physics/hands { Stroke, Touch }
+import ../physics/hands { Touch }
 import ../physics/orders { Event, Orders, Reading }
 import ../physics/rotation { steps_per_second }
 import ../physics/synth { Synth }
 import ../rules/energies { Energies }
 import ../rules/parts { PartId }
+import ./playing
 import ./workshop
 
 const tick = 16ms
@@ -21,20 +22,11 @@ var has_started = false
 var audio: AudioContext? = none
 
 var waiting: List<Event> = []
-var held: List<Stroke> = []
 
 // How many cents the keys have moved the whole instrument.
 pub var transposition = 0
 
-pub fn strike(touch: Touch) {
-  @waiting.push(:strike(touch))
-  wake()
-}
-
-pub fn hold(take touches: List<Stroke>) {
-  @held = touches
-  if not @held.is_empty() { wake() }
-}
+pub fn strike(touch: Touch) { @waiting.push(:strike(touch)) }
 
 pub fn transpose(cents: Int) { @transposition = cents }
 
@@ -44,7 +36,7 @@ pub fn hush_part(part: PartId) { @waiting.push(:hush_part(part)) }
 
 pub fn toggle_mute() { @is_muted = not @is_muted }
 
-fn wake() {
+pub fn wake() {
   if @audio is none and window.supports("AudioContext") {
     @audio = AudioContext(sample_rate: steps_per_second) catch _ { none }
   }
@@ -105,12 +97,17 @@ fn play_silently() {
 fn next_orders() -> Orders {
   await until not @is_at_rest
   events = replace(edit @waiting, [])
-  Orders { design: workshop.design, transposition: @transposition, events, held: @held }
+  Orders {
+    design: workshop.design,
+    transposition: @transposition,
+    events,
+    held: playing.holds.strokes(),
+  }
 }
 
 fn show(reading: Reading) {
   @levels.follow(reading.energies)
 
   // A touch may have come while the synth was answering.
-  @is_at_rest = reading.is_at_rest and @waiting.is_empty() and @held.is_empty()
+  @is_at_rest = reading.is_at_rest and @waiting.is_empty() and playing.holds.strokes().is_empty()
 }

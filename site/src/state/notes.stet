@@ -1,5 +1,6 @@
 // The keys. Each plays the selected part where it was last touched, and transposes the whole
 // instrument, so that what the parts share stays shared.
+import ../rules/holds { Key }
 import ../rules/instrument { Place }
 import ../rules/parts { Part }
 import ../rules/shapes { Kind, Spot }
@@ -7,13 +8,7 @@ import ./engine
 import ./playing
 import ./workshop
 
-// Semitones above the C of the selected part's octave.
-pub type Key = Int where 0 <= it <= 12
-
 pub const letters = ["A", "W", "S", "E", "D", "F", "T", "G", "Y", "H", "U", "J", "K"]
-
-// The keys that are down, in the order that they were pressed. The last is the one that sounds.
-pub var down: List<Key> = []
 
 var last_touched: Place? = none
 
@@ -38,23 +33,19 @@ pub fn note_of(key: Key, part: Part) -> Size { part.note / 12 * 12 + key }
 
 pub fn press(key: Key) {
   part = workshop.selected_part else return
-  if @down.has(key) { return }
-  @down.push(key)
+  if playing.holds.keys.has(key) { return }
   transpose_to(key)
-  playing.press(:keys, place_on(part))
+  playing.press_key(key, place_on(part))
 }
 
 pub fn release(key: Key) {
-  @down.retain(other => other != key)
-  if @down.last() is some(earlier) {
-    // A bow or a breath goes back to the key that's still down, but a struck note keeps its pitch.
-    if playing.held.has(:keys) { transpose_to(earlier) }
-  } else {
-    playing.release(:keys)
+  playing.release_key(key)
+
+  // A bow or a breath goes back to the key that's still down, but a struck note keeps its pitch.
+  if playing.holds.by_keys is not none and playing.holds.keys.last() is some(earlier) {
+    transpose_to(earlier)
   }
 }
-
-pub fn release_all() { @down = [] }
 
 fn transpose_to(key: Key) {
   part = workshop.selected_part else return

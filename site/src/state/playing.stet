@@ -1,17 +1,14 @@
 // The hands that are on the instrument.
 import ../physics/hands { Exciter, Stroke, Touch }
+import ../rules/holds { Holds, Key }
 import ../rules/instrument { Place }
-import ../rules/shapes { Percent }
+import ../rules/shapes { Percent, Spot }
 import ./engine
 import ./joining
-import ./notes
-
-// What keeps a bow or a breath going.
-pub type Holder = pointer(Int) | keys
 
 pub var exciter = Exciter.mallet
 pub var force: Percent = 60
-pub var held = Map<Holder, Stroke>()
+pub var holds = Holds()
 
 pub fn choose(chosen: Exciter) {
   @exciter = chosen
@@ -20,29 +17,37 @@ pub fn choose(chosen: Exciter) {
 
 pub fn set_force(percent: Percent) { @force = percent }
 
-pub fn press(holder: Holder, place: Place) {
+pub fn press(pointer: Int, place: Place) {
+  if play(place) is some(stroke) { @holds.press(pointer, stroke) }
+}
+
+pub fn press_key(key: Key, place: Place) {
+  stroke = play(place)
+  @holds.press_key(key, stroke)
+}
+
+// Returns the stroke that's to be held, or none for a blow, which ends by itself.
+fn play(place: Place) -> Stroke? {
   touch = Touch { exciter: @exciter, place, force: @force }
-  if @exciter == :mallet { return engine.strike(touch) }
-  @held[holder] = touch
-  engine.hold(@held.values())
+  engine.wake()
+  if @exciter != :mallet { return touch }
+  engine.strike(touch)
+  none
 }
 
-pub fn slide(holder: Holder, place: Place) {
-  if edit @held.get(holder) is some(touch) { touch.place = place }
-  engine.hold(@held.values())
-}
+pub fn slide(pointer: Int, spot: Spot) { @holds.slide(pointer, spot) }
 
-pub fn release(holder: Holder) {
-  @held.retain((other, _) => other != holder)
-  engine.hold(@held.values())
+pub fn lift(pointer: Int) {
+  @holds.lift(pointer)
   engine.allow_sound()
 }
 
-fn release_all() {
-  @held.clear()
-  notes.release_all()
-  engine.hold([])
+pub fn release_key(key: Key) {
+  @holds.release_key(key)
+  engine.allow_sound()
 }
+
+fn release_all() { @holds = Holds() }
 
 pub fn hush() {
   release_all()

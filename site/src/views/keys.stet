@@ -1,8 +1,10 @@
 // An octave of piano keys.
+import ../rules/holds { Key }
 import ../rules/parts { Part }
 import ../rules/pitch
 import ../state/engine
-import ../state/notes { Key }
+import ../state/notes
+import ../state/playing
 import ../state/workshop
 import ./controls { PartName }
 
@@ -31,7 +33,7 @@ view PianoKey(semitones: Key, part: Part) {
   <button
     class="plain"
     class.black={semitones is 1 | 3 | 6 | 8 | 10}
-    class.down={notes.down.has(semitones)}
+    class.down={playing.holds.keys.has(semitones)}
     aria-label={pitch.note_name(notes.note_of(semitones, part))}
     on.pointerdown={if event.button == 0 { notes.press(semitones) }}
     on.pointermove={}

@@ -1,0 +1,79 @@
+// The bows and breaths that a player is holding, and what holds each one. A stroke is only kept
+// under a pointer or a key that's down, so it can't outlast them.
+import ../physics/hands { Stroke }
+import ./shapes { Spot }
+
+// Semitones above the C of the selected part's octave.
+pub type Key = Int where 0 <= it <= 12
+
+// - `keys`: those that are down, in the order that they were pressed. The last is the one that
+//   sounds
+// - `by_keys`: the one stroke that they all share
+pub type Holds {
+  pub readonly keys: List<Key> = [],
+  pub readonly by_keys: Stroke? = none,
+  pub readonly by_pointer: Map<Int, Stroke> = Map(),
+}
+  claim if @keys.is_empty() { @by_keys is none }
+
+pub fn Holds.new() -> Holds {
+  claim result.keys.is_empty() and result.by_pointer.is_empty()
+
+  Holds {}
+}
+
+pub fn Holds.strokes(self) -> List<Stroke> {
+  claim if @keys.is_empty() and @by_pointer.is_empty() { result.is_empty() }
+  claim every stroke: Stroke {
+    result.has(stroke) == (@by_keys == stroke or any _, it in @by_pointer { it == stroke })
+  }
+
+  var all = @by_pointer.values()
+  if @by_keys is some(stroke) { all.push(stroke) }
+  all
+}
+
+pub fn Holds.press(edit self, pointer: Int, stroke: Stroke) {
+  claim @by_pointer.get(pointer) == stroke and only_changes(pointer, old self, self)
+
+  @by_pointer[pointer] = stroke
+}
+
+// A pointer that has been let go can't take hold again by moving, or wander on to another part.
+pub fn Holds.slide(edit self, pointer: Int, spot: Spot) {
+  claim @by_pointer.get(pointer)?.place.part == (old @by_pointer).get(pointer)?.place.part
+  claim only_changes(pointer, old self, self)
+
+  if edit @by_pointer.get(pointer) is some(stroke) { stroke.place.spot = spot }
+}
+
+pub fn Holds.lift(edit self, pointer: Int) {
+  claim not @by_pointer.has(pointer) and only_changes(pointer, old self, self)
+
+  _ = @by_pointer.swap_remove(pointer)
+}
+
+spec fn only_changes(pointer: Int, before: Holds, after: Holds) -> Bool {
+  after.keys == before.keys and after.by_keys == before.by_keys and every other: Int {
+    other == pointer or after.by_pointer.get(other) == before.by_pointer.get(other)
+  }
+}
+
+// A key that's played with the mallet has no stroke.
+pub fn Holds.press_key(edit self, key: Key, stroke: Stroke?) {
+  claim @keys == old @keys + [key]
+    and @by_keys == (if stroke is none { old @by_keys } else { stroke })
+  claim identical(@by_pointer, old @by_pointer)
+
+  @keys.push(key)
+  if stroke is not none { @by_keys = stroke }
+}
+
+pub fn Holds.release_key(edit self, key: Key) {
+  claim every other: Key { @keys.has(other) == (other != key and old @keys.has(other)) }
+  claim @keys.is_empty() or @by_keys == old @by_keys
+  claim identical(@by_pointer, old @by_pointer)
+
+  @keys.retain(other => other != key)
+  if @keys.is_empty() { @by_keys = none }
+}
