@@ -62,6 +62,10 @@ pub fn Synth.obey(edit self, command: Command) {
 
   claim if command is :hold([]) { is_let_go(self) }
 
+  claim if command is :hush_part(part) {
+    is_still(self, part) and every hand in @hands { hand.touch.place.part != part }
+  }
+
   claim if command is :hush { is_untouched(self) and energy(@network) == 0 }
   claim if is_untouched(old self) and not puts_hand_on(command) { is_untouched(self) }
 
@@ -82,6 +86,7 @@ pub fn Synth.obey(edit self, command: Command) {
     :hold(touches) => @hold(touches)
     :hush_part(part) => {
       @network.bodies[part] = Body()
+      @hands.retain(hand => hand.touch.place.part != part)
       wiring.rewire(edit @network, @design, @scale)
     }
     :hush => {

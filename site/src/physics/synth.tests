@@ -163,6 +163,13 @@ test "each part is heard from its side of the bench" {
   expect F64(block[198] / block[199]).is_near(4.0, 0.1)
 }
 
+test "a blow that was meant for a removed part doesn't land on the one that takes its id" {
+  var synth = built([Part(0, :string)])
+  play(edit synth, :mallet, 0, 250)
+  synth.obey(:hush_part(0))
+  expect run(edit synth, 2).all(sample => sample == 0.0)
+}
+
 test "a mallet of any force leaves within one of the browser's blocks, and a bow stays" {
   var synth = built([Part(0, :string)])
   place = Place { part: 0, spot: Spot { x: 120 } }

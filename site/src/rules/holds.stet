@@ -1,6 +1,7 @@
 // The bows and breaths that a player is holding, and what holds each one. A stroke is only kept
 // under a pointer or a key that's down, so it can't outlast them.
 import ../physics/hands { Stroke }
+import ./parts { PartId }
 import ./shapes { Spot }
 
 // Semitones above the C of the selected part's octave.
@@ -76,4 +77,22 @@ pub fn Holds.release_key(edit self, key: Key) {
 
   @keys.retain(other => other != key)
   if @keys.is_empty() { @by_keys = none }
+}
+
+pub fn Holds.release_keys(edit self) {
+  claim @keys.is_empty() and identical(@by_pointer, old @by_pointer)
+
+  (@keys, @by_keys) = ([], none)
+}
+
+// Lets go of a part that's being removed. The keys go too, since they leave the screen with the last
+// part, and their release would never be heard.
+pub fn Holds.forget(edit self, part: PartId) {
+  claim @keys.is_empty()
+  claim every pointer: Int {
+    @by_pointer.get(pointer) == if (old @by_pointer).get(pointer) is some(stroke) and stroke.place.part != part { some(stroke) } else { none }
+  }
+
+  @release_keys()
+  @by_pointer.retain((_, stroke) => stroke.place.part != part)
 }

@@ -124,3 +124,23 @@ test "a mouse, a finger and a letter hold at once, and only the last to go ends 
     expect not is_played(tab)
   }
 }
+
+fn add_tube(tab: BrowserTab) {
+  tab.press_in("Add a part", "enter")
+  tab.press_in("Tube", "enter")
+}
+
+// The keys leave the screen with the last part, so nothing hears that one of them is let go.
+test "a stroke on a part that's removed doesn't pass to the next part, held or not" {
+  set_time_limit(120s)
+  (grip, tab) = (each(Grip.all), open_short_tube())
+  tab.click("Breath")
+  take_hold(tab, grip)
+  expect is_played(tab)
+  tab.press_in("Remove", "enter")
+  is_let_go_first = each(true, false)
+  if is_let_go_first { let_go(tab, grip) }
+  add_tube(tab)
+  wait(100ms)
+  expect sounding(tab) == [false] and keys_down(tab) == 0
+}

@@ -2,13 +2,19 @@
 import ../physics/hands { Exciter, Stroke, Touch }
 import ../rules/holds { Holds, Key }
 import ../rules/instrument { Place }
+import ../rules/parts { PartId }
 import ../rules/shapes { Percent, Spot }
 import ./engine
 import ./joining
+import ./workshop
 
 pub var exciter = Exciter.mallet
 pub var force: Percent = 60
 pub var holds = Holds()
+
+// Ids are reused, so a stroke that outlasted its part would play the next one to be added.
+tested claim @holds.strokes().all(stroke => workshop.design.part(stroke.place.part) is not none)
+tested claim if workshop.design.parts.is_empty() { @holds.keys.is_empty() }
 
 pub fn choose(chosen: Exciter) {
   @exciter = chosen
@@ -46,6 +52,8 @@ pub fn release_key(key: Key) {
   @holds.release_key(key)
   engine.allow_sound()
 }
+
+pub fn forget(part: PartId) { @holds.forget(part) }
 
 fn release_all() { @holds = Holds() }
 

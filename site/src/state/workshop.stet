@@ -72,6 +72,7 @@ pub fn remove_part(id: PartId) {
   @selected_joint = none
   joining.let_go()
   notes.forget()
+  playing.forget(id)
 }
 
 // This puts the spring tool down, so that the next press plays the result.
