@@ -48,6 +48,8 @@ await withPage(process.env.SITE, `(${eavesdrop})()`, async command => {
     await mouse("mouseReleased", ...where)
   }
 
+  const letter = type => command("Input.dispatchKeyEvent", { type, key: "h", code: "KeyH" })
+
   const [string, tube] = [["#bench", 0.18, 140 / 600], ["#bench", 0.115, 440 / 600]]
   await expectSoon("the page is drawn", "!!document.querySelector('#bench')")
   await click(...string)
@@ -63,4 +65,21 @@ await withPage(process.env.SITE, `(${eavesdrop})()`, async command => {
   await expectSoon("the tube sings 220 Hz after unmuting", "loudness() > 0.05 && Math.abs(pitch() - 220) < 4")
   await mouse("mouseReleased", ...tube)
   await expectSoon("it dies away to exact silence", "loudness() === 0")
+
+  await letter("keyDown")
+  await expectSoon("a held letter blows the tube", "loudness() > 0.05")
+  await click("[aria-label=Mute]")
+  await expectSoon("muting leaves no breath behind on the audio thread", "loudness() === 0")
+  await click("[aria-label=Mute]")
+  await expectSoon("the letter is heard again", "loudness() > 0.05")
+  await read("dispatchEvent(new Event('blur'))")
+  await expectSoon("going to another window lets go of it", "loudness() === 0")
+
+  await letter("keyUp")
+  await letter("keyDown")
+  await expectSoon("the letter plays afresh", "loudness() > 0.05")
+  await click("[aria-label='First partner']")
+  await expectSoon("a picker's list opens", "!!document.querySelector('select:open')")
+  await letter("keyUp")
+  await expectSoon("a letter that's let go over that list doesn't stick", "loudness() === 0")
 })

@@ -1,6 +1,7 @@
 import widgets/toasts
 import widgets/tooltips
 import ./state/commands
+import ./state/playing
 import ./views/bench { Bench }
 import ./views/help { Help, Hint }
 import ./views/history { EnergyHistory }
@@ -11,7 +12,13 @@ import ./views/resonances { Resonances }
 import ./views/toolbar { Toolbar }
 
 view Page() {
-  <div class="app dark" on.keydown={commands.key_down(event)} on.keyup={commands.key_up(event)}>
+  // While the browser's menu is open, the page doesn't hear what's let go.
+  <div
+    class="app dark"
+    on.keydown={commands.key_down(event)}
+    on.keyup={commands.key_up(event)}
+    on.contextmenu={playing.release_all()}
+  >
     <Masthead/>
     <main class="stage">
       <Toolbar/>

@@ -8,8 +8,8 @@ pub fn open_muted() -> BrowserTab {
   tab
 }
 
-// The bench has only a tube, in the same place as on the first bench. It's exactly silent a third of
-// a second after it's let go, so a test can soon tell whether a hand is still on it.
+// The bench has only a tube, in the same place as on the first bench. It's exactly silent a third
+// of a second after it's let go, so a test can soon tell whether a hand is still on it.
 pub fn open_short_tube() -> BrowserTab {
   tab = open_blank_tab()
   tube = `{"id":0,"kind":"tube","note":57,"ring":2,"x":290,"y":440}`

@@ -85,12 +85,17 @@ pub fn Holds.release_keys(edit self) {
   (@keys, @by_keys) = ([], none)
 }
 
-// Lets go of a part that's being removed. The keys go too, since they leave the screen with the last
-// part, and their release would never be heard.
+// Lets go of a part that's being removed. The keys go too, since they leave the screen with the
+// last part, and their release would never be heard.
 pub fn Holds.forget(edit self, part: PartId) {
   claim @keys.is_empty()
   claim every pointer: Int {
-    @by_pointer.get(pointer) == if (old @by_pointer).get(pointer) is some(stroke) and stroke.place.part != part { some(stroke) } else { none }
+    @by_pointer.get(pointer)
+      == if (old @by_pointer).get(pointer) is some(stroke) and stroke.place.part != part {
+        some(stroke)
+      } else {
+        none
+      }
   }
 
   @release_keys()

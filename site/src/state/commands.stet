@@ -30,7 +30,11 @@ pub fn key_down(event: KeyEvent) {
   notes.press(notes.key_for(event) else return)
 }
 
-pub fn key_up(event: KeyEvent) { notes.release(notes.key_for(event) else return) }
+pub fn key_up(event: KeyEvent) {
+  // A Mac doesn't report a letter that's let go while ⌘ is down.
+  if event.key == "Meta" { return playing.release_keys() }
+  notes.release(notes.key_for(event) else return)
+}
 
 fn run(chosen: Action) {
   match chosen {

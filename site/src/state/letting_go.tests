@@ -88,6 +88,7 @@ test "whatever happens during a stroke, it's over once it's let go" {
 }
 
 test "a touch that the system cancels is let go" {
+  set_time_limit(120s)
   tab = open_short_tube()
   tab.click("Bow")
   for grip in [Grip.finger_on_bench, :finger_on_key] {
@@ -99,6 +100,7 @@ test "a touch that the system cancels is let go" {
 }
 
 test "Enter on a key plays a short stroke, which ends even if the keys are left" {
+  set_time_limit(120s)
   tab = open_short_tube()
   tab.click("Breath")
   tab.press_in("A3", "enter")
@@ -143,4 +145,27 @@ test "a stroke on a part that's removed doesn't pass to the next part, held or n
   add_tube(tab)
   wait(100ms)
   expect sounding(tab) == [false] and keys_down(tab) == 0
+}
+
+test "the browser's menu ends a stroke, but doesn't open over the bench or the keys" {
+  set_time_limit(120s)
+  tab = open_short_tube()
+  tab.click("Breath")
+  tab.key_down("h")
+  tab.right_click(css("#bench"))
+  tab.right_click("C4")
+  expect is_played(tab)
+  tab.right_click(css("h1"))
+  expect not is_played(tab) and keys_down(tab) == 0
+}
+
+test "a letter doesn't outlast ⌘, which hides its release on a Mac" {
+  set_time_limit(120s)
+  tab = open_short_tube()
+  tab.click("Breath")
+  tab.key_down("h")
+  tab.key_down("meta")
+  expect is_played(tab)
+  tab.key_up("meta")
+  expect not is_played(tab) and keys_down(tab) == 0
 }

@@ -55,7 +55,9 @@ pub fn release_key(key: Key) {
 
 pub fn forget(part: PartId) { @holds.forget(part) }
 
-fn release_all() { @holds = Holds() }
+pub fn release_keys() { @holds.release_keys() }
+
+pub fn release_all() { @holds = Holds() }
 
 pub fn hush() {
   release_all()

@@ -105,6 +105,12 @@ pub fn hover(event: PointerEvent) {
   move(event)
 }
 
+// A long press, or a click with Control on a Mac, should play and not open the browser's menu.
+pub fn refuse_menu(event: PointerEvent) {
+  event.prevent_default()
+  event.stop_propagation()
+}
+
 pub fn leave() { @cursor = none }
 
 pub fn lift(event: PointerEvent) {

@@ -10,7 +10,7 @@ import ./suggestion { Suggestion }
 import ./tags { JointTag, PartTag }
 
 pub view Bench() {
-  <div class="bench">
+  <div class="bench" on.contextmenu={pointers.refuse_menu(event)}>
     <svg viewBox="0 0 {bench_width} {bench_height}" aria-hidden="true">
       <Materials/>
       for part in workshop.design.parts { <Figure part={part}/> }

@@ -5,6 +5,7 @@ import ../rules/pitch
 import ../state/engine
 import ../state/notes
 import ../state/playing
+import ../state/pointers
 import ../state/workshop
 import ./controls { PartName }
 
@@ -13,7 +14,7 @@ pub view Keys() {
 
   <section class="strip" aria-label="Keys">
     <h2>"Play " <PartName part={part}/> " from the keys" <Shift/></h2>
-    <div class="keys">
+    <div class="keys" on.contextmenu={pointers.refuse_menu(event)}>
       for key in 0..=12 { <PianoKey semitones={key} part={part}/> }
     </div>
   </section>

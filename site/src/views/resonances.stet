@@ -8,6 +8,7 @@ import ../rules/pitch
 import ../rules/shapes { mode_count }
 import ../rules/sharing { Match, Partners }
 import ../state/comparing
+import ../state/playing
 import ../state/workshop
 import ./controls { PartName }
 import ./spectrum { Spectrum }
@@ -46,7 +47,13 @@ pub view Resonances() {
 }
 
 view PartPicker(label: Str, chosen: PartId, on.pick: PartId) {
-  <select aria-label={label} value={chosen} on.change={on.pick(value)}>
+  // The list is the browser's own, and the page doesn't hear a key that's let go while it's open.
+  <select
+    aria-label={label}
+    value={chosen}
+    on.change={on.pick(value)}
+    on.focus={playing.release_keys()}
+  >
     for part in workshop.design.parts { <option value={part.id}>{part.name()}</option> }
   </select>
 }
