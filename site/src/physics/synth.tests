@@ -81,7 +81,7 @@ test "transposing moves what's already ringing" {
 
 test "a suggested joint passes its resonance, and one at a still point passes none of it" {
   partners = Partners { first: Part(0, :string), second: Part(1, :gong) }
-  suggested = partners.suggest(partners.shared()[0]) else panic("they share 220 Hz")
+  suggested = partners.suggest(partners.shared()[0])
   var synth = built([partners.first, partners.second], joints: [suggested])
   play(edit synth, :mallet, 0, 250)
   run(edit synth, 270)
@@ -202,7 +202,7 @@ test "the largest, stiffest and longest ringing instrument comes to rest" {
 // Sets one resonance of the first part ringing, and returns the most of its energy that the second
 // part ever holds.
 fn most_passed(partners: Partners, pair: Match) -> F64 {
-  joint = partners.suggest(pair) else panic("every shared resonance has a suggestion")
+  joint = partners.suggest(pair)
   var synth = built([partners.first, partners.second], joints: [joint])
   only_that_mode = List.filled_by(20, mode => if mode == pair.first { 1.0 } else { 0.0 })
   synth.network.bodies[0].push(only_that_mode, full_speed)

@@ -3,6 +3,7 @@ import math { tau }
 import ./instrument { Instrument, Joint, Place, Stiffness }
 import ./layout { point_of }
 import ./parts { Part }
+import ./peaks { is_peak }
 import ./pitch
 import ./shapes { Mode, Percent, Spot, mode_count }
 
@@ -22,10 +23,23 @@ fn Partners.compare(self, first: Mode, second: Mode) -> Match? {
   Match { first, second, cents: pitch.cents_between(from, to) }
 }
 
+spec fn is_match(partners: Partners, pair: Match) -> Bool {
+  partners.compare(pair.first, pair.second) == pair
+}
+
 fn Partners.all_matches(self) -> List<Match> {
+  claim every pair: Match { result.has(pair) == is_match(self, pair) }
+
   var found = List<Match>()
   for first in 0..mode_count {
+    invariant every it: Match { found.has(it) == (is_match(self, it) and it.first < first) }
+
     for second in 0..mode_count {
+      invariant every it: Match {
+        found.has(it)
+          == (is_match(self, it) and (it.first < first or it.first == first and it.second < second))
+      }
+
       if @compare(first, second) is some(pair) { found.push(pair) }
     }
   }
@@ -35,6 +49,10 @@ fn Partners.all_matches(self) -> List<Match> {
 
 // The shared resonances, from the lowest.
 pub fn Partners.shared(self) -> List<Match> {
+  claim every pair: Match {
+    result.has(pair) == (is_match(self, pair) and -15 <= pair.cents <= 15)
+  }
+
   @all_matches().filter(pair => pair.cents.abs() <= tolerance)
 }
 
@@ -52,29 +70,28 @@ pub fn Partners.in_tune(self, pair: Match) -> Part? { @second.raised_by(-pair.ce
 
 // A joint that couples the two resonances as strongly as any can. Their coupling is the product of
 // their motions at its ends, so it goes from a peak to a peak, and this picks the shortest such.
-pub fn Partners.suggest(self, pair: Match) -> Joint? {
-  claim if result is some(joint) {
-    joint.from.part == @first.id and @first.kind.liveliness(pair.first, joint.from.spot) == 100
+pub fn Partners.suggest(self, pair: Match) -> Joint {
+  claim never panics
+  claim result.from.part == @first.id and is_peak(@first.kind, pair.first, result.from.spot)
+  claim result.to.part == @second.id and is_peak(@second.kind, pair.second, result.to.spot)
+
+  (starts, ends) = (peaks.of(@first.kind, pair.first), peaks.of(@second.kind, pair.second))
+  var from = starts[0], to = ends[0]
+  for start in starts {
+    for end in ends {
+      if @span(start, end) < @span(from, to) { (from, to) = (start, end) }
+    }
   }
 
-  claim if result is some(joint) {
-    joint.to.part == @second.id and @second.kind.liveliness(pair.second, joint.to.spot) == 100
-  }
-
-  spans = @first.kind.peaks(pair.first)
-    .flat_map(start => @second.kind.peaks(pair.second).map(end => (start, end)))
-  (from, to) =
-    try spans.min_by(((start, end)) => point_of(@first, start).distance_to(point_of(@second, end)))
-
-  // The prover can't see into sines, so the peaks are checked here. Tests show that all of them
-  // pass.
-  if @first.kind.liveliness(pair.first, from) < 100 { return none }
-  if @second.kind.liveliness(pair.second, to) < 100 { return none }
   Joint {
     from: Place { part: @first.id, spot: from },
     to: Place { part: @second.id, spot: to },
     stiffness: @stiffness_for(pair),
   }
+}
+
+fn Partners.span(self, from: Spot, to: Spot) -> F64 {
+  point_of(@first, from).distance_to(point_of(@second, to))
 }
 
 // The softest spring that swaps the energy faster than the resonances drift apart or die, and at
