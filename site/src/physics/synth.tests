@@ -1,6 +1,7 @@
 import math
+import random
 import ../rules/instrument { Joint, Place, Stiffness }
-import ../rules/parts { Part }
+import ../rules/parts { Part, RingTime }
 import ../rules/presets { Preset }
 import ../rules/shapes { Kind, Spot, Thousandths }
 import ../rules/sharing { Match, Partners }
@@ -200,8 +201,8 @@ test "the largest, stiffest and longest ringing instrument comes to rest" {
 }
 
 // Sets one resonance of the first part ringing, and returns the most of its energy that the second
-// part ever holds.
-fn most_passed(partners: Partners, pair: Match) -> F64 {
+// part holds within 0.3 s. To save time, it stops once that's more than `enough`.
+fn most_passed(partners: Partners, pair: Match, enough: F64 = 1.0) -> F64 {
   joint = partners.suggest(pair)
   var synth = built([partners.first, partners.second], joints: [joint])
   only_that_mode = List.filled_by(20, mode => if mode == pair.first { 1.0 } else { 0.0 })
@@ -210,6 +211,7 @@ fn most_passed(partners: Partners, pair: Match) -> F64 {
   for _ in 0..150 {
     run(edit synth, 2)
     most = max(most, math.sum(synth.energies()[1]))
+    if most > enough { break }
   }
 
   most
@@ -223,6 +225,71 @@ test "between any two kinds, a suggested joint delivers a fifth of the energy be
       for pair in partners.shared() { expect most_passed(partners, pair) > 0.2 }
     }
   }
+}
+
+// Two parts of any kinds, tunings and places, with a resonance that they share. Half of all parts
+// get the shortest ring that's allowed, since that's the hardest case.
+fn drawn_pair(seed: Int, shortest_ring: RingTime, highest_hertz: F64) -> (Partners, Match) {
+  var rng = random.new(seed)
+  loop {
+    drawn = List.filled_by(2, id => Part {
+      id,
+      kind: Kind.all[rng.below(4)],
+      note: 36 + rng.below(49),
+      cents: rng.below(101) - 50,
+      ring: shortest_ring + rng.below(2) * rng.below(121 - shortest_ring),
+      x: rng.below(1001),
+      y: rng.below(601),
+    })
+
+    partners = Partners { first: drawn[0], second: drawn[1] }
+    shared = partners.shared().filter(pair => drawn[0].hertz(pair.first) <= highest_hertz)
+    if not shared.is_empty() { return (partners, shared[rng.below(shared.size)]) }
+  }
+}
+
+test "up to 3 kHz, between parts that ring for a second, a suggested joint delivers a tenth" (
+  seed: u32,
+) {
+  set_time_limit(120s)
+  (partners, pair) = drawn_pair(seed, 10, 3000.0)
+  expect most_passed(partners, pair, enough: 0.1) > 0.1
+}
+
+test "at any pitch, it delivers a twentieth between such parts once they're tuned exactly" (
+  seed: u32,
+) {
+  set_time_limit(120s)
+  (partners, pair) = drawn_pair(seed, 10, 10_000.0)
+
+  // The page can't tune a part beyond the range of notes, and suggests nothing for a resonance that
+  // tuning has taken over 10 kHz.
+  tuned = Partners { ..partners, second: partners.in_tune(pair) else return }
+  if tuned.second.hertz(pair.second) > 10_000.0 { return }
+  expect most_passed(tuned, pair, enough: 0.05) > 0.05
+}
+
+test "whatever the parts, a suggested joint delivers at least a part in 500" (seed: u32) {
+  set_time_limit(120s)
+  (partners, pair) = drawn_pair(seed, 2, 10_000.0)
+  expect most_passed(partners, pair, enough: 0.002) > 0.002
+}
+
+// The last resonance of a tube on this note is at 9.9 kHz.
+fn high_tube(id: PartId, ring: RingTime, cents: Int = 0) -> Part {
+  Part { ..Part(id, :tube), note: 59, cents: 45 + cents, ring }
+}
+
+test "the highest resonances outrun the stiffest spring, unless they're in tune and ring on" {
+  pair = Match { first: 19, second: 19, cents: 0 }
+  passed = [(120, 0), (120, -15), (2, 0), (2, -15)].map(((ring, cents)) => {
+    partners = Partners { first: high_tube(0, ring), second: high_tube(1, ring, cents: cents) }
+    expect partners.suggest(pair).stiffness == 12 or (ring, cents) == (120, 0)
+    (100.0 * most_passed(partners, pair)).to_fixed(1)
+  })
+
+  // These are the percentages that README.md gives, as measured.
+  expect passed == ["36.0", "2.3", "0.5", "0.4"]
 }
 
 test "a harder blow is louder and brighter" {
