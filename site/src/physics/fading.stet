@@ -42,10 +42,8 @@ pub proof fn reaches_zero(energy: Int, seconds: Int) {
 
   claim left_after(energy, seconds * rotation.steps_per_second) == 0
 
-  falls_steadily(energy, seconds * rotation.steps_per_second)
   if seconds > 0 {
     second = rotation.steps_per_second
-    halves_each_second(energy)
     falls_steadily(energy, second)
     reaches_zero(left_after(energy, second), seconds - 1)
     blocks_add_up(energy, left_after(energy, second), second, (seconds - 1) * second)

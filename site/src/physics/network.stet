@@ -28,7 +28,6 @@ pub proof fn energy_is_bounded(network: Network) {
   }
 
   sum_bounds(network.bodies, body_energy, 0, most_energy())
-  sum_bounds(network.springs, spring_energy, 0, square(max_level))
 }
 
 // No spring leads out of this group of bodies, and nothing in it is moving. The bodies that have no

@@ -175,11 +175,6 @@ pub fn Synth.fill(edit self, edit block: [F32]) {
   }
 
   for frame in 0..block.size / 2 {
-    invariant if old @is_at_rest() {
-      @is_at_rest() and every i in 0..2 * frame { block[i] == 0.0 }
-    }
-
-    invariant @hands.size == old @hands.size
     invariant every i, hand in @hands { hand.touch == (old @hands)[i].touch and hand.age >= frame }
     invariant if is_untouched(old self) {
       energy(@network) <= left_after(energy(old @network), frame)

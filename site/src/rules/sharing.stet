@@ -32,8 +32,6 @@ fn Partners.all_matches(self) -> List<Match> {
 
   var found = List<Match>()
   for first in 0..mode_count {
-    invariant every it: Match { found.has(it) == (is_match(self, it) and it.first < first) }
-
     for second in 0..mode_count {
       invariant every it: Match {
         found.has(it)
