@@ -1,5 +1,5 @@
 import test_tabs { BrowserTab, css }
-import ../helpers { add_new, open_muted, open_preset, readings }
+import ../helpers { add_new, click_at, open_muted, open_preset, readings }
 
 with test_tabs
 
@@ -35,6 +35,26 @@ test "the joint is made where the advice says, and couples fully until it's slid
   expect advice(tab) == "A joint already sits where both parts move the most at 660 Hz."
   tab.type("String A →", "500")
   expect rows(tab)[1] == "660 Hz 6 & 2 0¢ 0%" and tab.is_visible("Join them there")
+}
+
+// The string runs from 60 to 500. At 220 Hz its two halves move in opposite directions.
+fn join_to_closed_end(tab: BrowserTab, along_string: F64) {
+  tab.click("Spring")
+  click_at(tab, 60.0 + 440.0 * along_string, 140.0)
+  click_at(tab, 110.0, 440.0)
+}
+
+test "the suggested joint pulls with one that's already there, though the other peak is nearer" {
+  tab = open_string_and_tube()
+  join_to_closed_end(tab, 0.8)
+  expect advice(tab) == "To pass 220 Hz best, join String A (75.0% along) to Tube C (0.0% along)."
+}
+
+test "two joints that cancel aren't called coupled" {
+  tab = open_string_and_tube()
+  join_to_closed_end(tab, 0.25)
+  join_to_closed_end(tab, 0.75)
+  expect rows(tab)[0] == "220 Hz 2 & 1 0¢ 0%" and tab.is_visible("Join them there")
 }
 
 test "a part that's a little out is tuned exactly" {
