@@ -2,6 +2,7 @@ import math
 import random
 import ../rules/instrument { Joint, Place, Stiffness }
 import ../rules/parts { Part, RingTime }
+import ../rules/peaks
 import ../rules/presets { Preset }
 import ../rules/shapes { Kind, Spot, Thousandths }
 import ../rules/sharing { Match, Partners }
@@ -82,7 +83,7 @@ test "transposing moves what's already ringing" {
 
 test "a suggested joint passes its resonance, and one at a still point passes none of it" {
   partners = Partners { first: Part(0, :string), second: Part(1, :gong) }
-  suggested = partners.suggest(partners.shared()[0])
+  suggested = partners.suggest(partners.shared()[0], Instrument())
   var synth = built([partners.first, partners.second], joints: [suggested])
   play(edit synth, :mallet, 0, 250)
   run(edit synth, 270)
@@ -200,13 +201,18 @@ test "the largest, stiffest and longest ringing instrument comes to rest" {
   expect synth.is_at_rest()
 }
 
-// Sets one resonance of the first part ringing, and returns the most of its energy that the second
-// part holds within 0.3 s. To save time, it stops once that's more than `enough`.
-fn most_passed(partners: Partners, pair: Match, enough: F64 = 1.0) -> F64 {
-  joint = partners.suggest(pair)
-  var synth = built([partners.first, partners.second], joints: [joint])
+// The partners, with just one resonance of the first ringing.
+fn set_ringing(partners: Partners, pair: Match, joints: [Joint]) -> Synth {
+  var synth = built([partners.first, partners.second], joints: joints)
   only_that_mode = List.filled_by(20, mode => if mode == pair.first { 1.0 } else { 0.0 })
   synth.network.bodies[0].push(only_that_mode, full_speed)
+  synth
+}
+
+// The most of that resonance's energy that the second part holds within 0.3 s. To save time, it
+// stops once that's more than `enough`.
+fn most_passed(partners: Partners, pair: Match, enough: F64 = 1.0) -> F64 {
+  var synth = set_ringing(partners, pair, [partners.suggest(pair, Instrument())])
   var most = 0.0
   for _ in 0..150 {
     run(edit synth, 2)
@@ -275,6 +281,70 @@ test "whatever the parts, a suggested joint delivers at least a part in 500" (se
   expect most_passed(partners, pair, enough: 0.002) > 0.002
 }
 
+// These are so soft that they bend no resonance.
+fn soft_joint(from: Spot, to: Spot, stiffness: Stiffness = 2) -> Joint {
+  Joint { from: Place { part: 0, spot: from }, to: Place { part: 1, spot: to }, stiffness }
+}
+
+// One to three joints, each at any spots or from peak to peak, and either way round.
+fn drawn_joints(partners: Partners, pair: Match, seed: Int) -> List<Joint> {
+  var rng = random.new(seed)
+  List.filled_by(1 + rng.below(3), _ => {
+    [from, to] = [(partners.first, pair.first), (partners.second, pair.second)].map(
+      ((part, mode)) => {
+        best = peaks.of(part.kind, mode)
+        anywhere = Spot { x: rng.below(1001), y: rng.below(1001) }
+        if rng.below(2) == 0 { best[rng.below(best.size)] } else { anywhere }
+      }
+    ) else panic("a joint has two ends")
+
+    joint = soft_joint(from, to, stiffness: 2 + rng.below(2))
+    if rng.below(2) == 0 { joint } else { Joint { ..joint, from: joint.to, to: joint.from } }
+  })
+}
+
+// How fast these joints really start the second resonance moving, where a soft joint from peak to
+// peak scores 100.
+fn measured_coupling(partners: Partners, pair: Match, joints: List<Joint>) -> F64 {
+  best = partners.suggest(pair, Instrument())
+  moved = [joints, [soft_joint(best.from.spot, best.to.spot)]].map(it => {
+    var synth = set_ringing(partners, pair, it)
+    run(edit synth, 3)
+    synth.energies()[1][pair.second].sqrt()
+  })
+
+  100.0 * moved[0] / moved[1]
+}
+
+test "whatever joints are there, no other peaks would pass more than the suggested ones" (
+  seed: u32,
+) {
+  set_time_limit(120s)
+  (partners, pair) = drawn_pair(seed, 10, 3000.0)
+  joints = drawn_joints(partners, pair, seed)
+  suggested = partners.suggest(pair, set_ringing(partners, pair, joints).design)
+  ours = soft_joint(suggested.from.spot, suggested.to.spot)
+  coupling = measured_coupling(partners, pair, joints + [ours])
+
+  // Neighboring peaks move opposite ways, so two of each part's have every kind of pull.
+  (starts, ends) =
+    (peaks.of(partners.first.kind, pair.first), peaks.of(partners.second.kind, pair.second))
+  for start in starts[..min(2, starts.size)] {
+    for end in ends[..min(2, ends.size)] {
+      expect measured_coupling(partners, pair, joints + [soft_joint(start, end)]) < coupling + 10.0
+    }
+  }
+}
+
+test "whatever joints are there, they pass at least as much as Coupled says" (seed: u32) {
+  set_time_limit(120s)
+  (partners, pair) = drawn_pair(seed, 10, 3000.0)
+  joints = drawn_joints(partners, pair, seed)
+  shown =
+    partners.coupling(pair, set_ringing(partners, pair, joints).design) else panic("they're joined")
+  expect measured_coupling(partners, pair, joints) > F64(shown) - 5.0
+}
+
 // The last resonance of a tube on this note is at 9.9 kHz.
 fn high_tube(id: PartId, ring: RingTime, cents: Int = 0) -> Part {
   Part { ..Part(id, :tube), note: 59, cents: 45 + cents, ring }
@@ -284,7 +354,7 @@ test "the highest resonances outrun the stiffest spring, unless they're in tune 
   pair = Match { first: 19, second: 19, cents: 0 }
   passed = [(120, 0), (120, -15), (2, 0), (2, -15)].map(((ring, cents)) => {
     partners = Partners { first: high_tube(0, ring), second: high_tube(1, ring, cents: cents) }
-    expect partners.suggest(pair).stiffness == 12 or (ring, cents) == (120, 0)
+    expect partners.suggest(pair, Instrument()).stiffness == 12 or (ring, cents) == (120, 0)
     (100.0 * most_passed(partners, pair)).to_fixed(1)
   })
 

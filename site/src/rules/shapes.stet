@@ -73,6 +73,11 @@ pub fn Kind.liveliness(self, mode: Mode, spot: Spot) -> Percent {
   (@motion(mode, spot).abs() * 100.0).round().to_int_clamped(0, 100)
 }
 
+// The liveliness, which is negative where the resonance moves the other way.
+pub fn Kind.swing(self, mode: Mode, spot: Spot) -> F64 {
+  F64(@liveliness(mode, spot)) * @motion(mode, spot).sign()
+}
+
 // The spots where a resonance moves the most.
 pub fn Kind.peaks(self, mode: Mode) -> List<Spot> {
   points: List<(F64, F64)> = match self {

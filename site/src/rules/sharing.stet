@@ -68,10 +68,17 @@ pub fn Partners.in_tune(self, pair: Match) -> Part? { @second.raised_by(-pair.ce
 
 // A joint that couples the two resonances as strongly as any can. Their coupling is the product of
 // their motions at its ends, so it goes from a peak to a peak, and this picks the shortest such.
-pub fn Partners.suggest(self, pair: Match) -> Joint {
+pub fn Partners.suggest(self, pair: Match, design: Instrument) -> Joint {
   claim never panics
   claim result.from.part == @first.id and is_peak(@first.kind, pair.first, result.from.spot)
   claim result.to.part == @second.id and is_peak(@second.kind, pair.second, result.to.spot)
+
+  // It pulls against the joints that are already there only if every pair of peaks would.
+  claim if @opposes(pair, design, result.from.spot, result.to.spot) {
+    every start in peaks.of(@first.kind, pair.first) {
+      every end in peaks.of(@second.kind, pair.second) { @opposes(pair, design, start, end) }
+    }
+  }
 
   (starts, ends) = (peaks.of(@first.kind, pair.first), peaks.of(@second.kind, pair.second))
   var from = starts[0], to = ends[0]
@@ -86,6 +93,33 @@ pub fn Partners.suggest(self, pair: Match) -> Joint {
     to: Place { part: @second.id, spot: to },
     stiffness: @stiffness_for(pair),
   }
+}
+
+// Whether a joint from the first part to the second would undo some of what their joints pass.
+pub fn Partners.opposes(self, pair: Match, design: Instrument, from: Spot, to: Spot) -> Bool {
+  @pull(pair, from, to) * @net_pull(pair, design) < 0.0
+}
+
+// The product of the resonances' motions at a joint's ends. It's 100 or -100 from peak to peak.
+fn Partners.pull(self, pair: Match, from: Spot, to: Spot) -> F64 {
+  @first.kind.swing(pair.first, from) * @second.kind.swing(pair.second, to) / 100.0
+}
+
+fn Partners.pull_of(self, pair: Match, joint: Joint) -> F64 {
+  if joint.from.part == @first.id { return @pull(pair, joint.from.spot, joint.to.spot) }
+  @pull(pair, joint.to.spot, joint.from.spot)
+}
+
+// Joints between the same parts add up, so two that pull opposite ways cancel.
+fn Partners.net_pull(self, pair: Match, design: Instrument) -> F64 {
+  math.sum_of(
+    @joints_in(design),
+    joint => instrument.spring_constant(joint.stiffness) * @pull_of(pair, joint),
+  )
+}
+
+fn Partners.joints_in(self, design: Instrument) -> List<Joint> {
+  design.joints.filter(joint => joint.touches(@first.id) and joint.touches(@second.id))
 }
 
 fn Partners.span(self, from: Spot, to: Spot) -> F64 {

@@ -25,14 +25,14 @@ test "resonances that are too high to sound aren't shared" {
 }
 
 test "the suggestion joins the peaks that are nearest each other" {
-  joint = string_and_tube.suggest(Match { first: 1, second: 0, cents: 0 })
+  joint = string_and_tube.suggest(Match { first: 1, second: 0, cents: 0 }, Instrument())
   expect joint.from.spot.x == 750 and joint.to.spot.x == 0
 }
 
 test "every shared resonance gets a suggestion that couples it fully" (first: Part, second: Part) {
   partners = Partners { first: Part { ..first, id: 0 }, second: Part { ..second, id: 1 } }
   for pair in partners.shared() {
-    expect partners.coupling_through(partners.suggest(pair), pair) == 100
+    expect partners.coupling_through(partners.suggest(pair, Instrument()), pair) == 100
   }
 }
 

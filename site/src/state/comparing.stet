@@ -17,7 +17,7 @@ pub live focus: Match? =
 
 // There's nothing to suggest once a joint couples that resonance fully.
 pub live suggestion: Joint? = if @focus is some(pair) and coupling(pair) != 100 {
-  @partners?.suggest(pair)
+  @partners?.suggest(pair, workshop.design)
 } else {
   none
 }
