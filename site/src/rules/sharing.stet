@@ -67,7 +67,8 @@ pub fn Partners.near_miss(self) -> Match? {
 pub fn Partners.in_tune(self, pair: Match) -> Part? { @second.raised_by(-pair.cents) }
 
 // A joint that couples the two resonances as strongly as any can. Their coupling is the product of
-// their motions at its ends, so it goes from a peak to a peak, and this picks the shortest such.
+// their motions at its ends, so it goes from a peak to a peak. This picks the shortest such that
+// adds to what the design's joints already pass.
 pub fn Partners.suggest(self, pair: Match, design: Instrument) -> Joint {
   claim never panics
   claim result.from.part == @first.id and is_peak(@first.kind, pair.first, result.from.spot)
@@ -80,19 +81,31 @@ pub fn Partners.suggest(self, pair: Match, design: Instrument) -> Joint {
     }
   }
 
-  (starts, ends) = (peaks.of(@first.kind, pair.first), peaks.of(@second.kind, pair.second))
-  var from = starts[0], to = ends[0]
-  for start in starts {
-    for end in ends {
-      if @span(start, end) < @span(from, to) { (from, to) = (start, end) }
-    }
-  }
-
+  all = @peak_pairs(pair)
+  helpful = all.filter(((start, end)) => not @opposes(pair, design, start, end))
+  choices = if helpful.is_empty() { all } else { helpful }
+  (from, to) = choices.min_by(((start, end)) => @span(start, end)) else panic("there are peaks")
   Joint {
     from: Place { part: @first.id, spot: from },
     to: Place { part: @second.id, spot: to },
     stiffness: @stiffness_for(pair),
   }
+}
+
+// Each peak of the first resonance, with each peak of the second.
+fn Partners.peak_pairs(self, pair: Match) -> List<(Spot, Spot)> {
+  claim never panics
+  claim not result.is_empty()
+  claim every ends in result {
+    is_peak(@first.kind, pair.first, ends.0) and is_peak(@second.kind, pair.second, ends.1)
+  }
+
+  claim every start in peaks.of(@first.kind, pair.first) {
+    every end in peaks.of(@second.kind, pair.second) { result.has((start, end)) }
+  }
+
+  ends = peaks.of(@second.kind, pair.second)
+  peaks.of(@first.kind, pair.first).flat_map(start => ends.map(end => (start, end)))
 }
 
 // Whether a joint from the first part to the second would undo some of what their joints pass.
@@ -141,24 +154,15 @@ fn Partners.stiffness_for(self, pair: Match) -> Stiffness {
   instrument.stiffest
 }
 
-// How well the best placed joint between the partners couples two resonances, where a suggested one
-// scores 100. It's none if they have no joint.
+// How well the best placed joint between the partners couples two resonances, less whatever their
+// other joints cancel. A lone suggested one scores 100. It's none if they have no joint.
 pub fn Partners.coupling(self, pair: Match, design: Instrument) -> Percent? {
-  design.joints
-    .filter(joint => joint.touches(@first.id) and joint.touches(@second.id))
-    .map(joint => @coupling_through(joint, pair))
+  net = @net_pull(pair, design)
+  @joints_in(design)
+    .map(joint => {
+      own = @pull_of(pair, joint)
+      left = own.sign() * net / instrument.spring_constant(joint.stiffness)
+      min(own.abs(), left).round().to_int_clamped(0, 100)
+    })
     .max()
-}
-
-fn Partners.coupling_through(self, joint: Joint, pair: Match) -> Percent {
-  (near, far) = if joint.from.part == @first.id {
-    (joint.from, joint.to)
-  } else {
-    (joint.to, joint.from)
-  }
-
-  (
-    @first.kind.liveliness(pair.first, near.spot) * @second.kind.liveliness(pair.second, far.spot)
-      + 50
-  ) / 100
 }

@@ -29,17 +29,23 @@ test "the suggestion joins the peaks that are nearest each other" {
   expect joint.from.spot.x == 750 and joint.to.spot.x == 0
 }
 
+fn bench_of(partners: Partners) -> Instrument {
+  var design = Instrument()
+  design.put(partners.first)
+  design.put(partners.second)
+  design
+}
+
 test "every shared resonance gets a suggestion that couples it fully" (first: Part, second: Part) {
   partners = Partners { first: Part { ..first, id: 0 }, second: Part { ..second, id: 1 } }
   for pair in partners.shared() {
-    expect partners.coupling_through(partners.suggest(pair, Instrument()), pair) == 100
+    var design = bench_of(partners)
+    expect design.join(partners.suggest(pair, design)) and partners.coupling(pair, design) == 100
   }
 }
 
 test "coupling is the product of the motions, whichever way round the joint is" {
-  var design = Instrument()
-  design.put(string_and_tube.first)
-  design.put(string_and_tube.second)
+  var design = bench_of(string_and_tube)
   pair = Match { first: 1, second: 0, cents: 0 }
   expect string_and_tube.coupling(pair, design) is none
 
@@ -48,4 +54,16 @@ test "coupling is the product of the motions, whichever way round the joint is" 
   expect string_and_tube.coupling(pair, design) == 0
   expect design.join(Joint { from: on_tube, to: Place { part: 0, spot: Spot { x: 83 } } })
   expect string_and_tube.coupling(pair, design) == 25
+}
+
+test "a joint that pulls the other way takes off as much as its stiffness says" {
+  var design = bench_of(string_and_tube)
+  pair = Match { first: 1, second: 0, cents: 0 }
+  to = Place { part: 1, spot: Spot { x: 0 } }
+  for (x, stiffness) in [(250, 8), (750, 6)] {
+    expect design.join(Joint { from: Place { part: 0, spot: Spot { x } }, to, stiffness })
+  }
+
+  expect string_and_tube.coupling(pair, design) == 75
+  expect string_and_tube.suggest(pair, design).from.spot.x == 250
 }

@@ -120,7 +120,11 @@ view Advice(partners: Partners, pair: Match) {
       " to "
       <Whereabouts part={partners.second} place={joint.to}/>
       "."
-      if not workshop.has_room_for_joint { " You'll have to cut another joint first." }
+      if partners.opposes(pair, workshop.design, joint.from.spot, joint.to.spot) {
+        " It would pull against the joints that they have, so cut those first."
+      } else if not workshop.has_room_for_joint {
+        " You'll have to cut another joint first."
+      }
     } else {
       "A joint already sits where both parts move the most at {hertz} Hz."
     }

@@ -57,6 +57,18 @@ test "two joints that cancel aren't called coupled" {
   expect rows(tab)[0] == "220 Hz 2 & 1 0¢ 0%" and tab.is_visible("Join them there")
 }
 
+// The gong's second resonance has one peak, at its center, and its rim moves the other way.
+test "where every peak would pull against a joint that's there, the advice says so" {
+  tab = open_muted()
+  tab.type("Pitch", "53")
+  tab.type("Fine tuning", "-15")
+  tab.click("Joint 1")
+  expect advice(tab)
+    == "To pass 173 Hz best, join String A (50.0% along) to Gong B (50.0% across, 50.0% down). It would pull against the joints that they have, so cut those first."
+  tab.click("Cut")
+  expect advice(tab).ends_with("50.0% down).")
+}
+
 test "a part that's a little out is tuned exactly" {
   tab = open_string_and_tube()
   tab.click(css(".tag", showing: "Tube C"))
