@@ -286,6 +286,8 @@ fn soft_joint(from: Spot, to: Spot, stiffness: Stiffness = 2) -> Joint {
   Joint { from: Place { part: 0, spot: from }, to: Place { part: 1, spot: to }, stiffness }
 }
 
+fn reversed(joint: Joint) -> Joint { Joint { ..joint, from: joint.to, to: joint.from } }
+
 // One to three joints, each at any spots or from peak to peak, and either way round.
 fn drawn_joints(partners: Partners, pair: Match, seed: Int) -> List<Joint> {
   var rng = random.new(seed)
@@ -299,7 +301,7 @@ fn drawn_joints(partners: Partners, pair: Match, seed: Int) -> List<Joint> {
     ) else panic("a joint has two ends")
 
     joint = soft_joint(from, to, stiffness: 2 + rng.below(2))
-    if rng.below(2) == 0 { joint } else { Joint { ..joint, from: joint.to, to: joint.from } }
+    if rng.below(2) == 0 { joint } else { reversed(joint) }
   })
 }
 
@@ -360,6 +362,13 @@ test "the highest resonances outrun the stiffest spring, unless they're in tune 
 
   // These are the percentages that README.md gives, as measured.
   expect passed == ["36.0", "2.3", "0.5", "0.4"]
+}
+
+test "two joints on the same spots add up, whichever end each was dragged from" {
+  partners = Partners { first: high_tube(0, 120), second: high_tube(1, 120) }
+  joint = soft_joint(Spot { x: 0 }, Spot { x: 0 })
+  pair = Match { first: 19, second: 19, cents: 0 }
+  expect measured_coupling(partners, pair, [joint, reversed(joint)]).is_near(200.0, 5.0)
 }
 
 test "a harder blow is louder and brighter" {
