@@ -157,6 +157,24 @@ test "a part that isn't joined changes not one sample of what's heard" (
   expect run(edit beside, 4) == run(edit alone, 4)
 }
 
+test "turning any joints round changes not one sample of what's heard" (
+  played: Part,
+  others: List<Part>,
+  links: List<Link>,
+  turned: u8,
+  x: Thousandths,
+) {
+  var synth = built_from(played, others, links)
+  joints = List.filled_by(synth.design.joints.size, i => {
+    if (turned >> i) & 1 == 1 { reversed(synth.design.joints[i]) } else { synth.design.joints[i] }
+  })
+
+  var twin = built(synth.design.parts, joints: joints)
+  play(edit synth, :mallet, played.id, x)
+  play(edit twin, :mallet, played.id, x)
+  expect run(edit twin, 4) == run(edit synth, 4)
+}
+
 test "each part is heard from its side of the bench" {
   var synth = built([Part(0, :string, x: 0)])
   play(edit synth, :mallet, 0, 250)
