@@ -85,8 +85,14 @@ fn tug_both_ends(edit bodies: List<Body>, spring: Spring) -> Level {
   claim bodies.sum(body_energy) + square(result)
     <= (old bodies).sum(body_energy) + square(spring.stretch)
 
-  stretch = bodies[spring.from.body].tug(spring.from.grip, spring.stretch)
-  bodies[spring.to.body].tug(spring.to.grip, stretch)
+  // The end that's tugged second lags a little, so every spring has to agree on which that is.
+  if spring.from.body < spring.to.body {
+    stretch = bodies[spring.from.body].tug(spring.from.grip, spring.stretch)
+    bodies[spring.to.body].tug(spring.to.grip, stretch)
+  } else {
+    stretch = bodies[spring.to.body].tug(spring.to.grip, spring.stretch)
+    bodies[spring.from.body].tug(spring.from.grip, stretch)
+  }
 }
 
 pub fn Network.is_still(self) -> Bool {

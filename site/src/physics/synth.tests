@@ -299,7 +299,6 @@ test "whatever the parts, a suggested joint delivers at least a part in 500" (se
   expect most_passed(partners, pair, enough: 0.002) > 0.002
 }
 
-// These are so soft that they bend no resonance.
 fn soft_joint(from: Spot, to: Spot, stiffness: Stiffness = 2) -> Joint {
   Joint { from: Place { part: 0, spot: from }, to: Place { part: 1, spot: to }, stiffness }
 }
@@ -324,12 +323,12 @@ fn drawn_joints(partners: Partners, pair: Match, seed: Int) -> List<Joint> {
 }
 
 // How fast these joints really start the second resonance moving, where a soft joint from peak to
-// peak scores 100.
+// peak scores 100. In one millisecond, such soft springs have no time to bend a resonance.
 fn measured_coupling(partners: Partners, pair: Match, joints: List<Joint>) -> F64 {
   best = partners.suggest(pair, Instrument())
   moved = [joints, [soft_joint(best.from.spot, best.to.spot)]].map(it => {
     var synth = set_ringing(partners, pair, it)
-    run(edit synth, 3)
+    run(edit synth, 1)
     synth.energies()[1][pair.second].sqrt()
   })
 
