@@ -81,6 +81,23 @@ test "transposing moves what's already ringing" {
   expect level_of(sound, 220.0) > 0.04 and level_of(sound, 110.0) < 0.002
 }
 
+test "carrying a part across the bench doesn't damp the instrument" {
+  var design = Preset.chain.build(), carried = Synth()
+  carried.obey(:build(design))
+  play(edit carried, :mallet, 0, 200)
+  var left_alone = copy carried
+  for x in 200..260 {
+    design.put(Part { ..design.parts[0], x })
+    carried.obey(:build(design))
+    run(edit carried, 16)
+    run(edit left_alone, 16)
+  }
+
+  expect total_energy(carried) == total_energy(left_alone)
+}
+
+fn total_energy(synth: Synth) -> F64 { math.sum_of(synth.energies(), modes => math.sum(modes)) }
+
 test "a suggested joint passes its resonance, and one at a still point passes none of it" {
   partners = Partners { first: Part(0, :string), second: Part(1, :gong) }
   suggested = partners.suggest(partners.shared()[0], Instrument())
