@@ -192,6 +192,30 @@ test "turning any joints round changes not one sample of what's heard" (
   expect run(edit twin, 4) == run(edit synth, 4)
 }
 
+test "moving any part, or adding or changing a loose one, disturbs nothing that's ringing" (
+  played: Part,
+  others: List<Part>,
+  links: List<Link>,
+  changed: Part,
+  x: Thousandths,
+) {
+  var synth = built_from(played, others, links)
+  play(edit synth, :mallet, played.id, x)
+  run(edit synth, 2)
+  var twin = copy synth, design = copy synth.design
+  ringing = chained_to(design, played.id)
+  if ringing.has(changed.id) and design.part(changed.id) is some(part) {
+    design.put(Part { ..part, x: changed.x, y: changed.y })
+  } else {
+    design.put(changed)
+  }
+
+  twin.obey(:build(design))
+  run(edit synth, 2)
+  run(edit twin, 2)
+  for id in ringing { expect twin.energies()[id] == synth.energies()[id] }
+}
+
 test "each part is heard from its side of the bench" {
   var synth = built([Part(0, :string, x: 0)])
   play(edit synth, :mallet, 0, 250)
