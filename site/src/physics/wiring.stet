@@ -23,12 +23,13 @@ pub spec fn follows(wired: Network, design: Instrument) -> Bool {
 }
 
 // Makes the network match a design, with every frequency multiplied by `scale`. The bodies go on
-// ringing, and the springs start slack, so a change never adds energy or wakes a silent part.
+// ringing, and so do the springs if they still link the same parts. Otherwise they start slack, so
+// a change never adds energy or wakes a silent part.
 pub fn rewire(edit wired: Network, design: Instrument, scale: F64) {
   claim follows(wired, design)
   claim energy(wired) <= energy(old wired)
   claim every island: Set<Int> {
-    if is_island(design, island) and network.are_still(old wired.bodies, island) {
+    if is_island(design, island) and is_quiet_island(old wired, island) {
       is_quiet_island(wired, island)
     }
   }
@@ -37,7 +38,17 @@ pub fn rewire(edit wired: Network, design: Instrument, scale: F64) {
     body.retune(design.part(id).map(part => swings_of(part, scale)) else [])
   }
 
-  wired.springs = design.joints.map(joint => spring_for(joint, design, scale))
+  slack = design.joints.map(joint => spring_for(joint, design, scale))
+  if not link_the_same_parts(wired.springs, slack) {
+    wired.springs = slack
+    return
+  }
+
+  for i, edit spring in wired.springs { spring = Spring { ..slack[i], stretch: spring.stretch } }
+}
+
+fn link_the_same_parts(these: [Spring], those: [Spring]) -> Bool {
+  these.map(it => (it.from.body, it.to.body)) == those.map(it => (it.from.body, it.to.body))
 }
 
 fn swings_of(part: Part, scale: F64) -> List<Fading> {
