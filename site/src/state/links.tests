@@ -1,5 +1,6 @@
-import test_tabs { css, open_tab, wait }
+import test_tabs { BrowserTab, css, open_tab, role, wait }
 import ../helpers { add_new, names, open_preset }
+import ../rules/presets { Preset }
 
 with test_tabs
 
@@ -42,4 +43,47 @@ test "a link opens the instrument for a friend, without erasing hers" {
 test "a damaged link is refused" {
   tab = open_tab("/#eyJwYXJ0")
   expect tab.is_visible("That link is damaged, so it wasn't opened.") and names(tab).size == 3
+}
+
+// Each part's name and note.
+fn bench(tab: BrowserTab) -> List<Text> { tab.texts(css(".tag b, .tag .note")) }
+
+// What's on the bench after a reload, and what the Instruments menu then has beside the presets.
+fn all_within_reach(tab: BrowserTab) -> List<List<Text>> {
+  tab.reload()
+  var found: List<List<Text>> = [bench(tab)]
+  tab.click("Instruments")
+  titles = tab.texts(role(:menuitem)).filter(title => not Preset.all.any(it => it.title == title))
+  tab.press("escape")
+  for title in titles {
+    open_preset(tab, title)
+    found.push(bench(tab))
+  }
+
+  found
+}
+
+test "her own instrument isn't lost when she tries one from the menu" {
+  set_time_limit(120s)
+  tab = open_tab("/")
+  add_new(tab, "Plate")
+  hers = bench(tab)
+  open_preset(tab, "Tug of war")
+  expect all_within_reach(tab).has(hers)
+}
+
+fn link_to_lone_tube(note: Int) -> Text {
+  tube = `{"id":0,"kind":"tube","ring":8,"x":290,"y":440,"note":` + "{note}}"
+  "/#" + codec.base64_url(`{"joints":[],"parts":[` + tube + "]}")
+}
+
+test "nor when she undoes a friend's link, and redoes it" {
+  set_time_limit(120s)
+  tab = open_tab("/")
+  add_new(tab, "Plate")
+  hers = bench(tab)
+  tab.visit(link_to_lone_tube(60))
+  tab.click("Undo")
+  tab.click("Redo")
+  expect names(tab) == ["Tube A"] and all_within_reach(tab).has(hers)
 }
