@@ -1,4 +1,4 @@
-import test_tabs { BrowserTab, css, open_tab, role, wait }
+import test_tabs { BrowserTab, css, open_blank_tab, open_tab, role, wait }
 import ../helpers { add_new, names, open_preset }
 import ../rules/presets { Preset }
 
@@ -86,4 +86,46 @@ test "nor when she undoes a friend's link, and redoes it" {
   tab.click("Undo")
   tab.click("Redo")
   expect names(tab) == ["Tube A"] and all_within_reach(tab).has(hers)
+}
+
+type Visit = preset | link | two_links | link_in_new_tab | preset_in_other_tab
+type Sequel = nothing | change | undo_and_redo
+
+// Each round makes an instrument of her own out of the last one, and then leaves it.
+test "however she leaves her instruments for others, she can get every one back" {
+  set_time_limit(300s)
+  (sequel, tab) = (each(Sequel.all), open_tab("/"))
+  var made = List<List<Text>>()
+  for round, visit in Visit.all {
+    tab.type("Pitch", "{70 + round}")
+    made.push(bench(tab))
+    other = leave_for_another(tab, visit)
+    match sequel {
+      :nothing => {}
+      :change => other.type("Rings for", "33")
+      :undo_and_redo => for button in ["Undo", "Redo"] { other.click(button) }
+    }
+
+    if visit is :link_in_new_tab | :preset_in_other_tab { other.close() }
+    wait(100ms)
+  }
+
+  found = all_within_reach(tab)
+  expect made.filter(hers => not found.has(hers)) == []
+}
+
+// Returns the tab that the other instrument is in.
+fn leave_for_another(tab: BrowserTab, visit: Visit) -> BrowserTab {
+  other = if visit is :link_in_new_tab | :preset_in_other_tab { open_blank_tab() } else { tab }
+  match visit {
+    :preset => open_preset(other, "Tug of war")
+    :link | :link_in_new_tab => other.visit(link_to_lone_tube(60))
+    :two_links => for note in [61, 62] { other.visit(link_to_lone_tube(note)) }
+    :preset_in_other_tab => {
+      other.visit("/")
+      open_preset(other, "Bell clarinet")
+    }
+  }
+
+  other
 }
