@@ -31,7 +31,7 @@ task open_link {
   if code.is_empty() { return }
   if decode(code) is some(design) {
     workshop.borrow(design)
-    toasts.show("Opened a shared instrument. Yours is kept until you change this one.")
+    toasts.show("Opened a shared instrument.")
   } else {
     toasts.show("That link is damaged, so it wasn't opened.", kind: :error)
   }

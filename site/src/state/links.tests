@@ -69,7 +69,10 @@ test "her own instrument isn't lost when she tries one from the menu" {
   add_new(tab, "Plate")
   hers = bench(tab)
   open_preset(tab, "Tug of war")
+  expect tab.is_visible("The last instrument is put aside, in the Instruments menu.")
   expect all_within_reach(tab).has(hers)
+  tab.click("Instruments")
+  expect tab.texts(role(:menuitem))[6..] == ["Put aside 1: string, gong, tube, plate"]
 }
 
 fn link_to_lone_tube(note: Int) -> Text {

@@ -1,11 +1,13 @@
 // The design that's on the bench, its history, and what's selected in it.
 import storage
 import extra/undo
+import widgets/toasts
 import ../rules/instrument { Instrument, Joint, max_joints }
 import ../rules/layout
 import ../rules/parts { Part, PartId }
 import ../rules/presets { Preset }
 import ../rules/shapes { Kind }
+import ../rules/shelf { Shelf }
 import ./comparing
 import ./engine
 import ./joining
@@ -14,6 +16,9 @@ import ./playing
 
 live saved =
   storage.slot("instrument", Preset.gong_string.build(), on.outside_change: follow_other_tab())
+
+live saved_shelf = storage.slot("shelf", Shelf())
+pub live on_shelf: List<Instrument> = @saved_shelf.value.instruments
 
 pub var design: Instrument = @saved.value
 pub var history = undo.History<Instrument>.new()
@@ -89,8 +94,13 @@ pub fn cut(index: Size) {
 }
 
 pub fn open(preset: Preset) {
-  change((edit it) => it = preset.build())
+  put_on_bench(preset.build())
   playing.choose(preset.exciter)
+}
+
+pub fn put_on_bench(opened: Instrument) {
+  put_aside()
+  change((edit it) => it = opened)
   @chosen_part = 0
   comparing.compare_newest()
   start_afresh()
@@ -98,8 +108,17 @@ pub fn open(preset: Preset) {
 
 // Puts someone else's instrument on the bench. It isn't saved until it's changed.
 pub fn borrow(borrowed: Instrument) {
+  put_aside()
   @history.record(replace(edit @design, borrowed))
   start_afresh()
+}
+
+// Undo doesn't outlast a reload, so it isn't enough to keep an instrument that's being replaced.
+fn put_aside() {
+  leaving = copy @design
+  if @saved_shelf.change(it => it.put_aside(leaving)) {
+    toasts.show("The last instrument is put aside, in the Instruments menu.")
+  }
 }
 
 // Undo would now erase the other tab's work, so the history goes.

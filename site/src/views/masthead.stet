@@ -16,6 +16,11 @@ pub view Masthead() {
         for preset in Preset.all {
           <menus.MenuItem on.click={workshop.open(preset)}>{preset.title}</menus.MenuItem>
         }
+        if not workshop.on_shelf.is_empty() { <hr/> }
+        for i, design in reverse workshop.on_shelf key i {
+          kinds = design.parts.map(part => part.kind.name).join(", ")
+          <menus.MenuItem on.click={workshop.put_on_bench(design)}>"Put aside {i + 1}: {kinds}"</menus.MenuItem>
+        }
       </menus.Menu>
       <button
         class="ghost icon"

@@ -1,0 +1,29 @@
+// The instruments that have been put aside to make room on the bench for others.
+import json { Json }
+import ./instrument { Instrument }
+import ./presets { Preset }
+
+pub type Shelf { pub readonly instruments: List<Instrument> = [] }
+
+pub Shelf is Json
+
+pub fn Shelf.new() -> Shelf { Shelf {} }
+
+// Returns false if there was no need, since it can be opened again already.
+pub fn Shelf.put_aside(edit self, design: Instrument) -> Bool {
+  claim @instruments.has(design) or is_preset(design)
+  claim @instruments == if result { old @instruments + [design] } else { old @instruments }
+
+  if @instruments.has(design) or is_preset(design) { return false }
+  @instruments.push(design)
+  true
+}
+
+fn is_preset(design: Instrument) -> Bool { Preset.all.any(preset => preset.build() == design) }
+
+test "an instrument of her own is put aside once, and a preset never is" {
+  var shelf = Shelf(), hers = Preset.twins.build()
+  expect not shelf.put_aside(hers)
+  hers.set_stiffness(0, 4)
+  expect shelf.put_aside(hers) and not shelf.put_aside(hers) and shelf.instruments == [hers]
+}
