@@ -31,6 +31,16 @@ test "two clicks make a joint too, and a second click on one part starts over" {
   expect joint_count(tab) == 2 and readings(tab) == ["6 of 12", "25.0%", "50.0%"]
 }
 
+test "the keyboard alone joins two parts that share no resonance" {
+  tab = open_muted()
+  tab.press_in("Tube C", "enter")
+  tab.type("Fine tuning", "40")
+  tab.press("4")
+  tab.press_in("String A", "enter")
+  tab.press_in("Tube C", "enter")
+  expect joint_count(tab) == 2 and readings(tab) == ["6 of 12", "12.0%", "0.0%"]
+}
+
 test "a spring that's dropped on nothing, or interrupted, makes no joint" {
   tab = open_muted()
   drag_spring(tab, 560.0, 540.0)

@@ -38,3 +38,13 @@ test "the keys play where the part was last touched, even at the string's dead e
   wait(100ms)
   expect sounding(tab) == [false, false, false]
 }
+
+test "the keyboard alone chooses where the keys play" {
+  tab = open_muted()
+  for (spot, is_heard) in [("0", false), ("250", true)] {
+    tab.type("Play at →", spot)
+    tab.press("h")
+    wait(100ms)
+    expect sounding(tab) == [is_heard, is_heard, false]
+  }
+}

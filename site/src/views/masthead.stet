@@ -19,7 +19,9 @@ pub view Masthead() {
         if not workshop.on_shelf.is_empty() { <hr/> }
         for i, design in reverse workshop.on_shelf key i {
           kinds = design.parts.map(part => part.kind.name).join(", ")
-          <menus.MenuItem on.click={workshop.put_on_bench(design)}>"Put aside {i + 1}: {kinds}"</menus.MenuItem>
+          <menus.MenuItem on.click={workshop.put_on_bench(design)}>
+            "Put aside {i + 1}: {kinds}"
+          </menus.MenuItem>
         }
       </menus.Menu>
       <button
