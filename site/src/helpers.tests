@@ -1,8 +1,8 @@
 import test_tabs { BrowserTab, css, open_blank_tab, open_tab }
 
 // A test's browser never asks the audio thread for sound. Muted, the same synth runs on the page.
-pub fn open_muted() -> BrowserTab {
-  tab = open_tab("/")
+pub fn open_muted(browser: Str = "tab") -> BrowserTab {
+  tab = open_tab("/", browser: browser)
   tab.set_frame_rate(10)
   tab.click("Mute")
   tab
