@@ -1,6 +1,7 @@
 // The bows and breaths that a player is holding, and what holds each one. A stroke is only kept
 // under a pointer or a key that's down, so it can't outlast them.
 import ../physics/hands { Stroke }
+import ./instrument { Place }
 import ./parts { PartId }
 import ./shapes { Spot }
 
@@ -68,6 +69,14 @@ pub fn Holds.press_key(edit self, key: Key, stroke: Stroke?) {
 
   @keys.push(key)
   if stroke is not none { @by_keys = stroke }
+}
+
+// Like a pointer's, the keys' stroke can't start by sliding, or wander on to another part.
+pub fn Holds.slide_keys(edit self, place: Place) {
+  claim @keys == old @keys and @by_keys?.place.part == (old @by_keys)?.place.part
+  claim identical(@by_pointer, old @by_pointer)
+
+  if edit @by_keys is some(stroke) and stroke.place.part == place.part { stroke.place = place }
 }
 
 pub fn Holds.release_key(edit self, key: Key) {

@@ -14,6 +14,12 @@ var last_touched: Place? = none
 
 pub fn remember(place: Place) { @last_touched = place }
 
+// Chooses where the keys play, and takes along a stroke that they're holding on that part.
+pub fn move_to(place: Place) {
+  remember(place)
+  playing.slide_keys(place)
+}
+
 pub fn forget() { @last_touched = none }
 
 // Spots where a part speaks well with any tool.
@@ -24,7 +30,7 @@ table usual_spot(kind: Kind) -> Spot {
   :tube   => Spot { x: 0 }
 }
 
-fn place_on(part: Part) -> Place {
+pub fn place_on(part: Part) -> Place {
   if @last_touched is some(place) and place.part == part.id { return place }
   Place { part: part.id, spot: usual_spot(part.kind) }
 }

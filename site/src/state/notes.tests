@@ -47,4 +47,7 @@ test "the keyboard alone chooses where the keys play" {
     wait(100ms)
     expect sounding(tab) == [is_heard, is_heard, false]
   }
+
+  // The string runs from 60 to 500.
+  expect tab.attribute(css(".keys-spot"), "cx") == "170"
 }

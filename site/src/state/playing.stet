@@ -43,6 +43,8 @@ fn play(place: Place) -> Stroke? {
 
 pub fn slide(pointer: Int, spot: Spot) { @holds.slide(pointer, spot) }
 
+pub fn slide_keys(place: Place) { @holds.slide_keys(place) }
+
 pub fn lift(pointer: Int) {
   @holds.lift(pointer)
   engine.allow_sound()

@@ -26,7 +26,12 @@ fn with_pointer(tab: BrowserTab, gesture: Gesture) {
       expect_heard(tab)
       point(tab, 470.0, 440.0)
     }
-    :carry(_, _) => drag(tab, (290.0, 480.0), (310.0, 480.0))
+    :carry(_, _) => {
+      tab.hover("Tube C")
+      tab.pointer_down()
+      point(tab, 5.0, 595.0)
+      tab.pointer_up()
+    }
     :pull_spring => {
       tab.click("Spring")
       drag(tab, (200.0, 440.0), (715.0, 325.0))
@@ -42,7 +47,9 @@ fn with_keyboard(tab: BrowserTab, gesture: Gesture) {
       expect_heard(tab)
       tab.type("Play at →", "1000")
     }
-    :carry(_, _) => tab.press_in("Tube C", "right")
+    :carry(_, _) => for _ in 0..5 {
+      for arrow in ["left", "down"] { tab.press_in("Tube C", arrow) }
+    }
     :pull_spring => {
       tab.press("4")
       for part in ["Tube C", "Gong B"] { tab.press_in(part, "enter") }

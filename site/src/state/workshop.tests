@@ -6,16 +6,16 @@ with test_tabs
 test "a part is retuned, and each slider is a step to undo" {
   tab = open_muted()
   tab.click("Tube C")
-  expect readings(tab) == ["A3 · 220 Hz", "0¢", "0.8 s"]
+  expect readings(tab) == ["A3 · 220 Hz", "0¢", "0.8 s", "0.0%"]
   tab.type("Pitch", "60")
   tab.type("Fine tuning", "50")
   tab.type("Rings for", "25")
-  expect readings(tab) == ["C4 · 269 Hz", "+50¢", "2.5 s"]
+  expect readings(tab) == ["C4 · 269 Hz", "+50¢", "2.5 s", "0.0%"]
   tab.click("Undo")
   tab.click("Undo")
-  expect readings(tab) == ["C4 · 262 Hz", "0¢", "0.8 s"]
+  expect readings(tab) == ["C4 · 262 Hz", "0¢", "0.8 s", "0.0%"]
   tab.click("Redo")
-  expect readings(tab) == ["C4 · 269 Hz", "+50¢", "0.8 s"]
+  expect readings(tab) == ["C4 · 269 Hz", "+50¢", "0.8 s", "0.0%"]
 }
 
 test "removing a part takes its joint, and Undo brings both back" {

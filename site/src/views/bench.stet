@@ -1,6 +1,7 @@
 // The bench, where the instrument is built and played.
 import ../rules/layout
 import ../rules/parts { bench_height, bench_width }
+import ../state/notes
 import ../state/pointers
 import ../state/workshop
 import ./figures { Figure, Materials }
@@ -34,11 +35,20 @@ pub view Bench() {
         <Spring joint={joint} is_selected={workshop.selected_joint == i}/>
       }
       <LooseSpring/>
+      <KeysSpot/>
       <Aim/>
     </svg>
     for i, joint in workshop.design.joints key i { <JointTag index={i} joint={joint}/> }
     for part in workshop.design.parts { <PartTag part={part}/> }
   </div>
+}
+
+// A small ring where the keys would play.
+view KeysSpot() {
+  part = workshop.selected_part else return
+  point = layout.point_of(part, notes.place_on(part).spot)
+
+  <circle class="keys-spot" cx={point.x.round()} cy={point.y.round()} r="7"/>
 }
 
 // A ring round the exact spot that a press would touch.

@@ -16,7 +16,10 @@ table how_to_use(exciter: Exciter) -> Str {
 
 fn hint() -> Str {
   if joining.start is not none { return "Now choose a spot on another part." }
-  if joining.is_on { return "Drag from a spot on one part to a spot on another." }
+  if joining.is_on {
+    return "Drag from a spot on one part to a spot on another, or press Enter on their tags."
+  }
+
   for preset in Preset.all {
     if preset.exciter == playing.exciter and preset.build() == workshop.design {
       return presets.what_to_try(preset)

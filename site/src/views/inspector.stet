@@ -5,6 +5,7 @@ import ../rules/layout
 import ../rules/parts { Part }
 import ../rules/pitch
 import ../rules/shapes { Spot }
+import ../state/notes
 import ../state/workshop { adjust_part }
 import ./controls { PartName, Slider }
 
@@ -51,6 +52,12 @@ view PartSettings(part: Part) {
     reading="{part.ring / 10}.{part.ring % 10} s"
     on.slide={adjust_part(Part { ..part, ring: value })}
   />
+  <SpotSliders
+    label="Play at"
+    part={part}
+    spot={notes.place_on(part).spot}
+    on.slide={notes.move_to(Place { part: part.id, spot: value })}
+  />
 }
 
 view JointSettings(index: Size, joint: Joint) {
@@ -74,30 +81,35 @@ view JointSettings(index: Size, joint: Joint) {
 }
 
 view EndSettings(index: Size, end: End, place: Place) {
-  fn slide_to(spot: Spot) {
-    on_part = layout.kept_on(workshop.design.part_under(place), spot)
-    workshop.adjust(it => it.slide(index, end, on_part))
-  }
-
   part = workshop.design.part_under(place)
-  Spot { x, y } = place.spot
+
+  <SpotSliders
+    label={part.name()}
+    part={part}
+    spot={place.spot}
+    on.slide={workshop.adjust(it => it.slide(index, end, value))}
+  />
+}
+
+view SpotSliders(label: Str, part: Part, spot: Spot, on.slide: Spot) {
+  Spot { x, y } = spot
 
   <Slider
-    label="{part.name()} →"
+    label="{label} →"
     level={x}
     least={0}
     most={1000}
     reading="{x / 10}.{x % 10}%"
-    on.slide={slide_to(Spot { x: value, y })}
+    on.slide={on.slide(layout.kept_on(part, Spot { x: value, y }))}
   />
   if part.kind.is_flat {
     <Slider
-      label="{part.name()} ↓"
+      label="{label} ↓"
       level={y}
       least={0}
       most={1000}
       reading="{y / 10}.{y % 10}%"
-      on.slide={slide_to(Spot { x, y: value })}
+      on.slide={on.slide(layout.kept_on(part, Spot { x, y: value }))}
     />
   }
 }

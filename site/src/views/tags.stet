@@ -5,12 +5,20 @@ import ../rules/layout
 import ../rules/parts { Part, bench_height, bench_width }
 import ../rules/pitch
 import ../state/engine
+import ../state/joining
+import ../state/notes
 import ../state/pointers
 import ../state/workshop
 
 fn nudge(part: Part, right: Int, down: Int) {
   moved = layout.moved_to(part, layout.Point { x: F64(part.x + right), y: F64(part.y + down) })
   workshop.change(it => it.put(moved))
+}
+
+// A pointer carries a part by its tag, and the keyboard fixes a spring to it there.
+fn choose(part: Part, is_by_keyboard: Bool) {
+  workshop.select_part(part.id)
+  if is_by_keyboard and joining.is_on { joining.press(notes.place_on(part)) }
 }
 
 pub view PartTag(part: Part) {
@@ -23,7 +31,7 @@ pub view PartTag(part: Part) {
     class="plain tag"
     aria-label={part.name()}
     aria-pressed={workshop.selected_part?.id == part.id}
-    on.click={workshop.select_part(part.id)}
+    on.click={choose(part, event.click_count == 0)}
     on.pointerdown={pointers.pick_up(event, part)}
     on.pointermove={pointers.move(event)}
     on.pointerup={pointers.lift(event)}
