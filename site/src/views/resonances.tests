@@ -78,6 +78,20 @@ test "a part that's a little out is tuned exactly" {
   expect rows(tab)[0] == "220 Hz 2 & 1 0¢ no joint"
 }
 
+test "tuning is offered up to the very top of the range, and not beyond it" {
+  tab = open_string_and_tube()
+  for (part, note, cents) in [("Tube C", "84", "45"), ("String A", "73", "-45")] {
+    tab.click(css(".tag", showing: part))
+    tab.type("Pitch", note)
+    tab.type("Fine tuning", cents)
+  }
+
+  expect rows(tab)[0] == "1080 Hz 2 & 1 −10¢ no joint" and not tab.is_visible("Tune exactly")
+  tab.type("Fine tuning", "-50")
+  tab.click("Tune exactly")
+  expect rows(tab)[0] == "1077 Hz 2 & 1 0¢ no joint"
+}
+
 test "parts that share nothing are offered a retuning" {
   tab = open_string_and_tube()
   tab.click(css(".tag", showing: "Tube C"))
