@@ -59,11 +59,11 @@ pub fn Part.resonances(self, scale: F64 = 1.0) -> List<F64> {
     .filter(hertz => hertz <= highest_hertz)
 }
 
-// Returns none if that would be outside the range of notes.
+// Returns none if that would be outside the range of the sliders, from C2 −50¢ to C6 +50¢.
 pub fn Part.raised_by(self, cents: Int) -> Part? {
-  claim if result is some(raised) {
-    raised.note * 100 + raised.cents == @note * 100 + @cents + cents
-  }
+  spec wanted = @note * 100 + @cents + cents
+  claim (result is none) == (wanted < 3550 or wanted > 8450)
+  claim if result is some(raised) { raised.note * 100 + raised.cents == wanted }
 
   total = @note * 100 + @cents + cents
   note = try Note.of((total + 50).floor_div(100))

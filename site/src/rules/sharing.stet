@@ -64,7 +64,12 @@ pub fn Partners.near_miss(self) -> Match? {
 }
 
 // The second part, retuned so that the two resonances agree.
-pub fn Partners.in_tune(self, pair: Match) -> Part? { @second.raised_by(-pair.cents) }
+pub fn Partners.in_tune(self, pair: Match) -> Part? {
+  // Tuning a resonance never takes it out of hearing.
+  claim if result is some(tuned) { tuned.hertz(pair.second) <= parts.highest_hertz }
+
+  @second.raised_by(-pair.cents)
+}
 
 // A joint that couples the two resonances as strongly as any can. Their coupling is the product of
 // their motions at its ends, so it goes from a peak to a peak. This picks the shortest such that
