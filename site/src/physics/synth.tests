@@ -327,10 +327,8 @@ test "at any pitch, it delivers a twentieth between such parts once they're tune
   set_time_limit(120s)
   (partners, pair) = drawn_pair(seed, 10, 10_000.0)
 
-  // The page can't tune a part beyond the range of notes, and suggests nothing for a resonance that
-  // tuning has taken over 10 kHz.
+  // The page can't tune a part beyond the range of notes, or a resonance over 10 kHz.
   tuned = Partners { ..partners, second: partners.in_tune(pair) else return }
-  if tuned.second.hertz(pair.second) > 10_000.0 { return }
   expect most_passed(tuned, pair, enough: 0.05) > 0.05
 }
 

@@ -66,8 +66,8 @@ pub fn Part.raised_by(self, cents: Int) -> Part? {
   claim if result is some(raised) { raised.note * 100 + raised.cents == wanted }
 
   total = @note * 100 + @cents + cents
-  note = try Note.of((total + 50).floor_div(100))
-  Part { ..self, note, cents: total - note * 100 }
+  note = (total + 50).floor_div(100).clamp(pitch.lowest_note, pitch.highest_note)
+  Part { ..self, note, cents: try FineTuning.of(total - note * 100) }
 }
 
 expect Part(1, :gong).name() == "Gong B"

@@ -63,12 +63,13 @@ pub fn Partners.near_miss(self) -> Match? {
     .min_by(pair => pair.cents.abs())
 }
 
-// The second part, retuned so that the two resonances agree.
+// The second part, retuned so that the two resonances agree. It's none if that can't be done.
 pub fn Partners.in_tune(self, pair: Match) -> Part? {
   // Tuning a resonance never takes it out of hearing.
   claim if result is some(tuned) { tuned.hertz(pair.second) <= parts.highest_hertz }
 
-  @second.raised_by(-pair.cents)
+  tuned = try @second.raised_by(-pair.cents)
+  if tuned.hertz(pair.second) <= parts.highest_hertz { tuned } else { none }
 }
 
 // A joint that couples the two resonances as strongly as any can. Their coupling is the product of

@@ -46,7 +46,7 @@ pub fn compare_newest() { (@chosen_parts, @chosen_modes) = (none, none) }
 pub fn choose(pair: Match) { @chosen_modes = (pair.first, pair.second) }
 
 pub fn tune(pair: Match) {
-  tuned = @partners?.in_tune(pair) else return
+  tuned = @partners?.in_tune(pair) else panic("only a tuning that can be made is offered")
   workshop.change(it => it.put(tuned))
   workshop.select_part(tuned.id)
   choose(pair)

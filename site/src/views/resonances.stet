@@ -139,7 +139,7 @@ view Advice(partners: Partners, pair: Match) {
         <Icon name={icons.spline}/>"Join them there"
       </button>
     }
-    if pair.cents != 0 {
+    if pair.cents != 0 and partners.in_tune(pair) is not none {
       <button on.click={comparing.tune(pair)}>"Tune exactly"</button>
     }
   </div>
