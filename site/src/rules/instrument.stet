@@ -63,6 +63,7 @@ pub fn Instrument.free_id(self) -> PartId? {
 // Adds a part, or replaces the one that has its id.
 pub fn Instrument.put(edit self, part: Part) {
   claim @parts.has(part) and @joints == old @joints
+  claim every other in old @parts { other.id == part.id or @parts.has(other) }
 
   if @parts.find_where(other => other.id == part.id) is some(i) {
     @parts[i] = part
@@ -81,6 +82,11 @@ pub fn Instrument.remove(edit self, id: PartId) {
 
 // Returns false if there's no room for another joint, or one of its parts has gone.
 pub fn Instrument.join(edit self, joint: Joint) -> Bool {
+  claim result
+    == (old @joints.size < max_joints
+      and has_part(@parts, joint.from.part)
+      and has_part(@parts, joint.to.part))
+  claim @parts == old @parts
   claim if result { @joints == old @joints + [joint] } else { @joints == old @joints }
 
   if @joints.size == max_joints { return false }

@@ -35,6 +35,7 @@ test "a design reads back, and a damaged one is refused" {
     (`"part":1`, `"part":0`),
     (`"id":2`, `"id":1`),
     (`"ring":80`, `"ring":8000`),
+    (`"joints":[`, `"joints":[` + (json.encode(between(0, 1)) + ",").repeat(8)),
   )
   expect json.try_decode<Instrument>(text.replace(good, bad)) is none
 }
