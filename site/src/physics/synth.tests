@@ -268,10 +268,13 @@ fn set_ringing(partners: Partners, pair: Match, joints: [Joint]) -> Synth {
   synth
 }
 
-// The most of that resonance's energy that the second part holds within 0.3 s. To save time, it
-// stops once that's more than `enough`.
+// The most of that resonance's energy that a lone suggested joint gets to the second part.
 fn most_passed(partners: Partners, pair: Match, enough: F64 = 1.0) -> F64 {
-  var synth = set_ringing(partners, pair, [partners.suggest(pair, Instrument())])
+  most_in_second(set_ringing(partners, pair, [partners.suggest(pair, Instrument())]), enough)
+}
+
+// This listens for 0.3 s. To save time, it stops once the energy is more than `enough`.
+fn most_in_second(take synth: Synth, enough: F64) -> F64 {
   var most = 0.0
   for _ in 0..150 {
     run(edit synth, 2)
@@ -418,6 +421,24 @@ test "the highest resonances outrun the stiffest spring, unless they're in tune 
 
   // These are the percentages that README.md gives, as measured.
   expect passed == ["36.0", "2.3", "0.5", "0.4"]
+}
+
+test "a stiff joint to a third part bends a resonance out of a suggested joint's reach" {
+  partners = Partners { first: Part(0, :string), second: Part(1, :string) }
+  pair = partners.shared()[0]
+  passed = [1, 6, 12].map(stiffness => {
+    var synth = set_ringing(partners, pair, []), design = copy synth.design
+    design.put(Part(2, :plate))
+    middle = Place { part: 1, spot: Spot { x: 500 } }
+    corner = Place { part: 2, spot: Spot { x: 30, y: 30 } }
+    expect design.join(Joint { from: middle, to: corner, stiffness })
+    expect design.join(partners.suggest(pair, design))
+    synth.obey(:build(design))
+    (100.0 * most_in_second(synth, 1.0)).to_fixed(3)
+  })
+
+  // These are the percentages that README.md gives, as measured.
+  expect passed == ["61.677", "5.125", "0.002"]
 }
 
 test "two joints on the same spots add up, whichever end each was dragged from" {
