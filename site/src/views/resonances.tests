@@ -7,6 +7,11 @@ fn rows(tab: BrowserTab) -> List<Text> { tab.texts(css(".shared tbody tr")) }
 
 fn advice(tab: BrowserTab) -> Text { tab.texts(css(".advice")).join("") }
 
+fn compared(tab: BrowserTab) -> Text {
+  label = tab.attribute(css(".spectrum"), "aria-label") else ""
+  label.replace("The resonances of ", "").replace("above those of", "and")
+}
+
 // The string has every multiple of 110 Hz, and the tube every odd multiple of 220 Hz.
 fn open_string_and_tube() -> BrowserTab {
   tab = open_muted()
@@ -100,6 +105,19 @@ test "parts that share nothing are offered a retuning" {
   expect tab.is_visible("Or move Tube C's 225 Hz onto String A's 220 Hz.")
   tab.click("Retune")
   expect rows(tab).size == 5
+}
+
+test "Retune isn't offered to parts that already share a low resonance" {
+  tab = open_muted()
+  tab.type("First partner", "Gong B")
+  tab.type("Second partner", "Tube C")
+  expect tab.is_visible("Or move Tube C's 220 Hz onto Gong B's 208 Hz.")
+    and tab.is_visible("Retune")
+  open_preset(tab, "Scrapyard gamelan")
+  add_new(tab, "String")
+  add_new(tab, "Tube")
+  expect compared(tab) == "String E and Tube F"
+  expect rows(tab).size == 5 and not tab.is_visible("Retune")
 }
 
 test "picking the same part twice swaps the partners" {
