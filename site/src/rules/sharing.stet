@@ -57,6 +57,15 @@ pub fn Partners.shared(self) -> List<Match> {
 // The closest pair among each part's four lowest resonances that isn't shared, and that retuning
 // the second part could bring together.
 pub fn Partners.near_miss(self) -> Match? {
+  // It never offers to give up a low resonance that they share, and otherwise offers any that it
+  // can.
+  spec shares_one = any pair in @shared() { pair.first < 4 and pair.second < 4 }
+  spec can_tune_one = any pair in @all_matches() {
+    pair.first < 4 and pair.second < 4 and @in_tune(pair) is not none
+  }
+
+  claim (result is not none) == (can_tune_one and not shares_one)
+
   @all_matches()
     .filter(pair => pair.first < 4 and pair.second < 4 and pair.cents.abs() > tolerance)
     .filter(pair => @in_tune(pair) is not none)
