@@ -54,8 +54,8 @@ pub fn Partners.shared(self) -> List<Match> {
   @all_matches().filter(pair => pair.cents.abs() <= tolerance)
 }
 
-// The closest pair among each part's four lowest resonances that isn't shared, and that retuning
-// the second part could bring together.
+// The closest pair among each part's four lowest resonances that retuning the second part could
+// bring together. It's none if they share one of those already.
 pub fn Partners.near_miss(self) -> Match? {
   // It never offers to give up a low resonance that they share, and otherwise offers any that it
   // can.
@@ -66,10 +66,9 @@ pub fn Partners.near_miss(self) -> Match? {
 
   claim (result is not none) == (can_tune_one and not shares_one)
 
-  @all_matches()
-    .filter(pair => pair.first < 4 and pair.second < 4 and pair.cents.abs() > tolerance)
-    .filter(pair => @in_tune(pair) is not none)
-    .min_by(pair => pair.cents.abs())
+  low = @all_matches().filter(pair => pair.first < 4 and pair.second < 4)
+  if low.any(pair => pair.cents.abs() <= tolerance) { return none }
+  low.filter(pair => @in_tune(pair) is not none).min_by(pair => pair.cents.abs())
 }
 
 // The second part, retuned so that the two resonances agree. It's none if that can't be done.
