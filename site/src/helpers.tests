@@ -42,6 +42,12 @@ pub fn names(tab: BrowserTab) -> List<Text> { tab.texts(css(".tag b")) }
 
 pub fn readings(tab: BrowserTab) -> List<Text> { tab.texts(css(".inspector .reading")) }
 
+// The two parts in the panel of shared resonances.
+pub fn compared(tab: BrowserTab) -> Text {
+  label = tab.attribute(css(".spectrum"), "aria-label") else ""
+  label.replace("The resonances of ", "").replace("above those of", "and")
+}
+
 pub fn add_new(tab: BrowserTab, kind: Str) {
   tab.click("Add a part")
   tab.click(kind)

@@ -1,16 +1,11 @@
 import test_tabs { BrowserTab, css }
-import ../helpers { add_new, click_at, open_muted, open_preset, readings }
+import ../helpers { add_new, click_at, compared, open_muted, open_preset, readings }
 
 with test_tabs
 
 fn rows(tab: BrowserTab) -> List<Text> { tab.texts(css(".shared tbody tr")) }
 
 fn advice(tab: BrowserTab) -> Text { tab.texts(css(".advice")).join("") }
-
-fn compared(tab: BrowserTab) -> Text {
-  label = tab.attribute(css(".spectrum"), "aria-label") else ""
-  label.replace("The resonances of ", "").replace("above those of", "and")
-}
 
 // The string has every multiple of 110 Hz, and the tube every odd multiple of 220 Hz.
 fn open_string_and_tube() -> BrowserTab {
