@@ -5,7 +5,9 @@ import ../rules/shapes { Mode, Percent }
 import ../rules/sharing { Match, Partners }
 import ./workshop
 
-var chosen_parts: (PartId, PartId)? = none
+type Choice = first_joint | newest | picked(PartId, PartId)
+
+var chosen_parts = Choice.first_joint
 var chosen_modes: (Mode, Mode)? = none
 
 pub live partners: Partners? = chosen_partners() else newest_partners()
@@ -23,7 +25,12 @@ pub live suggestion: Joint? = if @focus is some(pair) and coupling(pair) != 100 
 }
 
 fn chosen_partners() -> Partners? {
-  (first, second) = try @chosen_parts
+  (first, second) = match @chosen_parts {
+    :first_joint => try workshop.design.joints.first().map(it => (it.from.part, it.to.part))
+    :newest => return none
+    :picked(one, other) => (one, other)
+  }
+
   Partners { first: try workshop.design.part(first), second: try workshop.design.part(second) }
 }
 
@@ -38,10 +45,16 @@ pub fn coupling(pair: Match) -> Percent? { @partners?.coupling(pair, workshop.de
 pub fn compare(first: PartId, second: PartId) {
   shown = @partners else return
   if (first, second) != (shown.first.id, shown.second.id) { @chosen_modes = none }
-  @chosen_parts = if first == second { (shown.second.id, shown.first.id) } else { (first, second) }
+  @chosen_parts = if first == second {
+    :picked(shown.second.id, shown.first.id)
+  } else {
+    :picked(first, second)
+  }
 }
 
-pub fn compare_newest() { (@chosen_parts, @chosen_modes) = (none, none) }
+pub fn compare_first_joint() { (@chosen_parts, @chosen_modes) = (:first_joint, none) }
+
+pub fn compare_newest() { (@chosen_parts, @chosen_modes) = (:newest, none) }
 
 pub fn choose(pair: Match) { @chosen_modes = (pair.first, pair.second) }
 

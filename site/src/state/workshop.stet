@@ -102,7 +102,7 @@ pub fn put_on_bench(opened: Instrument) {
   put_aside()
   change((edit it) => it = opened)
   @chosen_part = 0
-  comparing.compare_newest()
+  comparing.compare_first_joint()
   start_afresh()
 }
 
@@ -110,6 +110,7 @@ pub fn put_on_bench(opened: Instrument) {
 pub fn borrow(borrowed: Instrument) {
   put_aside()
   @history.record(replace(edit @design, borrowed))
+  comparing.compare_first_joint()
   start_afresh()
 }
 

@@ -10,7 +10,7 @@ fn advice(tab: BrowserTab) -> Text { tab.texts(css(".advice")).join("") }
 // The string has every multiple of 110 Hz, and the tube every odd multiple of 220 Hz.
 fn open_string_and_tube() -> BrowserTab {
   tab = open_muted()
-  tab.type("First partner", "String A")
+  tab.type("Second partner", "Tube C")
   tab
 }
 
