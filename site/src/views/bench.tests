@@ -1,5 +1,8 @@
+import random
 import test_tabs { BoundingBox, BrowserTab, css, open_tab }
 import ../helpers { add_new, names, open_preset }
+import ../rules/presets { Preset }
+import ../rules/shapes { Kind }
 
 with test_tabs
 
@@ -53,4 +56,27 @@ test "the gamelan makes room for a string and a tube, and two Undos put it back"
 
   for _ in 0..2 { tab.click("Undo") }
   expect places(tab) == began
+}
+
+// A tag is the same size in most windows, so it covers more of a small bench. These have the
+// smallest bench of each of the page's layouts, and a usual one.
+const windows = [(320, 640), (400, 800), (641, 800), (993, 600), (1280, 800)]
+
+test "in any window, a new part covers nothing, and nor does a part that moves for it" (seed: u32) {
+  set_time_limit(180s)
+  var rng = random.new(seed)
+  tab = open_tab("/")
+  for (width, height) in windows {
+    tab.resize(width, height)
+    open_preset(tab, Preset.all[rng.below(Preset.all.size)].title)
+    while names(tab).size < 6 {
+      before = faults(tab)
+      add_new(tab, Kind.all[rng.below(4)].title)
+      added = names(tab).last() else panic("a part was added")
+      fresh = faults(tab).filter(it => not before.has(it))
+
+      // A joint's number is halfway along its spring, so it can't always be clear of the old parts.
+      expect fresh.filter(it => it.contains(added) or not it.starts_with("Joint")) == []
+    }
+  }
 }
