@@ -1,6 +1,6 @@
 // Where parts and spots lie on the bench.
 import ./instrument { End, Instrument, Joint, Place }
-import ./parts { Part, PartId, bench_height, bench_width }
+import ./parts { Part, bench_height, bench_width }
 import ./shapes { Kind, Spot, thousandths }
 
 pub data Point { x: F64, y: F64 }
@@ -21,6 +21,8 @@ const margin = 20.0
 
 // The foot of the bench is kept clear for the hint.
 const foot = 30.0
+
+pub fn tag_top(part: Part) -> Int { part.y + extent(part.kind).1.to_int_clamped() / 2 + 11 }
 
 pub fn point_of(part: Part, spot: Spot) -> Point {
   (width, height) = extent(part.kind)
@@ -65,38 +67,18 @@ pub fn moved_to(part: Part, center: Point) -> Part {
   }
 }
 
-// A new part, wherever the bench has the most room.
-pub fn new_part(design: Instrument, id: PartId, kind: Kind) -> Part {
-  var best = Part(id, kind)
-  for y in 60..bench_height by 20 {
-    for x in 60..bench_width by 20 {
-      moved = moved_to(best, Point { x: F64(x), y: F64(y) })
-      if room_around(moved, design) > room_around(best, design) { best = moved }
-    }
-  }
-
-  best
-}
-
-// This is negative if the part overlaps another. Past 80, more room is no better.
-fn room_around(part: Part, design: Instrument) -> F64 {
-  var room = 80.0
-  for other in design.parts {
-    (own, others) = (extent(part.kind), extent(other.kind))
-    beside = F64((part.x - other.x).abs()) - (own.0 + others.0) / 2.0
-    below = F64((part.y - other.y).abs()) - (own.1 + others.1) / 2.0 - tag_room
-    room = min(room, max(beside, below))
-  }
-
-  room
-}
-
 pub fn point_at(design: Instrument, place: Place) -> Point {
   point_of(design.part_under(place), place.spot)
 }
 
 pub fn ends_of(design: Instrument, joint: Joint) -> (Point, Point) {
   (point_at(design, joint.from), point_at(design, joint.to))
+}
+
+// Where a joint's number is.
+pub fn middle_of(design: Instrument, joint: Joint) -> Point {
+  (from, to) = ends_of(design, joint)
+  Point { x: (from.x + to.x) / 2.0, y: (from.y + to.y) / 2.0 }
 }
 
 // The end of a joint that's within `reach`, and the joint's position in the design.

@@ -21,12 +21,3 @@ test "the top one of two parts is found" {
 test "a part can't leave the bench" {
   expect moved_to(Part(0, :gong), Point { x: -900.0, y: 900.0 }) is Part { x: 130, y: 416, .. }
 }
-
-test "one new part of each kind fits without overlapping" {
-  var design = Instrument()
-  for id, kind in Kind.all {
-    part = new_part(design, id, kind)
-    expect room_around(part, design) > 0.0
-    design.put(part)
-  }
-}

@@ -3,9 +3,9 @@ import storage
 import extra/undo
 import widgets/toasts
 import ../rules/instrument { Instrument, Joint, max_joints }
-import ../rules/layout
 import ../rules/parts { Part, PartId }
 import ../rules/presets { Preset }
+import ../rules/room { TagSize }
 import ../rules/shapes { Kind }
 import ../rules/shelf { Shelf }
 import ./comparing
@@ -61,10 +61,9 @@ pub fn change(make_change: fn(edit Instrument)) {
 
 pub fn adjust_part(part: Part) { adjust(it => it.put(part)) }
 
-pub fn add_part(kind: Kind) {
+pub fn add_part(kind: Kind, tag: TagSize) {
   id = @design.free_id() else return
-  part = layout.new_part(@design, id, kind)
-  change(it => it.put(part))
+  change((edit it) => it = room.with_new_part(it, Part(id, kind), tag))
   select_part(id)
   comparing.compare_newest()
 

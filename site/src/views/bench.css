@@ -1,5 +1,6 @@
 .bench {
   position: relative;
+  container-type: inline-size;
   aspect-ratio: 1000 / 600;
   border-radius: 14px;
   box-shadow: 0 0 0 1px var(--border);

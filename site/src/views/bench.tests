@@ -45,8 +45,15 @@ fn places(tab: BrowserTab) -> List<Text?> {
   )
 }
 
+// A tag is the same size in most windows, so it covers more of a small bench. These have the
+// smallest bench of each of the page's layouts, and a usual one.
+const windows = [(320, 640), (400, 800), (641, 800), (993, 600), (1280, 800)]
+
 test "the gamelan makes room for a string and a tube, and two Undos put it back" {
+  set_time_limit(120s)
+  (width, height) = each(windows)
   tab = open_tab("/")
+  tab.resize(width, height)
   open_preset(tab, "Scrapyard gamelan")
   began = places(tab)
   for kind in ["String", "Tube"] {
@@ -58,17 +65,14 @@ test "the gamelan makes room for a string and a tube, and two Undos put it back"
   expect places(tab) == began
 }
 
-// A tag is the same size in most windows, so it covers more of a small bench. These have the
-// smallest bench of each of the page's layouts, and a usual one.
-const windows = [(320, 640), (400, 800), (641, 800), (993, 600), (1280, 800)]
-
-test "in any window, a new part covers nothing, and nor does a part that moves for it" (seed: u32) {
+test "in any window, a new part covers nothing, and nor does a part that moves for it" {
   set_time_limit(180s)
-  var rng = random.new(seed)
+  (width, height) = each(windows)
+  var rng = random.new(width)
   tab = open_tab("/")
-  for (width, height) in windows {
-    tab.resize(width, height)
-    open_preset(tab, Preset.all[rng.below(Preset.all.size)].title)
+  tab.resize(width, height)
+  for preset in Preset.all {
+    open_preset(tab, preset.title)
     while names(tab).size < 6 {
       before = faults(tab)
       add_new(tab, Kind.all[rng.below(4)].title)

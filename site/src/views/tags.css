@@ -1,3 +1,4 @@
+/* On any bench, a name tag has to stay within `largest_tag` in rules/room.stet. */
 .tag {
   position: absolute;
   translate: -50% 0;
@@ -10,7 +11,7 @@
   border: 1px solid rgb(255 255 255 / 0.12);
   border-radius: 1em;
   background: rgb(12 14 20 / 0.85);
-  font-size: 0.8rem;
+  font-size: min(0.8rem, 2.25cqw);
   white-space: nowrap;
   cursor: grab;
   touch-action: none;
@@ -23,6 +24,6 @@
 .share { width: 2.8em; text-align: right; font-variant-numeric: tabular-nums; }
 
 @media (max-width: 40rem) {
-  .tag { font-size: 0.65rem; }
+  .tag { font-size: min(0.65rem, 2.85cqw); line-height: 1.3; }
   .note { display: none; }
 }

@@ -1,14 +1,28 @@
 // The tags on the bench. A part's shows its share of the energy, and is its handle.
+import page
 import ../drawing/colors { color_of }
 import ../rules/instrument { Joint }
 import ../rules/layout
 import ../rules/parts { Part, bench_height, bench_width }
 import ../rules/pitch
+import ../rules/room { TagSize, largest_tag }
 import ../state/engine
 import ../state/joining
 import ../state/notes
 import ../state/pointers
 import ../state/workshop
+
+// The room that any part's tag needs in this window. Another's name and note may be a fifth longer
+// than the one that's measured.
+pub fn size() -> TagSize {
+  (some(bench), some(tag)) =
+    (page.rect("#bench"), page.rect(".tag:not(.round)")) else return largest_tag
+  scale = F64(bench_width) / bench.width
+  TagSize {
+    width: (1.2 * tag.width * scale).ceil().to_int_clamped(0, largest_tag.width),
+    height: (tag.height * scale).ceil().to_int_clamped(0, largest_tag.height),
+  }
+}
 
 fn nudge(part: Part, right: Int, down: Int) {
   moved = layout.moved_to(part, layout.Point { x: F64(part.x + right), y: F64(part.y + down) })
@@ -25,7 +39,6 @@ pub view PartTag(part: Part) {
   live share = engine.levels.describe(part.id)
 
   color = color_of(part.id)
-  bottom = F64(part.y) + layout.extent(part.kind).1 / 2.0 + 11.0
 
   <button
     class="plain tag"
@@ -41,7 +54,7 @@ pub view PartTag(part: Part) {
     on.keydown.up.prevent={nudge(part, 0, -20)}
     on.keydown.down.prevent={nudge(part, 0, 20)}
     style.left="{100.0 * F64(part.x) / F64(bench_width)}%"
-    style.top="{100.0 * bottom / F64(bench_height)}%"
+    style.top="{100.0 * F64(layout.tag_top(part)) / F64(bench_height)}%"
     style.color="rgb({color.red} {color.green} {color.blue})"
   >
     <b>{part.name()}</b>
@@ -51,14 +64,14 @@ pub view PartTag(part: Part) {
 }
 
 pub view JointTag(index: Size, joint: Joint) {
-  (from, to) = layout.ends_of(workshop.design, joint)
+  middle = layout.middle_of(workshop.design, joint)
 
   <button
     class="plain tag round"
     aria-label="Joint {index + 1}"
     aria-pressed={workshop.selected_joint == index}
-    style.left="{50.0 * (from.x + to.x) / F64(bench_width)}%"
-    style.top="{50.0 * (from.y + to.y) / F64(bench_height)}%"
+    style.left="{100.0 * middle.x / F64(bench_width)}%"
+    style.top="{100.0 * middle.y / F64(bench_height)}%"
     on.click={workshop.select_joint(index)}
   >
     {index + 1}

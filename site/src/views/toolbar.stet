@@ -7,6 +7,7 @@ import ../state/engine
 import ../state/joining
 import ../state/playing
 import ../state/workshop
+import ./tags
 
 pub view Toolbar() {
   <div class="row toolbar">
@@ -57,7 +58,7 @@ view AddMenu() {
   <menus.Menu disabled={workshop.design.free_id() is none}>
     view label() { <Icon name={icons.plus}/>"Add a part" }
     for kind in Kind.all {
-      <menus.MenuItem on.click={workshop.add_part(kind)}>{kind.title}</menus.MenuItem>
+      <menus.MenuItem on.click={workshop.add_part(kind, tags.size())}>{kind.title}</menus.MenuItem>
     }
   </menus.Menu>
 }
