@@ -1,4 +1,4 @@
-import test_tabs { BrowserTab, css }
+import test_tabs { BrowserTab, css, wait }
 import ../helpers { add_new, click_at, compared, open_muted, open_preset, readings }
 
 with test_tabs
@@ -35,6 +35,13 @@ test "the joint is made where the advice says, and couples fully until it's slid
   expect advice(tab) == "A joint already sits where both parts move the most at 660 Hz."
   tab.type("String A →", "500")
   expect rows(tab)[1] == "660 Hz 6 & 2 0¢ 0%" and tab.is_visible("Join them there")
+}
+
+test "the suggested joint is stiff enough to pass its resonance, though the gong bends it" {
+  tab = open_string_and_tube()
+  wait(1s)
+  tab.click("Join them there")
+  expect readings(tab) == ["7 of 12", "25.0%", "0.0%"]
 }
 
 // The string runs from 60 to 500. At 220 Hz its two halves move in opposite directions.
