@@ -341,6 +341,20 @@ test "whatever the parts, a suggested joint delivers at least a part in 500" (se
   expect most_passed(partners, pair, enough: 0.002) > 0.002
 }
 
+// What README.md's measure gives for a whole instrument, on the synth that's heard.
+pub fn heard_passing(design: Instrument, partners: Partners, pair: Match) -> F64 {
+  var synth = Synth(), most = 0.0
+  synth.obey(:build(design))
+  only_that_mode = List.filled_by(20, mode => if mode == pair.first { 1.0 } else { 0.0 })
+  synth.network.bodies[partners.first.id].push(only_that_mode, full_speed)
+  for _ in 0..150 {
+    run(edit synth, 2)
+    most = max(most, math.sum(synth.energies()[partners.second.id]))
+  }
+
+  most
+}
+
 fn soft_joint(from: Spot, to: Spot, stiffness: Stiffness = 2) -> Joint {
   Joint { from: Place { part: 0, spot: from }, to: Place { part: 1, spot: to }, stiffness }
 }
