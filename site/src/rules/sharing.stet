@@ -146,7 +146,11 @@ fn Partners.net_pull(self, pair: Match, design: Instrument) -> F64 {
 }
 
 fn Partners.joints_in(self, design: Instrument) -> List<Joint> {
-  design.joints.filter(joint => joint.touches(@first.id) and joint.touches(@second.id))
+  design.joints.filter(joint => @are_linked_by(joint))
+}
+
+fn Partners.are_linked_by(self, joint: Joint) -> Bool {
+  joint.touches(@first.id) and joint.touches(@second.id)
 }
 
 fn Partners.span(self, from: Spot, to: Spot) -> F64 {
@@ -154,7 +158,7 @@ fn Partners.span(self, from: Spot, to: Spot) -> F64 {
 }
 
 // The softest spring that swaps the energy faster than the resonances drift apart or die, and at
-// least once a second.
+// least once a second. That's for the two parts alone, so a forecast may call for a stiffer one.
 fn Partners.stiffness_for(self, pair: Match) -> Stiffness {
   hertz = @first.hertz(pair.first)
   drift = (hertz - @second.hertz(pair.second)).abs()
@@ -172,11 +176,17 @@ fn Partners.stiffness_for(self, pair: Match) -> Stiffness {
 // other joints cancel. A lone suggested one scores 100. It's none if they have no joint.
 pub fn Partners.coupling(self, pair: Match, design: Instrument) -> Percent? {
   net = @net_pull(pair, design)
-  @joints_in(design)
-    .map(joint => {
-      own = @pull_of(pair, joint)
-      left = own.sign() * net / instrument.spring_constant(joint.stiffness)
-      min(own.abs(), left).round().to_int_clamped(0, 100)
-    })
-    .max()
+  @joints_in(design).map(joint => @coupling_by(pair, joint, net)).max()
+}
+
+fn Partners.coupling_by(self, pair: Match, joint: Joint, net: F64) -> Percent {
+  own = @pull_of(pair, joint)
+  left = own.sign() * net / instrument.spring_constant(joint.stiffness)
+  min(own.abs(), left).round().to_int_clamped(0, 100)
+}
+
+// The position in the design of the newest joint that couples them fully.
+pub fn Partners.best_placed(self, pair: Match, design: Instrument) -> Size? {
+  net = @net_pull(pair, design)
+  design.joints.find_last_where(joint => @are_linked_by(joint) and @coupling_by(pair, joint, net) == 100)
 }
