@@ -433,11 +433,10 @@ test "the highest resonances outrun the stiffest spring, unless they're in tune 
     (100.0 * most_passed(partners, pair)).to_fixed(1)
   })
 
-  // These are the percentages that README.md gives, as measured.
   expect passed == ["36.0", "2.3", "0.5", "0.4"]
 }
 
-test "a stiff joint to a third part bends a resonance out of a suggested joint's reach" {
+test "a stiff joint to a third part bends a resonance out of a soft joint's reach" {
   partners = Partners { first: Part(0, :string), second: Part(1, :string) }
   pair = partners.shared()[0]
   passed = [1, 6, 12].map(stiffness => {
@@ -451,7 +450,7 @@ test "a stiff joint to a third part bends a resonance out of a suggested joint's
     (100.0 * most_in_second(synth, 1.0)).to_fixed(3)
   })
 
-  // These are the percentages that README.md gives, as measured.
+  // This is why a forecast has to stiffen the suggestion.
   expect passed == ["61.677", "5.125", "0.002"]
 }
 

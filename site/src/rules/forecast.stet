@@ -3,7 +3,6 @@
 // thread.
 import ../physics/trial { Share }
 import ./instrument { Instrument, Stiffness, stiffest }
-import ./parts { Part }
 import ./sharing { Match, Partners }
 
 const one_percent = trial.whole / 100

@@ -188,5 +188,7 @@ fn Partners.coupling_by(self, pair: Match, joint: Joint, net: F64) -> Percent {
 // The position in the design of the newest joint that couples them fully.
 pub fn Partners.best_placed(self, pair: Match, design: Instrument) -> Size? {
   net = @net_pull(pair, design)
-  design.joints.find_last_where(joint => @are_linked_by(joint) and @coupling_by(pair, joint, net) == 100)
+  design.joints.find_last_where(
+    joint => @are_linked_by(joint) and @coupling_by(pair, joint, net) == 100
+  )
 }

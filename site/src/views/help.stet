@@ -45,7 +45,7 @@ pub view Help() {
     </p>
     <p>
       <b>"Couple."</b>
-      " A soft spring passes mostly the resonances that two parts share. Sand marks the still points of the one that you've chosen, where a joint would pass next to none of it. The dotted line shows where both parts move the most, and “Coupled” says how near your best joint comes to that, less whatever a joint that pulls the other way cancels. A stiff spring mixes everything, and bends the pitch."
+      " A soft spring passes mostly the resonances that two parts share. Sand marks the still points of the one that you've chosen, where a joint would pass next to none of it. The dotted line shows where both parts move the most, and “Coupled” says how near your best joint comes to that, less whatever a joint that pulls the other way cancels. A stiff spring mixes everything, and bends the pitch, so the advice tries its joint in the whole instrument. What it “passes” is the most of the resonance's energy that the second part holds within 0.3 s."
     </p>
     <shortcuts.Sheet commands={commands.all}/>
     <footer><button class="primary" on.click={commands.show_help(false)}>"Close"</button></footer>

@@ -7,7 +7,8 @@
 .shared :global(tr:has(:checked)) { --row-background: #3a3122; }
 .choice input { margin: 0; }
 .choice { display: flex; justify-content: space-between; align-items: center; gap: 0.45rem; cursor: pointer; }
-.row:empty { display: none; }
+.row:empty, .forecast:empty { display: none; }
+.caution { color: #ffb38a; }
 
 .near-miss {
   display: flex;

@@ -2,12 +2,14 @@
 import fields
 import icons { Icon }
 import extra/data_table
-import ../rules/instrument { Place }
+import ../rules/forecast { Forecast }
+import ../rules/instrument { Joint, Place }
 import ../rules/parts { Part, PartId }
 import ../rules/pitch
 import ../rules/shapes { mode_count }
 import ../rules/sharing { Match, Partners }
 import ../state/comparing
+import ../state/forecasting
 import ../state/playing
 import ../state/workshop
 import ./controls { PartName }
@@ -129,12 +131,25 @@ view Advice(partners: Partners, pair: Match) {
       "A joint already sits where both parts move the most at {hertz} Hz."
     }
   </p>
+  <p class="forecast" aria-live="polite">
+    match forecasting.outlook {
+      none => {}
+      some(:awaited) => <span class="muted">"Working out how much passes…"</span>
+      some(:known(found)) => <Figures
+        found={found}
+        existing={partners.best_placed(pair, workshop.design)}
+      />
+      some(:unavailable) => <span class="caution">
+        "This browser couldn't work out how much passes, and it may be little."
+      </span>
+    }
+  </p>
   <div class="row">
     if comparing.suggestion is some(joint) {
       <button
         class="primary"
-        disabled={not workshop.has_room_for_joint}
-        on.click={workshop.join(joint)}
+        disabled={not workshop.has_room_for_joint or forecasting.outlook is some(:awaited)}
+        on.click={workshop.join(as_advised(joint))}
       >
         <Icon name={icons.spline}/>"Join them there"
       </button>
@@ -143,6 +158,30 @@ view Advice(partners: Partners, pair: Match) {
       <button on.click={comparing.tune(pair)}>"Tune exactly"</button>
     }
   </div>
+}
+
+fn as_advised(joint: Joint) -> Joint {
+  some(:known(found)) = forecasting.outlook else return joint
+  Joint { ..joint, stiffness: found.stiffness }
+}
+
+view Figures(found: Forecast, existing: Size?) {
+  amount = if found.percent() is some(percent) { "{percent}%" } else { "under 1%" }
+
+  if existing is some(index) {
+    "Joint {index + 1} passes " <b>{amount}</b> "."
+  } else {
+    "At stiffness {found.stiffness}, it will pass " <b>{amount}</b> "."
+  }
+  if found.trouble is some(trouble) {
+    <span class="caution">
+      match trouble {
+        :needs(stiffness) => " At stiffness {stiffness}, it would reach 20%."
+        :out_of_tune => " Little will pass, because they're out of tune."
+        :fades => " Little will pass, because the resonance fades faster than a spring can pass it."
+      }
+    </span>
+  }
 }
 
 view Whereabouts(part: Part, place: Place) {

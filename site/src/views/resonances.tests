@@ -29,6 +29,7 @@ test "the joint is made where the advice says, and couples fully until it's slid
   tab = open_string_and_tube()
   tab.click("660 Hz")
   expect advice(tab) == "To pass 660 Hz best, join String A (8.3% along) to Tube C (0.0% along)."
+  wait(1s)
   tab.click("Join them there")
   expect readings(tab)[1..] == ["8.3%", "0.0%"]
   expect rows(tab)[..2] == ["220 Hz 2 & 1 0¢ 50%", "660 Hz 6 & 2 0¢ 100%"]
@@ -72,6 +73,8 @@ test "where every peak would pull against a joint that's there, the advice says 
   tab.click("Joint 1")
   expect advice(tab)
     == "To pass 173 Hz best, join String A (50.0% along) to Gong B (50.0% across, 50.0% down). It would pull against the joints that they have, so cut those first."
+  wait(1s)
+  expect not tab.is_visible(css(".forecast")) and not tab.is_disabled("Join them there")
   tab.click("Cut")
   expect advice(tab).ends_with("50.0% down).")
 }
@@ -156,6 +159,7 @@ test "the bench and the spectrum mark the chosen resonance" {
   expect tab.attribute(css(".spectrum .chosen"), "cx") == "157.6"
   expect tab.attribute(css(".bars:first-of-type line:nth-of-type(6)"), "x1") == "157.6"
   expect tab.attribute(css(".bars:last-of-type line:nth-of-type(2)"), "x1") == "157.6"
+  wait(1s)
   tab.click("Join them there")
   expect tab.count(css(".suggested")) == 0
 }

@@ -1,0 +1,115 @@
+import test_tabs { BrowserTab, css, wait }
+import ../helpers { add_new, open_muted, open_preset, point, press_at, readings, shares }
+
+with test_tabs
+
+const working = "Working out how much passes…"
+
+fn shown(tab: BrowserTab) -> Text { tab.texts(css(".forecast")).join("") }
+
+fn figures(tab: BrowserTab) -> Text {
+  wait(200ms)
+  shown(tab)
+}
+
+fn open_string_and_tube() -> BrowserTab {
+  tab = open_muted()
+  tab.type("Second partner", "Tube C")
+  tab
+}
+
+test "the advice gives the stiffness and what passes, before the joint is made and after" {
+  tab = open_string_and_tube()
+  expect figures(tab) == "At stiffness 7, it will pass 26%."
+  expect tab.texts(css(".advice"))
+    == ["To pass 220 Hz best, join String A (25.0% along) to Tube C (0.0% along)."]
+  tab.click("Join them there")
+  expect figures(tab) == "Joint 2 passes 26%." and readings(tab)[0] == "7 of 12"
+  tab.type("Stiffness", "3")
+  expect figures(tab) == "Joint 2 passes under 1%. At stiffness 7, it would reach 20%."
+}
+
+test "working it out isn't seen on the bench, and changes nothing" {
+  tab = open_string_and_tube()
+  always(
+    () => shares(tab) == ["silent", "silent", "silent"],
+    () => {
+      tab.click("660 Hz")
+      expect shown(tab) == working and tab.count(css(".suggested")) == 1
+      expect figures(tab) == "At stiffness 8, it will pass 45%."
+    },
+  )
+
+  expect tab.is_disabled("Undo") and tab.is_visible("Nothing has been played yet.")
+}
+
+test "the figure is for the pitches that the panel lists, whichever key was played last" {
+  tab = open_muted()
+  tab.press("k")
+  tab.type("Second partner", "Tube C")
+  expect figures(tab) == "At stiffness 7, it will pass 26%."
+}
+
+fn open_high_tubes(ring: Str) -> BrowserTab {
+  tab = open_muted()
+  open_preset(tab, "Empty bench")
+  for cents in ["45", "30"] {
+    add_new(tab, "Tube")
+    for (slider, level) in [("Pitch", "59"), ("Fine tuning", cents), ("Rings for", ring)] {
+      tab.type(slider, level)
+    }
+  }
+
+  tab.click("9884 Hz")
+  tab
+}
+
+test "parts that are out of tune get a warning, until they're tuned" {
+  tab = open_high_tubes("120")
+  expect figures(tab)
+    == "At stiffness 12, it will pass 2%. Little will pass, because they're out of tune."
+  tab.click("Tune exactly")
+  expect figures(tab) == "At stiffness 10, it will pass 36%."
+}
+
+test "a resonance that fades too fast gets a warning, and can still be joined" {
+  tab = open_high_tubes("2")
+  warning = "Little will pass, because the resonance fades faster than a spring can pass it."
+  expect figures(tab) == "At stiffness 12, it will pass under 1%. {warning}"
+  tab.click("Join them there")
+  expect figures(tab) == "Joint 1 passes under 1%. {warning}" and readings(tab)[0] == "12 of 12"
+}
+
+type Change = resonance | partners | other_joint | dragged_pin | third_part | undo
+
+// The pause is over after 100 ms, and a test's worker answers 10 ms later.
+test "whenever anything changes, the old figure goes at once, and never comes back" {
+  set_time_limit(180s)
+  (change, delay) = (each(Change.all), each(105ms, 200ms))
+  tab = open_muted()
+  tab.click("Joint 1")
+  tab.type("Stiffness", "7")
+  tab.type("Stiffness", "8")
+  tab.type("Second partner", "Tube C")
+  wait(delay)
+  earlier = "At stiffness 7, it will pass 26%."
+  expect shown(tab) == if delay < 110ms { working } else { earlier }
+  match change {
+    :resonance => tab.click("660 Hz")
+    :partners => tab.type("First partner", "Gong B")
+    :other_joint => tab.type("Stiffness", "1")
+    :dragged_pin => {
+      press_at(tab, 434.0, 140.0)
+      point(tab, 280.0, 140.0)
+    }
+    :third_part => {
+      tab.click(css(".tag", showing: "Gong B"))
+      tab.click("Remove")
+    }
+    :undo => tab.click("Undo")
+  }
+
+  expect shown(tab) == working and tab.is_disabled("Join them there")
+  always(() => shown(tab) != earlier, () => wait(1s))
+  expect shown(tab).starts_with("At stiffness") and not tab.is_disabled("Join them there")
+}
