@@ -8,6 +8,7 @@
 .choice input { margin: 0; }
 .choice { display: flex; justify-content: space-between; align-items: center; gap: 0.45rem; cursor: pointer; }
 .row:empty, .forecast:empty { display: none; }
+.forecast { margin-top: -0.8rem; }
 .caution { color: #ffb38a; }
 
 .near-miss {
