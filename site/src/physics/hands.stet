@@ -1,5 +1,6 @@
 // Mallets, bows and breath. A bow or a breath answers the motion under it, which is what makes a
 // steady stroke or a steady wind turn into a note.
+import json { Json }
 import math { pi }
 import ../rules/instrument { Place }
 import ../rules/parts { Part }
@@ -8,7 +9,8 @@ import ./body { Body }
 import ./rotation { steps_per_second }
 
 pub type Exciter = mallet | bow | breath
-pub data Touch { exciter: Exciter, place: Place, force: Percent }
+pub Exciter is Json
+pub data Touch is Json { exciter: Exciter, place: Place, force: Percent }
 
 // The velocity of a firm blow or a brisk bow. Speeds in this file are fractions of it.
 pub const full_speed = 100_000_000.0

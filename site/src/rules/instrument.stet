@@ -1,6 +1,7 @@
-// An instrument's design: its parts, and the joints between them.
+// An instrument's design: its parts, the joints between them, and the phrase that's played on it.
 import json { Json }
 import ./parts { Part, PartId, max_parts }
+import ./phrase { Phrase }
 import ./shapes { Spot }
 
 // With more than this, a slow device couldn't keep up with the sound.
@@ -26,7 +27,11 @@ pub fn Joint.end(self, end: End) -> Place {
 
 pub fn Joint.touches(self, part: PartId) -> Bool { @from.part == part or @to.part == part }
 
-pub type Instrument { pub readonly parts: List<Part>, pub readonly joints: List<Joint> }
+pub type Instrument {
+  pub readonly parts: List<Part>,
+  pub readonly joints: List<Joint>,
+  pub readonly phrase: Phrase? = none,
+}
   // allow(slow-guard): there are only six ids, so a longer list fails by its seventh part.
   claim every later in 0..@parts.size {
     every earlier in 0..later { @parts[earlier].id != @parts[later].id }
@@ -37,10 +42,16 @@ pub type Instrument { pub readonly parts: List<Part>, pub readonly joints: List<
     has_part(@parts, joint.from.part) and has_part(@parts, joint.to.part)
   }
   claim @joints.size <= max_joints
+  // Ids are reused, so a touch that outlasted its part would play the next one to be added.
+  claim if @phrase is some(played) { fits(played, @parts) }
 
 pub Instrument is Json
 
 fn has_part(list: [Part], id: PartId) -> Bool { list.any(part => part.id == id) }
+
+fn fits(played: Phrase, list: [Part]) -> Bool {
+  played.cues.value.all(cue => has_part(list, cue.touch.place.part))
+}
 
 pub fn Instrument.new() -> Instrument { Instrument { parts: [], joints: [] } }
 
@@ -75,7 +86,9 @@ pub fn Instrument.put(edit self, part: Part) {
 pub fn Instrument.remove(edit self, id: PartId) {
   claim @parts == (old @parts).filter(part => part.id != id)
   claim @joints == (old @joints).filter(joint => not joint.touches(id))
+  claim @phrase == if old @phrase is some(played) { played.without(id) } else { none }
 
+  if @phrase is some(played) { @phrase = played.without(id) }
   @joints.retain(joint => not joint.touches(id))
   @parts.retain(part => part.id != id)
 }
@@ -107,4 +120,16 @@ pub fn Instrument.slide(edit self, joint: Size, end: End, spot: Spot) {
     :from => @joints[joint].from.spot = spot
     :to => @joints[joint].to.spot = spot
   }
+}
+
+pub fn Instrument.set_phrase(edit self, played: Phrase) {
+  require fits(played, @parts)
+
+  @phrase = played
+}
+
+pub fn Instrument.without_phrase(self) -> Instrument {
+  claim result.parts == @parts and result.joints == @joints and result.phrase is none
+
+  Instrument { parts: @parts, joints: @joints, phrase: none }
 }

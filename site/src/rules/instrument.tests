@@ -1,3 +1,5 @@
+import ./examples { blow, phrase_of, stroke }
+
 fn between(from: PartId, to: PartId) -> Joint {
   spot = Spot { x: 300 }
   Joint { from: Place { part: from, spot }, to: Place { part: to, spot } }
@@ -38,4 +40,47 @@ test "a design reads back, and a damaged one is refused" {
     (`"joints":[`, `"joints":[` + (json.encode(between(0, 1)) + ",").repeat(8)),
   )
   expect json.try_decode<Instrument>(text.replace(good, bad)) is none
+}
+
+test "removing a part takes its touches, and the phrase goes with the last of them" {
+  var made = strings(3)
+  made.set_phrase(phrase_of([blow(0, 0), stroke(:bow, 1, 20, 150), blow(0, 90)], 200))
+  made.remove(2)
+  expect made.phrase?.cues.value.size == 3
+  made.remove(0)
+  expect made.phrase == phrase_of([stroke(:bow, 1, 20, 150)], 200)
+  made.remove(1)
+  expect made.phrase is none
+}
+
+test "a phrase reads back with its design, and one that breaks a rule is refused" {
+  var made = strings(2)
+  bowed = phrase.Cue { ..stroke(:bow, 1, 20, 150), slides: [(30, 1, 2), (40, 3, 4)] }
+  made.set_phrase(phrase_of([blow(0, 0), bowed], 200))
+  text = json.encode(made)
+  expect json.try_decode<Instrument>(text) == made
+  (good, bad) = each(
+    (`"part":1`, `"part":2`),
+    (`"length":200`, `"length":6001`),
+    (`"length":200`, `"length":149`),
+    (`"cues":[`, `"cues":[],"other":[`),
+    (`"start":20`, `"start":150`),
+    (`"start":20`, `"start":31`),
+    (`"start":0`, `"start":-1`),
+    (`"end":1,`, `"end":2,`),
+    (`[40,`, `[29,`),
+    (`[40,`, `[151,`),
+    (`[40,3`, `[40,1001`),
+    (`"semitones":0`, `"semitones":13`),
+    (`"force":60`, `"force":101`),
+  )
+  expect json.try_decode<Instrument>(text.replace(good, bad)) is none
+}
+
+test "a phrase under half a second is refused" {
+  var made = strings(1)
+  made.set_phrase(phrase_of([blow(0, 0)], 40))
+  text = json.encode(made)
+  expect json.try_decode<Instrument>(text)?.phrase?.length == 100
+  expect json.try_decode<Instrument>(text.replace(`"length":100`, `"length":99`)) is none
 }

@@ -8,7 +8,7 @@ pub type Outlook = awaited | known(Forecast) | unavailable
 
 live question: Question? = if (comparing.partners, comparing.focus)
     is (some(partners), some(pair)) {
-  forecast.question_about(workshop.design, partners, pair)
+  forecast.question_about(workshop.design.without_phrase(), partners, pair)
 } else {
   none
 }

@@ -1,0 +1,22 @@
+// Short ways to write a phrase in a test. Times are in beats of 5 ms.
+import ../physics/hands { Exciter, Touch }
+import ./instrument { Place }
+import ./parts { PartId }
+import ./phrase { Beat, Cue, Phrase, Semitones }
+import ./shapes { Spot, Thousandths }
+
+pub fn touch(exciter: Exciter, part: PartId, x: Thousandths = 120) -> Touch {
+  Touch { exciter, place: Place { part, spot: Spot { x } }, force: 60 }
+}
+
+pub fn blow(part: PartId, start: Beat, semitones: Semitones = 0) -> Cue {
+  Cue { start, end: start + 1, touch: touch(:mallet, part), semitones, slides: [] }
+}
+
+pub fn stroke(exciter: Exciter, part: PartId, start: Beat, end: Beat) -> Cue {
+  Cue { start, end, touch: touch(exciter, part), semitones: 0, slides: [] }
+}
+
+pub fn phrase_of(cues: List<Cue>, length: Beat) -> Phrase {
+  phrase.of(cues, length) else panic("an example has a touch")
+}
