@@ -1,61 +1,98 @@
 // What the page tells the synth on each tick, and what it hears back.
 import ../rules/energies { Energy, are_zero }
-import ../rules/instrument { Instrument }
+import ../rules/instrument { Instrument, Place }
 import ../rules/parts { PartId, max_parts }
+import ../rules/phrase { Beat }
 import ./hands { Stroke }
-import ./synth { Command, Synth, energy_in, is_left_alone, is_let_go, is_on, is_untouched }
+import ./player { Event, Playback, Player }
+import ./synth { energy_in, is_left_alone, is_let_go, is_on, is_untouched }
 import ./wiring
 
-// Something that happens once, and isn't repeated on the next tick.
-pub type Event = Command where it is :strike(_) | :hush | :hush_part(_)
-
 // Each batch says all that the synth should be doing, so the page and the synth can't drift apart.
-pub data Orders { design: Instrument, transposition: Int, events: List<Event>, held: List<Stroke> }
+// The phrase transposes too, so there's a `transposition` only when she has just set one.
+pub data Orders {
+  design: Instrument,
+  transposition: Int? = none,
+  events: List<Event> = [],
+  held: List<Stroke> = [],
+  playback: Playback = :stopped,
+  is_looped: Bool = false,
+}
 
-pub data Reading { energies: List<List<Energy>>, is_at_rest: Bool }
+// - `beat`: how far the phrase has got, if it's playing
+// - `landed`: where it has touched since the last reading
+pub data Reading {
+  energies: List<List<Energy>>,
+  is_at_rest: Bool,
+  transposition: Int,
+  beat: Beat?,
+  landed: List<Place>,
+}
 
 spec fn plays(orders: Orders, part: Int) -> Bool {
   (any event in orders.events { event is :strike(touch) and touch.place.part == part })
     or any stroke in orders.held { stroke.place.part == part }
 }
 
-pub fn Orders.carry_out(self, edit target: Synth) -> Reading {
-  // Whatever came before, the bows and breaths are now just those that the page holds.
+pub fn Orders.carry_out(self, edit target: Player) -> Reading {
+  // Whatever came before, the bows and breaths are now just those that she and the phrase hold.
   claim every stroke: Stroke {
-    is_on(target, stroke) == (@held.has(stroke) and @design.part(stroke.place.part) is not none)
+    is_on(target.synth, stroke)
+      == ((@held.has(stroke) or target.phrase_strokes().has(stroke))
+        and @design.part(stroke.place.part) is not none)
   }
 
-  claim if @held.is_empty() { is_let_go(target) }
+  claim if target.playing is none { target.phrase_strokes().is_empty() }
+  claim if @held.is_empty() and target.playing is none { is_let_go(target.synth) }
+
+  // A phrase stops when it's told to, and never starts by itself.
+  claim target.playing == match @playback {
+    :stopped => none
+    :starting(started) => some(started)
+    :going_on => old target.playing
+    :going_on_with(changed) => if old target.playing is none { none } else { some(changed) }
+  }
 
   // Orders that play nothing can't stop the instrument from dying away.
-  claim energy_in(target) <= energy_in(old target)
-  claim if is_untouched(old target) and every part: PartId { not plays(self, part) } {
-    is_untouched(target)
+  claim energy_in(target.synth) <= energy_in(old target.synth)
+  claim if is_untouched(old target.synth)
+      and target.playing is none
+      and every part: PartId { not plays(self, part) } {
+    is_untouched(target.synth)
   }
 
-  // Nor can any orders wake a part that has no chain of joints to one that they play.
+  // Nor can any orders wake a part that has no chain of joints to one that they or the phrase play.
   claim every island: Set<Int> {
-    if is_left_alone(old target, island)
+    if is_left_alone(old target.synth, island)
         and wiring.is_island(@design, island)
+        and player.spares(target.playing, island)
         and every part: PartId { not (island.has(part) and plays(self, part)) } {
-      is_left_alone(target, island)
+      is_left_alone(target.synth, island)
     }
   }
 
   // The page stops asking once it hears that the synth is at rest, so that reading has to be blank.
   claim result.energies.size == max_parts
   claim every part: PartId {
-    are_zero(result.energies[part]) == synth.is_still(target, part)
+    are_zero(result.energies[part]) == synth.is_still(target.synth, part)
   }
 
-  claim result.is_at_rest == (is_untouched(target) and energy_in(target) == 0)
+  claim result.is_at_rest
+    == (target.playing is none and is_untouched(target.synth) and energy_in(target.synth) == 0)
   claim if result.is_at_rest {
     every part: PartId { are_zero(result.energies[part]) }
   }
 
-  target.obey(:build(@design))
-  target.obey(:transpose(@transposition))
+  target.build(@design)
+  if @transposition is some(cents) { target.transpose(cents) }
   for event in @events { target.obey(event) }
-  target.obey(:hold(@held))
-  Reading { energies: target.energies(), is_at_rest: target.is_at_rest() }
+  target.follow(@held, @playback, @is_looped)
+  landed = target.take_landed()
+  Reading {
+    energies: target.synth.energies(),
+    is_at_rest: target.is_at_rest(),
+    transposition: target.transposition,
+    beat: target.beat(),
+    landed,
+  }
 }

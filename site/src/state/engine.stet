@@ -2,9 +2,9 @@
 import browser
 import sound
 import ../physics/hands { Touch }
-import ../physics/orders { Event, Orders, Reading }
+import ../physics/orders { Orders, Reading }
+import ../physics/player { Event, Player }
 import ../physics/rotation { steps_per_second }
-import ../physics/synth { Synth }
 import ../rules/energies { Energies }
 import ../rules/parts { PartId }
 import ./playing
@@ -69,7 +69,7 @@ task run_synth {
 
 // This returns only if the browser can't make the sound.
 fn play_aloud(context: AudioContext) {
-  var (node, kept) = await sound.keep(context, () => Synth(), Synth.fill, channels: 2) else return
+  var (node, kept) = await sound.keep(context, () => Player(), Player.fill, channels: 2) else return
   node.connect(context.destination)
   loop {
     batch = await next_orders()
@@ -80,7 +80,7 @@ fn play_aloud(context: AudioContext) {
 
 // With no sound, the instrument runs on the page's own thread, so that it still glows.
 fn play_silently() {
-  var silent = Synth()
+  var silent = Player()
   loop {
     batch = await next_orders()
     show(batch.carry_out(edit silent))
@@ -98,7 +98,7 @@ fn next_orders() -> Orders {
   await until not @is_at_rest
   events = replace(edit @waiting, [])
   Orders {
-    design: workshop.design,
+    design: workshop.design.without_phrase(),
     transposition: @transposition,
     events,
     held: playing.holds.strokes(),
