@@ -8,6 +8,8 @@ import ./shapes { Spot }
 // Semitones above the C of the selected part's octave.
 pub type Key = Int where 0 <= it <= 12
 
+pub type Holder = keys | pointer(Int)
+
 // - `keys`: those that are down, in the order that they were pressed. The last is the one that
 //   sounds
 // - `by_keys`: the one stroke that they all share
@@ -33,6 +35,13 @@ pub fn Holds.strokes(self) -> List<Stroke> {
   var all = @by_pointer.values()
   if @by_keys is some(stroke) { all.push(stroke) }
   all
+}
+
+pub fn Holds.stroke_of(self, holder: Holder) -> Stroke? {
+  match holder {
+    :keys => @by_keys
+    :pointer(id) => @by_pointer.get(id)
+  }
 }
 
 pub fn Holds.press(edit self, pointer: Int, stroke: Stroke) {
