@@ -8,10 +8,10 @@
   --font-heading: "Iowan Old Style", "Palatino Linotype", Palatino, Georgia, serif;
 }
 
-/* The stage is as wide as it can be while the bench and the keys still fit in the window. */
+/* The stage is as wide as it can be while the bench, the phrase and the keys still fit in the window. */
 .app {
   display: grid;
-  grid-template-columns: minmax(0, max(44rem, (100dvh - 14rem) / 0.6)) 23rem;
+  grid-template-columns: minmax(0, max(44rem, (100dvh - 16.6rem) / 0.6)) 23rem;
   justify-content: center;
   align-content: start;
   gap: 0.6rem 1.25rem;

@@ -10,6 +10,7 @@ import ./views/keys { Keys }
 import ./views/masthead { Masthead }
 import ./views/resonances { Resonances }
 import ./views/toolbar { Toolbar }
+import ./views/transport { Transport }
 
 view Page() {
   // While the browser's menu is open, the page doesn't hear what's let go.
@@ -24,6 +25,7 @@ view Page() {
       <Toolbar/>
       <Bench/>
       <Hint/>
+      <Transport/>
       <div class="strips"><Keys/><EnergyHistory/></div>
     </main>
     <aside class="panels">

@@ -1,4 +1,4 @@
-import test_tabs { BrowserTab, css, open_blank_tab, open_tab }
+import test_tabs { BrowserTab, css, open_blank_tab, open_tab, wait }
 
 // A test's browser never asks the audio thread for sound. Muted, the same synth runs on the page.
 pub fn open_muted(browser: Str = "tab") -> BrowserTab {
@@ -56,4 +56,26 @@ pub fn add_new(tab: BrowserTab, kind: Str) {
 pub fn open_preset(tab: BrowserTab, title: Str) {
   tab.click("Instruments")
   tab.click(title)
+}
+
+// What the bar says of the phrase's length, and how far it has got.
+pub fn phrase_time(tab: BrowserTab) -> Text { tab.texts(css(".transport .time")).join("") }
+
+// The first beat of each touch on the bar, and how many beats it lasts.
+pub fn touches(tab: BrowserTab) -> List<Text> {
+  List.filled_by(tab.count(css(".touch")), i => {
+    touch = css(".touch:nth-of-type({i + 1})")
+    "{tab.attribute(touch, "x") else ""}+{tab.attribute(touch, "width") else ""}"
+  })
+}
+
+// Records these letters, each `gap` after the last, and stops `gap` after them all.
+pub fn record(tab: BrowserTab, letters: Str, gap: Duration) {
+  tab.click("Record")
+  for letter in letters.split(' ') {
+    tab.press(letter)
+    wait(gap)
+  }
+
+  tab.click("Stop")
 }

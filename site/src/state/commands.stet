@@ -4,6 +4,7 @@ import ../physics/hands { Exciter }
 import ./joining
 import ./notes
 import ./playing
+import ./transport
 import ./workshop
 
 pub type Action = use(Exciter) | spring | stop | undo | redo | help
@@ -25,22 +26,22 @@ var listener = shortcuts.Listener()
 pub fn show_help(is_shown: Bool) { @shows_help = is_shown }
 
 pub fn key_down(event: KeyEvent) {
-  if @listener.press(event, @all) is some(chosen) { return run(chosen) }
+  if @listener.press(event, @all) is some(chosen) { return run(chosen, event) }
   if event.repeat or event.in_text_field or event.ctrl or event.meta or event.alt { return }
-  notes.press(notes.key_for(event) else return)
+  notes.press(notes.key_for(event) else return, event.time_stamp)
 }
 
 pub fn key_up(event: KeyEvent) {
   // A Mac doesn't report a letter that's let go while ⌘ is down.
   if event.key == "Meta" { return playing.release_keys() }
-  notes.release(notes.key_for(event) else return)
+  notes.release(notes.key_for(event) else return, event.time_stamp)
 }
 
-fn run(chosen: Action) {
+fn run(chosen: Action, event: KeyEvent) {
   match chosen {
     :use(exciter) => playing.choose(exciter)
     :spring => if workshop.has_room_for_joint { joining.pick_up() }
-    :stop => if joining.is_on { joining.put_down() } else { playing.hush() }
+    :stop => if joining.is_on { joining.put_down() } else { transport.damp(event.time_stamp) }
     :undo => workshop.go_back()
     :redo => workshop.go_forward()
     :help => show_help(true)

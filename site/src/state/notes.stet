@@ -6,6 +6,7 @@ import ../rules/parts { Part }
 import ../rules/shapes { Kind, Spot }
 import ./engine
 import ./playing
+import ./recording { Stamp }
 import ./workshop
 
 pub const letters = ["A", "W", "S", "E", "D", "F", "T", "G", "Y", "H", "U", "J", "K"]
@@ -37,19 +38,21 @@ pub fn place_on(part: Part) -> Place {
 
 pub fn note_of(key: Key, part: Part) -> Size { part.note / 12 * 12 + key }
 
-pub fn press(key: Key) {
+pub fn press(key: Key, at: Stamp) {
   part = workshop.selected_part else return
   if playing.holds.keys.has(key) { return }
   transpose_to(key)
-  playing.press_key(key, place_on(part))
+  playing.press_key(key, place_on(part), at)
 }
 
-pub fn release(key: Key) {
-  playing.release_key(key)
+pub fn release(key: Key, at: Stamp) {
+  playing.release_key(key, at)
 
   // A bow or a breath goes back to the key that's still down, but a struck note keeps its pitch.
-  if playing.holds.by_keys is not none and playing.holds.keys.last() is some(earlier) {
+  if playing.holds.by_keys is some(stroke) and playing.holds.keys.last() is some(earlier) {
+    before = copy engine.transposition
     transpose_to(earlier)
+    if engine.transposition != before { recording.take_down(:keys, stroke, at) }
   }
 }
 

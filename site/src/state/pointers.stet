@@ -65,7 +65,7 @@ pub fn press(event: PointerEvent) {
     workshop.select_part(place.part)
     notes.remember(place)
     engine.transpose(0)
-    playing.press(event.id, place)
+    playing.press(event.id, place, event.time_stamp)
   }
 }
 
@@ -81,7 +81,9 @@ pub fn move(event: PointerEvent) {
   point = bench_point(event)
   gesture = @gestures.get(event.id) else return
   match gesture {
-    :stroke(part) => if place_on(part, point) is some(place) { playing.slide(event.id, place.spot) }
+    :stroke(part) => if place_on(part, point) is some(place) {
+      playing.slide(event.id, place.spot, event.time_stamp)
+    }
     :carry(part, offset) => carry(part, Point { x: point.x + offset.x, y: point.y + offset.y })
     :slide_pin(joint, end) => slide_pin(joint, end, point)
     :pull_spring => {}
@@ -122,7 +124,7 @@ pub fn cancel(event: PointerEvent) {
 }
 
 fn end_gesture(event: PointerEvent) -> Gesture? {
-  playing.lift(event.id)
+  playing.lift(event.id, event.time_stamp)
   workshop.settle()
   @gestures.swap_remove(event.id)
 }

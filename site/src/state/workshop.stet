@@ -4,6 +4,7 @@ import extra/undo
 import widgets/toasts
 import ../rules/instrument { Instrument, Joint, max_joints }
 import ../rules/parts { Part, PartId }
+import ../rules/phrase { Phrase }
 import ../rules/presets { Preset }
 import ../rules/room { TagSize }
 import ../rules/shapes { Kind }
@@ -13,6 +14,7 @@ import ./engine
 import ./joining
 import ./notes
 import ./playing
+import ./recording
 
 live saved =
   storage.slot("instrument", Preset.gong_string.build(), on.outside_change: follow_other_tab())
@@ -22,6 +24,9 @@ pub live on_shelf: List<Instrument> = @saved_shelf.value.instruments
 
 pub var design: Instrument = @saved.value
 pub var history = undo.History<Instrument>.new()
+
+// Undo ends a recording first, which makes a step for it to take back.
+pub live can_go_back = @history.can_undo() or recording.so_far is not none
 
 // A drag or a slider's travel is under way, and all of it will be one step to undo.
 var is_adjusting = false
@@ -57,6 +62,14 @@ pub fn change(make_change: fn(edit Instrument)) {
   settle()
   adjust(make_change)
   settle()
+}
+
+// This is a step to undo even if she played just what the last phrase had.
+pub fn keep_phrase(made: Phrase) {
+  settle()
+  @history.record(@design)
+  @design.set_phrase(made)
+  @saved.set(@design)
 }
 
 pub fn adjust_part(part: Part) { adjust(it => it.put(part)) }
@@ -98,6 +111,7 @@ pub fn open(preset: Preset) {
 }
 
 pub fn put_on_bench(opened: Instrument) {
+  recording.stop(recording.now())
   put_aside()
   change((edit it) => it = opened)
   @chosen_part = 0
@@ -107,6 +121,7 @@ pub fn put_on_bench(opened: Instrument) {
 
 // Puts someone else's instrument on the bench. It isn't saved until it's changed.
 pub fn borrow(borrowed: Instrument) {
+  recording.stop(recording.now())
   put_aside()
   @history.record(replace(edit @design, borrowed))
   comparing.compare_first_joint()
@@ -123,19 +138,30 @@ fn put_aside() {
 
 // Undo would now erase the other tab's work, so the history goes.
 fn follow_other_tab() {
+  // So would saving what she was recording here, so that's put aside with its own design.
+  if recording.finish(recording.now()) is some(made) {
+    @design.set_phrase(made)
+    put_aside()
+  }
+
   @design = @saved.value
   @history.clear()
   start_afresh()
 }
 
 pub fn go_back() {
+  recording.stop(recording.now())
   if not @history.undo(edit @design) { return }
   @saved.set(@design)
   start_afresh()
 }
 
 pub fn go_forward() {
-  if not @history.redo(edit @design) { return }
+  // A new phrase leaves nothing to redo, but Redo still damps.
+  had_step = @history.can_redo()
+  recording.stop(recording.now())
+  if not had_step { return }
+  @history.redo(edit @design)
   @saved.set(@design)
   start_afresh()
 }

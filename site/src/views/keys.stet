@@ -6,6 +6,7 @@ import ../state/engine
 import ../state/notes
 import ../state/playing
 import ../state/pointers
+import ../state/recording { Stamp }
 import ../state/workshop
 import ./controls { PartName }
 
@@ -36,21 +37,21 @@ view PianoKey(semitones: Key, part: Part) {
     class.black={semitones is 1 | 3 | 6 | 8 | 10}
     class.down={playing.holds.keys.has(semitones)}
     aria-label={pitch.note_name(notes.note_of(semitones, part))}
-    on.pointerdown={if event.button == 0 { notes.press(semitones) }}
+    on.pointerdown={if event.button == 0 { notes.press(semitones, event.time_stamp) }}
     on.pointermove={}
-    on.pointerup={notes.release(semitones)}
-    on.pointercancel={notes.release(semitones)}
-    on.click={if event.click_count == 0 { play_briefly(semitones) }}
+    on.pointerup={notes.release(semitones, event.time_stamp)}
+    on.pointercancel={notes.release(semitones, event.time_stamp)}
+    on.click={if event.click_count == 0 { play_briefly(semitones, event.time_stamp) }}
   >
     {notes.letters[semitones]}
   </button>
 }
 
 // Enter, or a screen reader, gives a click with no press or release around it.
-action play_briefly(key: Key) {
+action play_briefly(key: Key, at: Stamp) {
   overlap if running
 
-  notes.press(key)
+  notes.press(key, at)
   await sleep(400ms)
-  notes.release(key)
+  notes.release(key, recording.now())
 }

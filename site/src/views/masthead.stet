@@ -28,7 +28,7 @@ pub view Masthead() {
         class="ghost icon"
         aria-label="Undo"
         data-tip="Undo"
-        disabled={not workshop.history.can_undo()}
+        disabled={not workshop.can_go_back}
         on.click={workshop.go_back()}
       >
         <Icon name={icons.undo_2}/>

@@ -6,6 +6,7 @@ import ../rules/shapes { Kind }
 import ../state/engine
 import ../state/joining
 import ../state/playing
+import ../state/transport
 import ../state/workshop
 import ./tags
 
@@ -34,7 +35,7 @@ pub view Toolbar() {
       />
     </label>
     <AddMenu/>
-    <button class="ghost end" aria-label="Damp" on.click={playing.hush()}>
+    <button class="ghost end" aria-label="Damp" on.click={transport.damp(event.time_stamp)}>
       <Icon name={icons.hand}/><span class="wide-only">"Damp"</span>
     </button>
     <button
@@ -42,7 +43,7 @@ pub view Toolbar() {
       aria-label="Mute"
       data-tip="Mute"
       aria-pressed={engine.is_muted}
-      on.click={engine.toggle_mute()}
+      on.click={transport.toggle_mute(event.time_stamp)}
     >
       <Icon name={if engine.is_muted { icons.volume_x } else { icons.volume_2 }}/>
     </button>

@@ -1,0 +1,77 @@
+// The phrase: its buttons, and a bar that shows its length, its touches and how far it has got.
+import icons { Icon }
+import ../drawing/colors { color_of }
+import ../rules/phrase { Beat, Phrase, beats_per_second }
+import ../state/recording
+import ../state/transport
+import ../state/workshop
+
+fn seconds(beats: Beat) -> Text { (F64(beats) / F64(beats_per_second)).to_fixed(1) }
+
+pub view Transport() {
+  <section class="transport" aria-label="Phrase">
+    <div class="buttons">
+      <button
+        class="ghost record"
+        aria-pressed={recording.is_on}
+        on.click={transport.toggle_recording(event.time_stamp)}
+      >
+        <Icon name={icons.circle}/>"Record"
+      </button>
+      <button class="ghost" on.click={transport.stop(event.time_stamp)}>
+        <Icon name={icons.square}/>"Stop"
+      </button>
+    </div>
+    if recording.progress is some(beat) {
+      <Bar played={recording.so_far} length={phrase.longest} beat={beat}/>
+    } else if recording.is_on {
+      <p class="bar" role="status">"Waiting for your first touch…"</p>
+    } else if workshop.design.phrase is some(played) {
+      <Bar played={played} length={played.length} beat={none}/>
+    } else {
+      <p class="bar">"Record a phrase, to loop it while you build."</p>
+    }
+  </section>
+}
+
+view Bar(played: Phrase?, length: Beat, beat: Beat?) {
+  reading = if beat is some(reached) {
+    "{seconds(reached)} of {seconds(length)} s"
+  } else {
+    "{seconds(length)} s"
+  }
+
+  <div
+    class="bar"
+    role="progressbar"
+    aria-label="The phrase"
+    aria-valuemax={length}
+    aria-valuenow={beat else 0}
+    aria-valuetext={reading}
+  >
+    <svg viewBox="0 0 {length} 1" preserveAspectRatio="none">
+      if played is some(drawn) { <Touches played={drawn}/> }
+      if beat is some(reached) { <line x1={reached} x2={reached} y2="1"/> }
+    </svg>
+    <span class="time">{reading}</span>
+  </div>
+}
+
+// Each part has a lane, in its own color.
+view Touches(played: Phrase) {
+  live lanes = workshop.design.parts.map(part => part.id)
+
+  for i, cue in played.cues.value key i {
+    part = cue.touch.place.part
+    lane = @lanes.find(part) else continue
+    color = color_of(part)
+    <rect
+      class="touch"
+      x={cue.start}
+      y={(F64(lane) + 0.2) / F64(@lanes.size)}
+      width={cue.end - cue.start}
+      height={0.6 / F64(@lanes.size)}
+      style.color="rgb({color.red} {color.green} {color.blue})"
+    />
+  }
+}
