@@ -7,6 +7,7 @@ import ../physics/player { Event, Player }
 import ../physics/rotation { steps_per_second }
 import ../rules/energies { Energies }
 import ../rules/parts { PartId }
+import ./playback
 import ./playing
 import ./workshop
 
@@ -23,12 +24,13 @@ var audio: AudioContext? = none
 
 var waiting: List<Event> = []
 
-// How many cents the keys have moved the whole instrument.
+// How many cents the latest touch, hers or the phrase's, has moved the whole instrument.
 pub var transposition = 0
+var is_transposition_unsent = false
 
 pub fn strike(touch: Touch) { @waiting.push(:strike(touch)) }
 
-pub fn transpose(cents: Int) { @transposition = cents }
+pub fn transpose(cents: Int) { (@transposition, @is_transposition_unsent) = (cents, true) }
 
 pub fn hush() { @waiting = [:hush] }
 
@@ -59,6 +61,8 @@ task run_synth {
   run while @has_started
   restart on @is_muted
 
+  // This starts a new synth.
+  @is_transposition_unsent = true
   if not @is_muted {
     if @audio is some(context) { await play_aloud(context) }
     @has_no_audio = true
@@ -80,16 +84,18 @@ fn play_aloud(context: AudioContext) {
 
 // With no sound, the instrument runs on the page's own thread, so that it still glows.
 fn play_silently() {
-  var silent = Player()
+  var silent = Player(), reached = Clock.monotonic()
   loop {
+    was_at_rest = copy @is_at_rest
     batch = await next_orders()
+    if was_at_rest { reached = Clock.monotonic() }
     show(batch.carry_out(edit silent))
-    began = Clock.monotonic()
     await sleep(tick)
 
-    // A busy page wakes late, so this goes by the time that has really passed.
-    passed = min(Clock.monotonic() - began, 100ms)
-    var block = List.filled(2 * steps_per_second * passed.ms() / 1000, F32(0.0))
+    // A busy page wakes late, so this goes by all the time that has really passed, or a loop would drift.
+    passed = (Clock.monotonic() - reached).ms()
+    reached += Duration.from_ms(passed)
+    var block = List.filled(2 * steps_per_second * min(passed, 100) / 1000, F32(0.0))
     silent.fill(edit block)
   }
 }
@@ -97,17 +103,22 @@ fn play_silently() {
 fn next_orders() -> Orders {
   await until not @is_at_rest
   events = replace(edit @waiting, [])
+  is_transposed = replace(edit @is_transposition_unsent, false)
   Orders {
     design: workshop.design.without_phrase(),
-    transposition: @transposition,
+    transposition: if is_transposed { @transposition } else { none },
     events,
     held: playing.holds.strokes(),
+    playback: playback.next_order(),
+    is_looped: playback.is_looped,
   }
 }
 
 fn show(reading: Reading) {
   @levels.follow(reading.energies)
+  playback.follow(reading)
 
-  // A touch may have come while the synth was answering.
-  @is_at_rest = reading.is_at_rest and @waiting.is_empty() and playing.holds.strokes().is_empty()
+  // A touch, or Play, may have come while the synth was answering.
+  if not @is_transposition_unsent { @transposition = reading.transposition }
+  @is_at_rest = reading.is_at_rest and @waiting.is_empty() and playing.holds.strokes().is_empty() and playback.beat is none
 }

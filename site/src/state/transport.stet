@@ -1,9 +1,18 @@
 // Record, Play and Stop, and all else that stops a recording or a phrase.
 import ./engine
+import ./playback
 import ./playing
 import ./recording { Stamp }
 
-pub fn stop(at: Stamp) { recording.stop(at) }
+pub fn stop(at: Stamp) {
+  recording.stop(at)
+  playback.stop()
+}
+
+pub fn play(at: Stamp) {
+  stop(at)
+  playback.start()
+}
 
 pub fn toggle_recording(at: Stamp) {
   was_on = recording.is_on

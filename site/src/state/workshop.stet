@@ -13,8 +13,10 @@ import ./comparing
 import ./engine
 import ./joining
 import ./notes
+import ./playback
 import ./playing
 import ./recording
+import ./transport
 
 live saved =
   storage.slot("instrument", Preset.gong_string.build(), on.outside_change: follow_other_tab())
@@ -23,10 +25,18 @@ live saved_shelf = storage.slot("shelf", Shelf())
 pub live on_shelf: List<Instrument> = @saved_shelf.value.instruments
 
 pub var design: Instrument = @saved.value
-pub var history = undo.History<Instrument>.new()
+
+// This changes whenever another recording takes the phrase's place. A phrase that loses a part's
+// touches is still the same recording.
+var recording_number = 0
+
+data Version { design: Instrument, recording_number: Int }
+
+var history = undo.History<Version>.new()
 
 // Undo ends a recording first, which makes a step for it to take back.
 pub live can_go_back = @history.can_undo() or recording.so_far is not none
+pub live can_go_forward = @history.can_redo()
 
 // A drag or a slider's travel is under way, and all of it will be one step to undo.
 var is_adjusting = false
@@ -44,12 +54,16 @@ pub fn select_joint(index: Size) {
   comparing.compare(@design.joints[index].from.part, @design.joints[index].to.part)
 }
 
+fn version() -> Version {
+  Version { design: @design, recording_number: @recording_number }
+}
+
 // Makes part of a change, which `settle` finishes.
 pub fn adjust(make_change: fn(edit Instrument)) {
   var changed = @design
   make_change(edit changed)
   if changed == @design { return }
-  if not @is_adjusting { @history.record(@design) }
+  if not @is_adjusting { @history.record(version()) }
   (@design, @is_adjusting) = (changed, true)
 }
 
@@ -67,8 +81,9 @@ pub fn change(make_change: fn(edit Instrument)) {
 // This is a step to undo even if she played just what the last phrase had.
 pub fn keep_phrase(made: Phrase) {
   settle()
-  @history.record(@design)
+  @history.record(version())
   @design.set_phrase(made)
+  @recording_number += 1
   @saved.set(@design)
 }
 
@@ -90,6 +105,7 @@ pub fn remove_part(id: PartId) {
   joining.let_go()
   notes.forget()
   playing.forget(id)
+  if @design.phrase is none { playback.stop() }
 }
 
 // This puts the spring tool down, so that the next press plays the result.
@@ -111,9 +127,11 @@ pub fn open(preset: Preset) {
 }
 
 pub fn put_on_bench(opened: Instrument) {
-  recording.stop(recording.now())
+  transport.stop(recording.now())
   put_aside()
+  is_other_recording = opened.phrase != @design.phrase
   change((edit it) => it = opened)
+  if is_other_recording { @recording_number += 1 }
   @chosen_part = 0
   comparing.compare_first_joint()
   start_afresh()
@@ -121,9 +139,11 @@ pub fn put_on_bench(opened: Instrument) {
 
 // Puts someone else's instrument on the bench. It isn't saved until it's changed.
 pub fn borrow(borrowed: Instrument) {
-  recording.stop(recording.now())
+  transport.stop(recording.now())
   put_aside()
-  @history.record(replace(edit @design, borrowed))
+  @history.record(version())
+  if borrowed.phrase != @design.phrase { @recording_number += 1 }
+  @design = borrowed
   comparing.compare_first_joint()
   start_afresh()
 }
@@ -144,6 +164,7 @@ fn follow_other_tab() {
     put_aside()
   }
 
+  playback.stop()
   @design = @saved.value
   @history.clear()
   start_afresh()
@@ -151,17 +172,23 @@ fn follow_other_tab() {
 
 pub fn go_back() {
   recording.stop(recording.now())
-  if not @history.undo(edit @design) { return }
-  @saved.set(@design)
-  start_afresh()
+  var earlier = version()
+  if @history.undo(edit earlier) { go_to(earlier) }
 }
 
 pub fn go_forward() {
   // A new phrase leaves nothing to redo, but Redo still damps.
   had_step = @history.can_redo()
   recording.stop(recording.now())
-  if not had_step { return }
-  @history.redo(edit @design)
+  var later = version()
+  @history.redo(edit later)
+  if had_step { go_to(later) }
+}
+
+// The same recording plays on, so that she can compare two designs.
+fn go_to(other: Version) {
+  if other.recording_number != @recording_number or other.design.phrase is none { playback.stop() }
+  (@design, @recording_number) = (other.design, other.recording_number)
   @saved.set(@design)
   start_afresh()
 }
@@ -172,6 +199,6 @@ fn start_afresh() {
   @selected_joint = none
   joining.put_down()
   notes.forget()
-  engine.transpose(0)
+  if playback.beat is none { engine.transpose(0) }
   playing.hush()
 }

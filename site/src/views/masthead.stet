@@ -37,7 +37,7 @@ pub view Masthead() {
         class="ghost icon"
         aria-label="Redo"
         data-tip="Redo"
-        disabled={not workshop.history.can_redo()}
+        disabled={not workshop.can_go_forward}
         on.click={workshop.go_forward()}
       >
         <Icon name={icons.redo_2}/>

@@ -1,7 +1,7 @@
 .transport { display: flex; flex-wrap: wrap; gap: 0.4rem 0.6rem; }
 .buttons { display: flex; gap: 0.15rem; }
 .record svg { color: #ff6b6b; }
-.record[aria-pressed="true"] svg { fill: currentColor; }
+.record[aria-pressed="true"] svg, .play.on svg { fill: currentColor; }
 
 .bar {
   flex: 1 1 17rem;

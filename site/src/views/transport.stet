@@ -2,6 +2,7 @@
 import icons { Icon }
 import ../drawing/colors { color_of }
 import ../rules/phrase { Beat, Phrase, beats_per_second }
+import ../state/playback
 import ../state/recording
 import ../state/transport
 import ../state/workshop
@@ -9,6 +10,8 @@ import ../state/workshop
 fn seconds(beats: Beat) -> Text { (F64(beats) / F64(beats_per_second)).to_fixed(1) }
 
 pub view Transport() {
+  live has_no_phrase = workshop.design.phrase is none
+
   <section class="transport" aria-label="Phrase">
     <div class="buttons">
       <button
@@ -18,8 +21,14 @@ pub view Transport() {
       >
         <Icon name={icons.circle}/>"Record"
       </button>
+      <button class="ghost play" class.on={playback.beat is not none} disabled={@has_no_phrase} on.click={transport.play(event.time_stamp)}>
+        <Icon name={icons.play}/>"Play"
+      </button>
       <button class="ghost" on.click={transport.stop(event.time_stamp)}>
         <Icon name={icons.square}/>"Stop"
+      </button>
+      <button class="ghost" aria-pressed={playback.is_looped} disabled={@has_no_phrase} on.click={playback.toggle_loop()}>
+        <Icon name={icons.repeat}/>"Loop"
       </button>
     </div>
     if recording.progress is some(beat) {
@@ -27,7 +36,7 @@ pub view Transport() {
     } else if recording.is_on {
       <p class="bar" role="status">"Waiting for your first touch…"</p>
     } else if workshop.design.phrase is some(played) {
-      <Bar played={played} length={played.length} beat={none}/>
+      <Bar played={played} length={played.length} beat={playback.beat}/>
     } else {
       <p class="bar">"Record a phrase, to loop it while you build."</p>
     }

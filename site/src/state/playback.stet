@@ -1,0 +1,41 @@
+// Whether the phrase is playing, and how far it has got. The synth keeps its time.
+import ../physics/orders { Reading }
+import ../physics/player { Playback }
+import ../rules/phrase { Beat, Phrase }
+import ./engine
+import ./recording
+import ./workshop
+
+// This is none unless it's playing.
+pub var beat: Beat? = none
+pub var is_looped = false
+
+// The phrase as the synth has it. It's none from Play until the synth has been told.
+var sent: Phrase? = none
+
+tested claim if @beat is not none { workshop.design.phrase is not none and not recording.is_on }
+
+pub fn start() {
+  if workshop.design.phrase is none { return }
+  (@beat, @sent) = (0, none)
+  engine.wake()
+}
+
+pub fn stop() { (@beat, @sent) = (none, none) }
+
+pub fn toggle_loop() { @is_looped = not @is_looped }
+
+pub fn next_order() -> Playback {
+  if @beat is none { return :stopped }
+  current = workshop.design.phrase else panic("a phrase that goes is stopped")
+  if @sent == current { return :going_on }
+  before = replace(edit @sent, current)
+  if before is none { :starting(current) } else { :going_on_with(current) }
+}
+
+// A reading is out of date if she pressed Play or Stop while the synth was answering.
+pub fn follow(reading: Reading) {
+  if @sent is none { return }
+  if reading.beat is none { return stop() }
+  @beat = reading.beat
+}
