@@ -3,11 +3,12 @@ import widgets/shortcuts { Command }
 import ../physics/hands { Exciter }
 import ./joining
 import ./notes
+import ./playback
 import ./playing
 import ./transport
 import ./workshop
 
-pub type Action = use(Exciter) | spring | stop | undo | redo | help
+pub type Action = use(Exciter) | spring | stop | record | play | loop_phrase | undo | redo | help
 
 pub live all = [
   Command { id: Action.use(:mallet), label: "Mallet", keys: "1" },
@@ -15,6 +16,10 @@ pub live all = [
   Command { id: Action.use(:breath), label: "Breath", keys: "3" },
   Command { id: Action.spring, label: "Spring", keys: "4" },
   Command { id: Action.stop, label: "Put the spring down, or damp", keys: "escape" },
+  // On some keyboard layouts, the plain letters are where the notes are.
+  Command { id: Action.record, label: "Record, or stop recording", keys: "shift+r" },
+  Command { id: Action.play, label: "Play the phrase, or stop it", keys: "shift+p" },
+  Command { id: Action.loop_phrase, label: "Loop", keys: "shift+l" },
   Command { id: Action.undo, label: "Undo", keys: "mod+z" },
   Command { id: Action.redo, label: "Redo", keys: "mod+shift+z" },
   Command { id: Action.help, label: "This help", keys: "?" },
@@ -42,6 +47,10 @@ fn run(chosen: Action, event: KeyEvent) {
     :use(exciter) => playing.choose(exciter)
     :spring => if workshop.has_room_for_joint { joining.pick_up() }
     :stop => if joining.is_on { joining.put_down() } else { transport.damp(event.time_stamp) }
+    :record | :play | :loop_phrase if event.repeat => {}
+    :record => transport.toggle_recording(event.time_stamp)
+    :play => transport.toggle_playing(event.time_stamp)
+    :loop_phrase => playback.toggle_loop()
     :undo => workshop.go_back()
     :redo => workshop.go_forward()
     :help => show_help(true)

@@ -92,7 +92,8 @@ fn play_silently() {
     show(batch.carry_out(edit silent))
     await sleep(tick)
 
-    // A busy page wakes late, so this goes by all the time that has really passed, or a loop would drift.
+    // A busy page wakes late, so this goes by all the time that has really passed, or a loop would
+    // drift.
     passed = (Clock.monotonic() - reached).ms()
     reached += Duration.from_ms(passed)
     var block = List.filled(2 * steps_per_second * min(passed, 100) / 1000, F32(0.0))
@@ -120,5 +121,8 @@ fn show(reading: Reading) {
 
   // A touch, or Play, may have come while the synth was answering.
   if not @is_transposition_unsent { @transposition = reading.transposition }
-  @is_at_rest = reading.is_at_rest and @waiting.is_empty() and playing.holds.strokes().is_empty() and playback.beat is none
+  @is_at_rest = reading.is_at_rest
+    and @waiting.is_empty()
+    and playing.holds.strokes().is_empty()
+    and playback.beat is none
 }

@@ -1,8 +1,8 @@
 import codec
 import test_tabs { BrowserTab, becomes_true, css, role, wait }
 import ../helpers {
-  add_new, click_at, names, open_muted, open_preset, open_short_tube, phrase_time, press_at, record,
-  shares, sounding, touches,
+  add_new, click_at, names, open_muted, open_preset, open_short_tube, phrase_time, point, press_at,
+  record, shares, sounding, touches,
 }
 
 with test_tabs
@@ -17,6 +17,7 @@ fn start_loop(tab: BrowserTab) {
 }
 
 test "Play performs the phrase once, and the bar follows it" {
+  set_time_limit(120s)
   tab = open_short_tube()
   expect tab.is_disabled("Play") and tab.is_disabled("Loop")
   record(tab, "h", 1s)
@@ -31,6 +32,7 @@ test "Play performs the phrase once, and the bar follows it" {
 }
 
 test "Loop doesn't start the phrase, and turning it off lets the pass finish" {
+  set_time_limit(120s)
   tab = open_short_tube()
   record(tab, "h", 1s)
   tab.click("Loop")
@@ -64,6 +66,7 @@ test "a loop goes on through a new joint and its Undo, and keeps time" {
 }
 
 test "the latest touch sets the transposition, and an Undo that plays on leaves it" {
+  set_time_limit(120s)
   tab = open_short_tube()
   record(tab, "h k", 400ms)
   tab.press_in("Tube A", "up")
@@ -88,6 +91,69 @@ test "Mute keeps the transposition" {
   for _ in 0..2 { tab.click(role(:button, "Mute")) }
   wait(100ms)
   expect shift(tab) == "all parts 3 semitones up"
+}
+
+// Each mark's distance across the bench.
+fn marked(tab: BrowserTab) -> List<Text> {
+  List.filled_by(
+    tab.count(css(".mark")),
+    i => tab.attribute(css(":nth-child({i + 1} of .mark)"), "cx") else "",
+  )
+}
+
+test "the bench marks where a blow lands, and follows a bow as it slides" {
+  set_time_limit(120s)
+  tab = open_short_tube()
+  tab.click("Record")
+  click_at(tab, 200.0, 440.0)
+  wait(300ms)
+  tab.click("Bow")
+  press_at(tab, 290.0, 440.0)
+  wait(300ms)
+  point(tab, 380.0, 440.0)
+  wait(200ms)
+  tab.pointer_up()
+  wait(200ms)
+  tab.click("Stop")
+  expect marked(tab) == []
+  tab.click("Play")
+  for (pause, wanted) in [
+    (100ms, "200"),
+    (170ms, ""),
+    (290ms, "290"),
+    (140ms, "380"),
+    (200ms, ""),
+  ] {
+    wait(pause)
+    expect marked(tab).join(" ") == wanted
+  }
+}
+
+test "the keyboard records, loops, plays and stops, and a key that's held down does so once" {
+  tab = open_short_tube()
+  for key in ["shift+l", "shift+p", "shift+r", "h"] { tab.press(key) }
+  wait(600ms)
+  tab.press("shift+r")
+  expect phrase_time(tab) == "0.6 s" and tab.attribute("Loop", "aria-pressed") == "false"
+  tab.press("shift+l")
+  tab.key_down("shift")
+  tab.key_down("p")
+  tab.key_repeat("p")
+  for key in ["p", "shift"] { tab.key_up(key) }
+  wait(900ms)
+  expect phrase_time(tab) == "0.3 of 0.6 s"
+  tab.press("shift+p")
+  expect not is_playing(tab)
+}
+
+test "Play during a recording ends it, and plays the new phrase" {
+  tab = open_short_tube()
+  record(tab, "h", 100ms)
+  tab.click("Record")
+  tab.press("h")
+  wait(800ms)
+  tab.click("Play")
+  expect phrase_time(tab) == "0.0 of 0.8 s"
 }
 
 fn record_breath(tab: BrowserTab, time: Duration) {

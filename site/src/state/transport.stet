@@ -20,6 +20,10 @@ pub fn toggle_recording(at: Stamp) {
   if not was_on { recording.start() }
 }
 
+pub fn toggle_playing(at: Stamp) {
+  if playback.beat is none { play(at) } else { stop(at) }
+}
+
 pub fn damp(at: Stamp) {
   stop(at)
   playing.hush()

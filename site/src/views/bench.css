@@ -17,3 +17,4 @@ svg { position: absolute; inset: 0; width: 100%; height: 100%; }
 .over-pin { cursor: grab; }
 .aim { fill: rgb(255 255 255 / 0.1); stroke: rgb(255 255 255 / 0.7); stroke-width: 1.5; }
 .keys-spot { fill: none; stroke: rgb(255 255 255 / 0.6); stroke-width: 1.5; stroke-dasharray: 2.5 3; }
+.mark { fill: rgb(255 107 107 / 0.45); stroke: #fff; stroke-width: 2.5; }

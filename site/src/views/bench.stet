@@ -2,6 +2,7 @@
 import ../rules/layout
 import ../rules/parts { bench_height, bench_width }
 import ../state/notes
+import ../state/playback
 import ../state/pointers
 import ../state/workshop
 import ./figures { Figure, Materials }
@@ -36,6 +37,7 @@ pub view Bench() {
       }
       <LooseSpring/>
       <KeysSpot/>
+      <Marks/>
       <Aim/>
     </svg>
     for i, joint in workshop.design.joints key i { <JointTag index={i} joint={joint}/> }
@@ -49,6 +51,14 @@ view KeysSpot() {
   point = layout.point_of(part, notes.place_on(part).spot)
 
   <circle class="keys-spot" cx={point.x.round()} cy={point.y.round()} r="7"/>
+}
+
+// Where the phrase is touching the instrument.
+view Marks() {
+  for i, place in playback.marks key i {
+    point = layout.point_at(workshop.design, place)
+    <circle class="mark" cx={point.x.round()} cy={point.y.round()} r="13"/>
+  }
 }
 
 // A ring round the exact spot that a press would touch.

@@ -37,7 +37,7 @@ pub view Help() {
   <dialog.Dialog class="help" aria-label="How it works" on.close={commands.show_help(false)}>
     <h2>"How it works"</h2>
     <p>
-      "Nothing here is recorded. Each part is up to twenty resonances, and each spring pulls on both of its ends, 32,000 times a second. The glow is that same motion."
+      "No sound here is sampled. Each part is up to twenty resonances, and each spring pulls on both of its ends, 32,000 times a second. The glow is that same motion."
     </p>
     <p>
       <b>"Build."</b>
@@ -46,6 +46,10 @@ pub view Help() {
     <p>
       <b>"Couple."</b>
       " A soft spring passes mostly the resonances that two parts share. Sand marks the still points of the one that you've chosen, where a joint would pass next to none of it. The dotted line shows where both parts move the most, and “Coupled” says how near your best joint comes to that, less whatever a joint that pulls the other way cancels. A stiff spring mixes everything, and bends the pitch, so the advice tries its joint in the whole instrument. What it “passes” is the most of the resonance's energy that the second part holds within 0.3 s."
+    </p>
+    <p>
+      <b>"Record."</b>
+      " Record waits for your first touch, and takes down your playing until you press Stop, for up to 30 seconds. Play performs that phrase on the instrument as it is now. With Loop on, you can build and play along, and use Undo and Redo to compare two designs. Stop lets the instrument ring out, while Damp silences it. A new phrase replaces the old one, and a part that's removed takes its touches with it."
     </p>
     <shortcuts.Sheet commands={commands.all}/>
     <footer><button class="primary" on.click={commands.show_help(false)}>"Close"</button></footer>

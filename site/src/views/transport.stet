@@ -21,13 +21,23 @@ pub view Transport() {
       >
         <Icon name={icons.circle}/>"Record"
       </button>
-      <button class="ghost play" class.on={playback.beat is not none} disabled={@has_no_phrase} on.click={transport.play(event.time_stamp)}>
+      <button
+        class="ghost play"
+        class.on={playback.beat is not none}
+        disabled={@has_no_phrase}
+        on.click={transport.play(event.time_stamp)}
+      >
         <Icon name={icons.play}/>"Play"
       </button>
       <button class="ghost" on.click={transport.stop(event.time_stamp)}>
         <Icon name={icons.square}/>"Stop"
       </button>
-      <button class="ghost" aria-pressed={playback.is_looped} disabled={@has_no_phrase} on.click={playback.toggle_loop()}>
+      <button
+        class="ghost"
+        aria-pressed={playback.is_looped}
+        disabled={@has_no_phrase}
+        on.click={playback.toggle_loop()}
+      >
         <Icon name={icons.repeat}/>"Loop"
       </button>
     </div>
