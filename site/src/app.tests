@@ -17,6 +17,18 @@ test "the page fits a phone" {
   expect not tab.overflows_horizontally(css("html"))
 }
 
+test "the phrase's controls fit a phone, and don't move the keys or each other as it's used" {
+  set_time_limit(120s)
+  tab = open_tab("/")
+  tab.resize(each(320, 360, 641), 740)
+  boxes = tab.bounding_boxes(css(".transport button, .bar, .keys"))
+  for step in ["shift+r", "a", "shift+r", "shift+p"] {
+    tab.press(step)
+    expect tab.bounding_boxes(css(".transport button, .bar, .keys")) == boxes
+    expect not tab.overflows_horizontally(css(".transport"))
+  }
+}
+
 test "random use doesn't break the page" {
   set_time_limit(180s)
   tab = open_tab("/")

@@ -79,3 +79,10 @@ pub fn record(tab: BrowserTab, letters: Str, gap: Duration) {
 
   tab.click("Stop")
 }
+
+pub fn saved_sound(tab: BrowserTab) -> List<u8> {
+  earlier = tab.downloads().size
+  tab.click("Save sound")
+  wait(20ms)
+  tab.downloads()[earlier].body
+}

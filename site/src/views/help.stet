@@ -35,7 +35,8 @@ pub view Hint() {
 
 pub view Help() {
   <dialog.Dialog class="help" aria-label="How it works" on.close={commands.show_help(false)}>
-    <h2>"How it works"</h2>
+    // Otherwise Close would get the focus, and the help would open at its end.
+    <h2 tabindex="-1" autofocus>"How it works"</h2>
     <p>
       "No sound here is sampled. Each part is up to twenty resonances, and each spring pulls on both of its ends, 32,000 times a second. The glow is that same motion."
     </p>
@@ -49,7 +50,11 @@ pub view Help() {
     </p>
     <p>
       <b>"Record."</b>
-      " Record waits for your first touch, and takes down your playing until you press Stop, for up to 30 seconds. Play performs that phrase on the instrument as it is now. With Loop on, you can build and play along, and use Undo and Redo to compare two designs. Stop lets the instrument ring out, while Damp silences it. A new phrase replaces the old one, and a part that's removed takes its touches with it."
+      " Record waits for your first touch, and takes down your playing until you press Stop, for up to 30 seconds. Play performs that phrase on the instrument as it is now. With Loop on, you can build and play along, and use Undo and Redo to compare two designs. Stop lets the instrument ring out. Damp, Mute, hiding the tab and opening another instrument also stop the phrase, or a recording. A new phrase replaces the old one, and a part that's removed takes its touches with it."
+    </p>
+    <p>
+      <b>"Keep."</b>
+      " The phrase is saved with the instrument, and a link carries both unless it would be too long. Save sound downloads one pass as a WAV file, from silence until the instrument is at rest."
     </p>
     <shortcuts.Sheet commands={commands.all}/>
     <footer><button class="primary" on.click={commands.show_help(false)}>"Close"</button></footer>

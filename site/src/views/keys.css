@@ -25,4 +25,7 @@ button.black {
 }
 
 button.down { background: #e9b35f; color: #221806; }
-.shift { float: right; }
+
+/* A phrase keeps changing the shift, which mustn't move the keys where there's little room for it. */
+h2 { position: relative; }
+.shift { position: absolute; right: 0; padding-left: 0.5em; background: var(--background); }

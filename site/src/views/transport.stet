@@ -4,6 +4,7 @@ import ../drawing/colors { color_of }
 import ../rules/phrase { Beat, Phrase, beats_per_second }
 import ../state/playback
 import ../state/recording
+import ../state/saving
 import ../state/transport
 import ../state/workshop
 
@@ -15,19 +16,18 @@ pub view Transport() {
   <section class="transport" aria-label="Phrase">
     <div class="buttons">
       <button
-        class="ghost record"
+        class="ghost"
         aria-pressed={recording.is_on}
         on.click={transport.toggle_recording(event.time_stamp)}
       >
-        <Icon name={icons.circle}/>"Record"
+        <Icon name={icons.circle} class="red" class.lit={recording.is_on}/>"Record"
       </button>
       <button
-        class="ghost play"
-        class.on={playback.beat is not none}
+        class="ghost"
         disabled={@has_no_phrase}
         on.click={transport.play(event.time_stamp)}
       >
-        <Icon name={icons.play}/>"Play"
+        <Icon name={icons.play} class.lit={playback.beat is not none}/>"Play"
       </button>
       <button class="ghost" on.click={transport.stop(event.time_stamp)}>
         <Icon name={icons.square}/>"Stop"
@@ -40,6 +40,7 @@ pub view Transport() {
       >
         <Icon name={icons.repeat}/>"Loop"
       </button>
+      <SaveButton has_no_phrase={@has_no_phrase}/>
     </div>
     if recording.progress is some(beat) {
       <Bar played={recording.so_far} length={phrase.longest} beat={beat}/>
@@ -51,6 +52,14 @@ pub view Transport() {
       <p class="bar">"Record a phrase, to loop it while you build."</p>
     }
   </section>
+}
+
+view SaveButton(has_no_phrase: Bool) {
+  <button class="ghost" disabled={has_no_phrase} aria-busy={saving.save_sound.running} on.click={saving.save_sound()}>
+    if not saving.save_sound.running { <Icon name={icons.download}/> }
+    "Save sound"
+  </button>
+  <span class="sr-only" role="status">if saving.save_sound.running { "Saving the sound…" }</span>
 }
 
 view Bar(played: Phrase?, length: Beat, beat: Beat?) {
