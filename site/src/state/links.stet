@@ -1,27 +1,21 @@
-// A link carries a whole instrument after its #, so sharing one needs no server.
+// Copies a link to the instrument, and opens one.
 import browser
-import codec
-import json
 import router
 import widgets/toasts
-import ../rules/instrument { Instrument }
+import ../rules/link
 import ./workshop
 
 pub action copy_link() {
   skip if running
 
-  code = codec.base64_url(json.encode(workshop.design))
-  link = "{window.location.origin}{window.location.pathname}#{code}"
-  if await Clipboard.write(link) {
-    toasts.show("Copied a link to this instrument.", kind: :success)
-  } else {
+  made = link.to("{window.location.origin}{window.location.pathname}", workshop.design)
+  if not await Clipboard.write(made.address) {
     toasts.show("This browser wouldn't copy the link.", kind: :error)
+  } else if made.leaves_out_phrase {
+    toasts.show("Copied a link to this instrument, without its phrase, which is too long for one.")
+  } else {
+    toasts.show("Copied a link to this instrument.", kind: :success)
   }
-}
-
-fn decode(code: Str) -> Instrument? {
-  bytes = try codec.from_base64_exact(code, codec.base64_url_safe)
-  json.try_decode<Instrument>(try bytes.utf8())
 }
 
 task open_link {
@@ -29,7 +23,7 @@ task open_link {
 
   code = router.fragment()
   if code.is_empty() { return }
-  if decode(code) is some(design) {
+  if link.decode(code) is some(design) {
     workshop.borrow(design)
     toasts.show("Opened a shared instrument.")
   } else {

@@ -1,5 +1,8 @@
+import codec
 import test_tabs { BrowserTab, css, open_blank_tab, open_tab, role, wait }
-import ../helpers { add_new, names, open_preset }
+import ../helpers {
+  add_new, names, open_muted, open_preset, phrase_time, record, saved_sound, sounding, touches,
+}
 import ../rules/presets { Preset }
 
 with test_tabs
@@ -131,4 +134,80 @@ fn leave_for_another(tab: BrowserTab, visit: Visit) -> BrowserTab {
   }
 
   other
+}
+
+fn copied_code(tab: BrowserTab) -> Text {
+  tab.click("Copy a link")
+  (_, some(code)) = (tab.copied() else "").cut('#') else panic("no link was copied")
+  code
+}
+
+fn expect_kept(tab: BrowserTab, file: [u8]) {
+  wait(100ms)
+  expect not sounding(tab).has(true) and phrase_time(tab) == "1.0 s" and touches(tab).size == 10
+  expect saved_sound(tab) == file
+  tab.click("Play")
+  wait(50ms)
+  expect sounding(tab)[0]
+}
+
+test "a phrase outlasts a reload, a link and being put aside, and sounds only on Play" {
+  set_time_limit(180s)
+  tab = open_muted()
+  record(tab, "a s d f g h j k j h", 100ms)
+  (file, code) = (saved_sound(tab), copied_code(tab))
+  tab.reload()
+  tab.click(role(:button, "Mute"))
+  for button in ["Record", "Stop"] { tab.click(button) }
+  expect tab.is_disabled("Undo")
+  expect_kept(tab, file)
+
+  open_preset(tab, "Tug of war")
+  expect tab.is_disabled("Play") and touches(tab) == []
+  open_preset(tab, "Put aside 1: string, gong, tube")
+  expect_kept(tab, file)
+  tab.close()
+
+  friend = open_muted(browser: "friend")
+  friend.visit("/#{code}")
+  expect_kept(friend, file)
+}
+
+test "a phrase that's too long for a link is left out of it, and the page says so" {
+  set_time_limit(120s)
+  tab = open_tab("/")
+  tab.set_frame_rate(1)
+  record(tab, List.filled(50, "h").join(" "), 10ms)
+  code = copied_code(tab)
+  expect tab.is_visible(
+    "Copied a link to this instrument, without its phrase, which is too long for one."
+  )
+  expect touches(tab).size == 50 and link.decode(code) == Preset.gong_string.build()
+}
+
+// This was copied from Tug of war, before there were phrases.
+const old_code =
+  "eyJwYXJ0cyI6W3siaWQiOjAsImtpbmQiOiJzdHJpbmciLCJub3RlIjo1MiwiY2VudHMiOjAsInJpbmciOjEyMCwi"
+    + "eCI6MzYwLCJ5IjoxNzB9LHsiaWQiOjEsImtpbmQiOiJzdHJpbmciLCJub3RlIjo1MiwiY2VudHMiOjAsInJpbmci"
+    + "OjEyMCwieCI6NjQwLCJ5Ijo0MTB9XSwiam9pbnRzIjpbeyJmcm9tIjp7InBhcnQiOjAsInNwb3QiOnsieCI6ODE4"
+    + "LCJ5Ijo1MDB9fSwidG8iOnsicGFydCI6MSwic3BvdCI6eyJ4IjoxODIsInkiOjUwMH19LCJzdGlmZm5lc3MiOjN9"
+    + "XX0"
+
+test "an older link opens with no phrase, and one whose phrase is damaged is refused" {
+  set_time_limit(120s)
+  tab = open_tab("/")
+  record(tab, "h", 1s)
+  good = tab.stored(:local, "instrument") else panic("the phrase was saved")
+  for (right, wrong) in [
+    (`"place":{"part":0`, `"place":{"part":3`),
+    (`"length":200`, `"length":6001`),
+  ] {
+    tab.reload()
+    tab.visit("/#" + codec.base64_url(good.replace(right, wrong)))
+    expect tab.is_visible("That link is damaged, so it wasn't opened.")
+    expect names(tab).size == 3 and phrase_time(tab) == "1.0 s" and tab.is_disabled("Undo")
+  }
+
+  tab.visit("/#{old_code}")
+  expect names(tab) == ["String A", "String B"] and tab.is_disabled("Play")
 }

@@ -22,11 +22,7 @@ pub view Transport() {
       >
         <Icon name={icons.circle} class="red" class.lit={recording.is_on}/>"Record"
       </button>
-      <button
-        class="ghost"
-        disabled={@has_no_phrase}
-        on.click={transport.play(event.time_stamp)}
-      >
+      <button class="ghost" disabled={@has_no_phrase} on.click={transport.play(event.time_stamp)}>
         <Icon name={icons.play} class.lit={playback.beat is not none}/>"Play"
       </button>
       <button class="ghost" on.click={transport.stop(event.time_stamp)}>
@@ -55,11 +51,18 @@ pub view Transport() {
 }
 
 view SaveButton(has_no_phrase: Bool) {
-  <button class="ghost" disabled={has_no_phrase} aria-busy={saving.save_sound.running} on.click={saving.save_sound()}>
+  <button
+    class="ghost"
+    disabled={has_no_phrase}
+    aria-busy={saving.save_sound.running}
+    on.click={saving.save_sound()}
+  >
     if not saving.save_sound.running { <Icon name={icons.download}/> }
     "Save sound"
   </button>
-  <span class="sr-only" role="status">if saving.save_sound.running { "Saving the sound…" }</span>
+  <span class="sr-only" role="status">
+    if saving.save_sound.running { "Saving the sound…" }
+  </span>
 }
 
 view Bar(played: Phrase?, length: Beat, beat: Beat?) {
