@@ -6,10 +6,10 @@ import { createServer } from "node:http"
 import { tmpdir } from "node:os"
 import { join } from "node:path"
 
-async function serve(site) {
+async function serve(site, extraFiles) {
   const server = createServer(async (request, response) => {
     const path = request.url === "/" ? "index.html" : request.url
-    const body = await readFile(join(site, path)).catch(() => null)
+    const body = extraFiles[path] ?? await readFile(join(site, path)).catch(() => null)
     const type = path.endsWith(".js") ? "text/javascript" : "text/html"
     response.writeHead(body ? 200 : 404, { "content-type": type }).end(body)
   })
@@ -34,8 +34,9 @@ function connect(browser) {
 }
 
 // Opens the site with `firstScript` already run, and gives `use` a way to send DevTools commands.
-export async function withPage(site, firstScript, use) {
-  const server = await serve(site)
+// `extraFiles` are served beside it, by path, since the page may load scripts only from its own site.
+export async function withPage(site, firstScript, use, extraFiles = {}) {
+  const server = await serve(site, extraFiles)
   const profile = await mkdtemp(join(tmpdir(), "grafted-"))
   const flags = ["--headless", "--remote-debugging-pipe", "--window-size=1280,900"]
 

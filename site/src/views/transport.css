@@ -1,4 +1,4 @@
-.transport { display: flex; flex-wrap: wrap; gap: 0.4rem 0.6rem; }
+.transport { display: flex; flex-wrap: wrap; gap: 0.4rem 0.6rem; outline: none; }
 .buttons { display: flex; gap: 0.15rem; }
 .red { color: #ff6b6b; }
 .lit { fill: currentColor; }

@@ -1,4 +1,5 @@
 // The phrase: its buttons, and a bar that shows its length, its touches and how far it has got.
+import browser
 import icons { Icon }
 import ../drawing/colors { color_of }
 import ../rules/phrase { Beat, Phrase, beats_per_second }
@@ -13,7 +14,7 @@ fn seconds(beats: Beat) -> Text { (F64(beats) / F64(beats_per_second)).to_fixed(
 pub view Transport() {
   live has_no_phrase = workshop.design.phrase is none
 
-  <section class="transport" aria-label="Phrase">
+  <section class="transport" aria-label="Phrase" tabindex="-1" on.mount={await catch_focus(element)}>
     <div class="buttons">
       <button
         class="ghost"
@@ -48,6 +49,16 @@ pub view Transport() {
       <p class="bar">"Record a phrase, to loop it while you build."</p>
     }
   </section>
+}
+
+// While nothing has the focus, as after a press on the bench, a key's handler is given a copy of
+// its event. That's stamped late on a busy page, so a recording needs the focus to be somewhere.
+fn catch_focus(section: HTMLElement) {
+  loop {
+    await until recording.is_on
+    if Window.find(":focus", "id").is_empty() { section.focus(prevent_scroll: true) }
+    await sleep(20ms)
+  }
 }
 
 view SaveButton(has_no_phrase: Bool) {
