@@ -4,7 +4,7 @@ import ../rules/instrument { Instrument, Place }
 import ../rules/parts { PartId, max_parts }
 import ../rules/phrase { Beat }
 import ./hands { Stroke }
-import ./player { Event, Playback, Player }
+import ./player { Event, Playback, Player, is_released, is_spared }
 import ./synth { energy_in, is_left_alone, is_let_go, is_on, is_untouched }
 import ./wiring
 
@@ -42,7 +42,7 @@ pub fn Orders.carry_out(self, edit target: Player) -> Reading {
         and @design.part(stroke.place.part) is not none)
   }
 
-  claim if target.playing is none { target.phrase_strokes().is_empty() }
+  claim if @held.is_empty() { is_released(target) }
   claim if @held.is_empty() and target.playing is none { is_let_go(target.synth) }
 
   // A phrase stops when it's told to, and never starts by itself.
@@ -67,7 +67,7 @@ pub fn Orders.carry_out(self, edit target: Player) -> Reading {
         and wiring.is_island(@design, island)
         and player.spares(target.playing, island)
         and every part: PartId { not (island.has(part) and plays(self, part)) } {
-      is_left_alone(target.synth, island)
+      is_left_alone(target.synth, island) and is_spared(target, island)
     }
   }
 
@@ -85,7 +85,12 @@ pub fn Orders.carry_out(self, edit target: Player) -> Reading {
 
   target.build(@design)
   if @transposition is some(cents) { target.transpose(cents) }
-  for event in @events { target.obey(event) }
+  for event in @events {
+    invariant synth.design_of(target.synth) == @design
+
+    target.obey(event)
+  }
+
   target.follow(@held, @playback, @is_looped)
   landed = target.take_landed()
   Reading {

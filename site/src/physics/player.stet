@@ -2,9 +2,11 @@
 // steps, so neither a busy page nor the size of a block can move a touch.
 import ../rules/instrument { Instrument, Place }
 import ../rules/phrase { Beat, Phrase }
-import ./hands { Stroke }
+import ./fading { left_after }
+import ./hands { Stroke, longest_blow }
 import ./rotation { steps_per_second }
-import ./synth { Command, Synth }
+import ./synth { Command, Synth, energy_in, is_left_alone, is_let_go, is_on, is_untouched }
+import ./wiring
 
 const steps_per_beat = steps_per_second / phrase.beats_per_second
 
@@ -37,7 +39,25 @@ pub spec fn spares(playing: Phrase?, island: Set<Int>) -> Bool {
   }
 }
 
-pub fn Player.new() -> Player { Player {} }
+// She holds nothing, so any bow or breath belongs to a phrase that's still playing.
+pub spec fn is_released(player: Player) -> Bool {
+  player.held.is_empty() and (player.playing is not none or is_let_go(player.synth))
+}
+
+// These parts are still, no joint leads out of them, and neither she nor the phrase plays them.
+pub spec fn is_spared(player: Player, island: Set<Int>) -> Bool {
+  is_left_alone(player.synth, island)
+    and wiring.is_island(synth.design_of(player.synth), island)
+    and spares(player.playing, island)
+    and every stroke in player.held { not island.has(stroke.place.part) }
+}
+
+pub fn Player.new() -> Player {
+  claim result.playing is none and is_released(result)
+  claim every island: Set<Int> { is_spared(result, island) }
+
+  Player {}
+}
 
 pub fn Player.build(edit self, design: Instrument) { @synth.obey(:build(design)) }
 
@@ -50,6 +70,26 @@ pub fn Player.transpose(edit self, cents: Int) {
 
 // These are all of her own strokes from now on, and this is what the phrase is to do.
 pub fn Player.follow(edit self, take held: List<Stroke>, playback: Playback, is_looped: Bool) {
+  claim synth.design_of(@synth) == synth.design_of(old @synth)
+  claim every stroke: Stroke {
+    is_on(@synth, stroke)
+      == ((@held.has(stroke) or @phrase_strokes().has(stroke))
+        and synth.design_of(@synth).part(stroke.place.part) is not none)
+  }
+
+  claim if is_untouched(old @synth) and @held.is_empty() and @playing is none {
+    is_untouched(@synth)
+  }
+
+  claim every island: Set<Int> {
+    if is_left_alone(old @synth, island)
+        and wiring.is_island(synth.design_of(@synth), island)
+        and spares(@playing, island)
+        and every stroke in @held { not island.has(stroke.place.part) } {
+      is_spared(self, island)
+    }
+  }
+
   (@held, @is_looped) = (held, is_looped)
   match playback {
     :stopped => @playing = none
@@ -71,14 +111,49 @@ fn Player.rewind(edit self) {
   @synth.obey(:hold(@held))
 }
 
-fn Player.put_strokes_on(edit self) { @synth.obey(:hold(@held + @phrase_strokes())) }
+fn Player.put_strokes_on(edit self) {
+  claim every island: Set<Int> {
+    if is_spared(old self, island) { is_spared(self, island) }
+  }
+
+  @synth.obey(:hold(@held + @phrase_strokes()))
+}
 
 pub fn Player.phrase_strokes(self) -> List<Stroke> {
+  claim if @playing is none { result.is_empty() }
+  claim every island: Set<Int> {
+    if spares(@playing, island) {
+      every stroke in result { not island.has(stroke.place.part) }
+    }
+  }
+
   @playing?.strokes_at(@step / steps_per_beat) else []
 }
 
 // Fills a block with samples for the left and the right ear in turn.
 pub fn Player.fill(edit self, edit block: [F32]) {
+  // A phrase can end here, but not start or change, and it takes its bows and breaths with it.
+  claim @playing is none or @playing == old @playing
+  claim if is_released(old self) { is_released(self) }
+
+  // Once it has stopped and she has let go, the instrument dies away to exact silence.
+  claim if old @playing is none and is_released(old self) and block.size >= 2 * longest_blow {
+    is_untouched(@synth)
+  }
+
+  claim if old @playing is none and is_untouched(old @synth) {
+    is_untouched(@synth) and energy_in(@synth) <= left_after(energy_in(old @synth), block.size / 2)
+  }
+
+  claim if old @is_at_rest() {
+    @is_at_rest() and every i in 0..block.size / 2 * 2 { block[i] == 0.0 }
+  }
+
+  // A phrase wakes no part that has no chain of joints to those that it touches.
+  claim every island: Set<Int> {
+    if is_spared(old self, island) { is_spared(self, island) }
+  }
+
   if @playing is none { return @synth.fill(edit block) }
   var done = 0
   while done < block.size / 2 {
@@ -91,6 +166,10 @@ pub fn Player.fill(edit self, edit block: [F32]) {
 }
 
 fn Player.begin_beat(edit self) {
+  claim every island: Set<Int> {
+    if is_spared(old self, island) { is_spared(self, island) }
+  }
+
   played = copy @playing else return
   for cue in played.cues.value {
     if cue.start != @step / steps_per_beat { continue }
@@ -103,6 +182,10 @@ fn Player.begin_beat(edit self) {
 }
 
 fn Player.advance(edit self, steps: Size) {
+  claim every island: Set<Int> {
+    if is_spared(old self, island) { is_spared(self, island) }
+  }
+
   @step += steps
   if @playing is some(played) and @step >= played.length * steps_per_beat {
     @rewind()

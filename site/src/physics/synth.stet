@@ -29,6 +29,8 @@ pub type Synth {
   claim wiring.follows(@network, @design)
   claim @network.bodies.size == max_parts
 
+pub spec fn design_of(synth: Synth) -> Instrument { synth.design }
+
 pub spec fn energy_in(synth: Synth) -> Int { energy(synth.network) }
 
 pub spec fn is_on(synth: Synth, stroke: Stroke) -> Bool {
@@ -151,6 +153,8 @@ pub spec fn is_left_alone(synth: Synth, island: Set<Int>) -> Bool {
 
 // Fills a block with samples for the left and the right ear in turn.
 pub fn Synth.fill(edit self, edit block: [F32]) {
+  claim @design == old @design
+
   // A mallet leaves by itself, so once the rest have been let go, one block leaves it untouched.
   claim every stroke: Stroke { is_on(self, stroke) == is_on(old self, stroke) }
   claim if block.size >= 2 * longest_blow {

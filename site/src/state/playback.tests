@@ -239,6 +239,7 @@ test "whatever stops a looped breath, it dies away and doesn't start again" {
     wait(600ms)
     goes_on = not interruption.stops_it
     expect (interruption, is_playing(tab), sounding(tab)[0]) == (interruption, goes_on, goes_on)
+    expect (interruption, marked(tab).is_empty()) == (interruption, not goes_on)
   }
 }
 

@@ -14,7 +14,12 @@ fn seconds(beats: Beat) -> Text { (F64(beats) / F64(beats_per_second)).to_fixed(
 pub view Transport() {
   live has_no_phrase = workshop.design.phrase is none
 
-  <section class="transport" aria-label="Phrase" tabindex="-1" on.mount={await catch_focus(element)}>
+  <section
+    class="transport"
+    aria-label="Phrase"
+    tabindex="-1"
+    on.mount={await catch_focus(element)}
+  >
     <div class="buttons">
       <button
         class="ghost"
