@@ -87,6 +87,13 @@ pub fn Orders.carry_out(self, edit target: Player) -> Reading {
   if @transposition is some(cents) { target.transpose(cents) }
   for event in @events {
     invariant synth.design_of(target.synth) == @design
+    invariant every island: Set<Int> {
+      if is_left_alone(old target.synth, island)
+          and wiring.is_island(@design, island)
+          and every part: PartId { not (island.has(part) and plays(self, part)) } {
+        is_left_alone(target.synth, island)
+      }
+    }
 
     target.obey(event)
   }

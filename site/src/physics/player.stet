@@ -70,6 +70,7 @@ pub fn Player.transpose(edit self, cents: Int) {
 
 // These are all of her own strokes from now on, and this is what the phrase is to do.
 pub fn Player.follow(edit self, take held: List<Stroke>, playback: Playback, is_looped: Bool) {
+  claim @held == old held
   claim synth.design_of(@synth) == synth.design_of(old @synth)
   claim every stroke: Stroke {
     is_on(@synth, stroke)
