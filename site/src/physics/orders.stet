@@ -87,6 +87,8 @@ pub fn Orders.carry_out(self, edit target: Player) -> Reading {
   if @transposition is some(cents) { target.transpose(cents) }
   for event in @events {
     invariant synth.design_of(target.synth) == @design
+
+    // Only a blow on the island could wake it, and these orders have none.
     invariant every island: Set<Int> {
       if is_left_alone(old target.synth, island)
           and wiring.is_island(@design, island)
