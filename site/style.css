@@ -24,7 +24,7 @@
 .panel { gap: 0.4rem; padding: 0.7rem 0.9rem; border: 1px solid var(--border); border-radius: 14px; background: var(--card); }
 .panel h2 { font-size: 1.15rem; font-weight: 500; }
 
-.strips { display: grid; grid-template-columns: repeat(auto-fit, minmax(19rem, 1fr)); gap: 0.6rem 1.25rem; }
+.strips { display: grid; grid-template-columns: repeat(auto-fit, minmax(min(19rem, 100%), 1fr)); gap: 0.6rem 1.25rem; }
 .strip h2 { margin-bottom: 0.3rem; color: var(--muted-foreground); font: 0.85rem var(--font-sans); letter-spacing: 0; }
 
 @media (max-width: 62rem) {

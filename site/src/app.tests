@@ -11,10 +11,29 @@ test "the page opens with a gong on the end of a string, and a loose tube" {
   expect tab.attribute(css(".joint .pin:first-of-type"), "cx") == "434"
 }
 
-test "the page fits a phone" {
+test "the page fits a phone, and so does each tool" {
+  width = each(320, 360)
   tab = open_tab("/")
-  tab.resize(360, 740)
+  tab.resize(width, 740)
   expect not tab.overflows_horizontally(css("html"))
+  for tool in ["Mallet", "Bow", "Breath", "Spring"] {
+    box = tab.bounding_box(tool)
+    expect 0.0 <= box.x <= F64(width) - box.width and not tab.overflows_horizontally(tool)
+  }
+}
+
+test "the longest transposition covers neither the keys nor their heading, and moves neither" {
+  set_time_limit(120s)
+  tab = open_tab("/")
+  tab.resize(each(320, 360, 380, 641, 993, 1280), 740)
+  tab.type("Pitch", "47")
+  (title, keys) = (tab.bounding_box(css(".strip .title")), tab.bounding_box(css(".keys")))
+  tab.press("a")
+  expect tab.texts(css(".shift")) == ["all parts 11 semitones down"]
+  expect tab.bounding_boxes(css(".strip .title, .keys")) == [title, keys]
+  shift = tab.bounding_box(css(".shift"))
+  expect not shift.overlaps(title) and not shift.overlaps(keys)
+  expect keys.x <= shift.x <= keys.x + keys.width - shift.width
 }
 
 test "the phrase's controls fit a phone, and don't move the keys or each other as it's used" {

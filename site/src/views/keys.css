@@ -26,6 +26,13 @@ button.black {
 
 button.down { background: #e9b35f; color: #221806; }
 
-/* A phrase keeps changing the shift, which mustn't move the keys where there's little room for it. */
+/* A phrase keeps changing the shift, which mustn't move the keys. So where there's no room for it
+   beside the title, a line is kept for it below. */
+section { container-type: inline-size; }
 h2 { position: relative; }
-.shift { position: absolute; right: 0; padding-left: 0.5em; background: var(--background); }
+.shift { position: absolute; right: 0; bottom: 0; }
+
+@container (width < 22.5rem) {
+  h2 { padding-bottom: 1lh; }
+  .shift { left: 0; }
+}

@@ -14,7 +14,7 @@ pub view Keys() {
   part = workshop.selected_part else return
 
   <section class="strip" aria-label="Keys">
-    <h2>"Play " <PartName part={part}/> " from the keys" <Shift/></h2>
+    <h2><span class="title">"Play " <PartName part={part}/> " from the keys"</span><Shift/></h2>
     <div class="keys" on.contextmenu={pointers.refuse_menu(event)}>
       for key in 0..=12 { <PianoKey semitones={key} part={part}/> }
     </div>

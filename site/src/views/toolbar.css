@@ -4,6 +4,7 @@
 
 @media (max-width: 40rem) {
   .segmented { flex-basis: 100%; }
-  .segmented button { flex: 1; }
+  .segmented button { flex: auto; padding-inline: 0.3rem; }
   .force { margin: 0; }
+  .force input { width: clamp(3.5rem, 100vw - 16.5rem, 5.5rem); }
 }
