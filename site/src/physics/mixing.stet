@@ -1,17 +1,19 @@
 // Turns the bodies' motion into a sample for each ear.
 import ../rules/parts { Part, bench_width }
 import ./body { Body }
+import ./faders { Faders }
 import ./hands { full_speed }
 
 // `bodies` has a body for each part's id.
-pub fn mix(all: [Part], bodies: [Body]) -> (F32, F32) {
+pub fn mix(all: [Part], bodies: [Body], heard: Faders) -> (F32, F32) {
   claim if every part in all { bodies[part.id].is_still() } { result == (0.0, 0.0) }
 
   var left = 0.0, right = 0.0
   for part in all {
     (to_left, to_right) = voice(part, bodies[part.id])
-    left += to_left
-    right += to_right
+    gain = heard.gain(part.id)
+    left += gain * to_left
+    right += gain * to_right
   }
 
   (limited(left), limited(right))

@@ -17,6 +17,7 @@ pub data Orders {
   held: List<Stroke> = [],
   playback: Playback = :stopped,
   is_looped: Bool = false,
+  solo: PartId? = none,
 }
 
 // - `beat`: how far the phrase has got, if it's playing
@@ -100,6 +101,7 @@ pub fn Orders.carry_out(self, edit target: Player) -> Reading {
     target.obey(event)
   }
 
+  target.solo(@solo)
   target.follow(@held, @playback, @is_looped)
   landed = target.take_landed()
   Reading {

@@ -1,6 +1,7 @@
 // The synth, with her hands on it and perhaps a phrase's. The phrase is timed by the synth's own
 // steps, so neither a busy page nor the size of a block can move a touch.
 import ../rules/instrument { Instrument, Place }
+import ../rules/parts { PartId }
 import ../rules/phrase { Beat, Phrase }
 import ./fading { left_after }
 import ./hands { Stroke, longest_blow }
@@ -62,6 +63,8 @@ pub fn Player.new() -> Player {
 pub fn Player.build(edit self, design: Instrument) { @synth.obey(:build(design)) }
 
 pub fn Player.obey(edit self, event: Event) { @synth.obey(event) }
+
+pub fn Player.solo(edit self, heard: PartId?) { @synth.solo(heard) }
 
 pub fn Player.transpose(edit self, cents: Int) {
   @transposition = cents

@@ -1,6 +1,5 @@
 import random
 import ../rules/examples { blow, phrase_of, stroke, touch }
-import ../rules/parts { PartId }
 import ../rules/phrase { Cue }
 import ../rules/presets { Preset }
 import ../rules/shapes { Spot }

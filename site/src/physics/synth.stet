@@ -4,6 +4,7 @@ import ../rules/instrument { Instrument }
 import ../rules/parts { PartId, max_parts }
 import ../rules/pitch
 import ./body { Body }
+import ./faders { Faders }
 import ./fading { left_after }
 import ./hands { Hand, Stroke, Touch, full_speed, longest_blow }
 import ./mixing
@@ -25,6 +26,7 @@ pub type Synth {
   scale: F64 = 1.0,
   network: Network = wiring.empty_network(),
   hands: List<Hand> = [],
+  faders: Faders = Faders(),
 }
   claim wiring.follows(@network, @design)
   claim @network.bodies.size == max_parts
@@ -145,6 +147,16 @@ fn Synth.hold(edit self, touches: [Stroke]) {
   @hands = kept
 }
 
+// From now on only this part is to be heard, or all of them if it's none.
+pub fn Synth.solo(edit self, heard: PartId?) {
+  @faders.aim(heard)
+
+  // A still part can't click, and its fade would let through a blow that comes with the solo.
+  for part in 0..max_parts {
+    if @network.bodies[part].is_still() { @faders.skip_fade(part) }
+  }
+}
+
 // These parts are still, no spring leads out of them, and no hand is on them.
 pub spec fn is_left_alone(synth: Synth, island: Set<Int>) -> Bool {
   is_quiet_island(synth.network, island)
@@ -185,6 +197,7 @@ pub fn Synth.fill(edit self, edit block: [F32]) {
     }
 
     @step()
+    @faders.step()
     (block[2 * frame], block[2 * frame + 1]) = @listen()
   }
 
@@ -220,7 +233,7 @@ fn Synth.step(edit self) {
 fn Synth.listen(self) -> (F32, F32) {
   claim if @network.is_still() { result == (0.0, 0.0) }
 
-  mixing.mix(@design.parts, @network.bodies)
+  mixing.mix(@design.parts, @network.bodies, @faders)
 }
 
 pub spec fn is_still(synth: Synth, part: PartId) -> Bool { synth.network.bodies[part].is_still() }
