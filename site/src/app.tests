@@ -1,4 +1,5 @@
 import test_tabs { css, open_tab }
+import ./helpers { solo_part }
 
 with test_tabs
 
@@ -46,6 +47,35 @@ test "the phrase's controls fit a phone, and don't move the keys or each other a
     expect tab.bounding_boxes(css(".transport button, .bar, .keys")) == boxes
     expect not tab.overflows_horizontally(css(".transport"))
   }
+}
+
+test "a solo and its transposed keys can be read in full on the narrowest phone" {
+  tab = open_tab("/")
+  tab.resize(320, 740)
+  solo_part(tab, "Gong B")
+  tab.click("String A")
+  tab.press("k")
+  expect tab.texts(css(".shift")) == ["all parts 3 semitones up"]
+  expect not tab.overflows_horizontally(css("html"))
+  controls = ".segmented button, .inspector header button, .notice button"
+  expect tab.texts(css(controls))
+    == ["Hear all", "Mallet", "Bow", "Breath", "Spring", "Solo", "Remove"]
+  boxes = tab.bounding_boxes(css("{controls}, .notice p, .strip .title, .shift"))
+  for i, box in boxes {
+    expect 0.0 <= box.x <= 320.0 - box.width and not boxes[..i].any(other => other.overlaps(box))
+  }
+
+  for label in tab.texts(css(controls)) { expect not tab.overflows_horizontally(label) }
+}
+
+test "a solo moves nothing, and changes no tag's size" {
+  set_time_limit(120s)
+  tab = open_tab("/")
+  tab.resize(each(320, 480, 720, 800, 993, 1280), 2000)
+  fixed = css(".bench, .keys, .tag, .inspector header button")
+  boxes = tab.bounding_boxes(fixed)
+  tab.click("Solo")
+  expect tab.is_visible("Only String A is heard") and tab.bounding_boxes(fixed) == boxes
 }
 
 test "random use doesn't break the page" {

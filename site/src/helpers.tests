@@ -58,6 +58,11 @@ pub fn open_preset(tab: BrowserTab, title: Str) {
   tab.click(title)
 }
 
+pub fn solo_part(tab: BrowserTab, name: Str) {
+  tab.click(css(".tag", showing: name))
+  tab.click("Solo")
+}
+
 // What the bar says of the phrase's length, and how far it has got.
 pub fn phrase_time(tab: BrowserTab) -> Text { tab.texts(css(".transport .time")).join("") }
 

@@ -9,6 +9,7 @@ import ../rules/energies { Energies }
 import ../rules/parts { PartId }
 import ./playback
 import ./playing
+import ./solo
 import ./workshop
 
 const tick = 16ms
@@ -78,7 +79,9 @@ fn play_aloud(context: AudioContext) {
   loop {
     batch = await next_orders()
     show(await kept.run((edit it) => batch.carry_out(edit it)))
-    await sleep(tick)
+
+    // A switch has to be over within 30 ms, and its fade takes 15, so it can't wait for a tick.
+    await race(() => sleep(tick), () => { await until solo.id != batch.solo })
   }
 }
 
@@ -112,6 +115,7 @@ fn next_orders() -> Orders {
     held: playing.holds.strokes(),
     playback: playback.next_order(),
     is_looped: playback.is_looped,
+    solo: solo.id,
   }
 }
 

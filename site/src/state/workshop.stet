@@ -16,6 +16,7 @@ import ./notes
 import ./playback
 import ./playing
 import ./recording
+import ./solo
 import ./transport
 
 live saved =
@@ -105,6 +106,7 @@ pub fn remove_part(id: PartId) {
   joining.let_go()
   notes.forget()
   playing.forget(id)
+  solo.end_if_gone()
   if @design.phrase is none { playback.stop() }
 }
 
@@ -128,6 +130,7 @@ pub fn open(preset: Preset) {
 
 pub fn put_on_bench(opened: Instrument) {
   transport.stop(recording.now())
+  solo.end()
   put_aside()
   is_other_recording = opened.phrase != @design.phrase
   change((edit it) => it = opened)
@@ -140,6 +143,7 @@ pub fn put_on_bench(opened: Instrument) {
 // Puts someone else's instrument on the bench. It isn't saved until it's changed.
 pub fn borrow(borrowed: Instrument) {
   transport.stop(recording.now())
+  solo.end()
   put_aside()
   @history.record(version())
   if borrowed.phrase != @design.phrase { @recording_number += 1 }
@@ -199,6 +203,7 @@ fn start_afresh() {
   @selected_joint = none
   joining.put_down()
   notes.forget()
+  solo.end_if_gone()
   if playback.beat is none { engine.transpose(0) }
   playing.hush()
 }

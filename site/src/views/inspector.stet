@@ -6,6 +6,7 @@ import ../rules/parts { Part }
 import ../rules/pitch
 import ../rules/shapes { Spot }
 import ../state/notes
+import ../state/solo
 import ../state/workshop { adjust_part }
 import ./controls { PartName, Slider }
 
@@ -24,7 +25,10 @@ pub view Inspector() {
 view PartSettings(part: Part) {
   <header class="row">
     <h2><PartName part={part}/></h2>
-    <button class="ghost small end" on.click={workshop.remove_part(part.id)}>
+    <button class="ghost small end" aria-pressed={solo.id == part.id} on.click={solo.toggle(part)}>
+      <Icon name={icons.headphones}/>"Solo"
+    </button>
+    <button class="ghost small" on.click={workshop.remove_part(part.id)}>
       <Icon name={icons.trash_2}/>"Remove"
     </button>
   </header>

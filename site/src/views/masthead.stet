@@ -4,12 +4,14 @@ import widgets/menus
 import ../rules/presets { Preset }
 import ../state/commands
 import ../state/links
+import ../state/solo
 import ../state/workshop
+import ./controls { PartName }
 
 pub view Masthead() {
   <header class="masthead row">
     <h1>"Grafted Instruments"</h1>
-    <p class="muted wide-only">"Join them with springs, and they shake one another."</p>
+    <Notice/>
     <div class="row end">
       <menus.Menu>
         view label() { "Instruments" <Icon name={icons.chevron_down}/> }
@@ -60,4 +62,19 @@ pub view Masthead() {
       </button>
     </div>
   </header>
+}
+
+// A solo takes the tagline's place.
+view Notice() {
+  <div class="notice">
+    if solo.part is none {
+      <p class="muted tagline">"Join them with springs, and they shake one another."</p>
+    }
+    <p role="status">
+      if solo.part is some(part) { "Only " <PartName part={part}/> " is heard" }
+    </p>
+    if solo.part is not none {
+      <button class="small" on.click={solo.end()}>"Hear all"</button>
+    }
+  </div>
 }

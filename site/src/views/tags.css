@@ -19,6 +19,11 @@
 
 .tag[aria-pressed="true"] { border-color: currentColor; }
 
+/* The mark takes no room, since a tag's size decides where new parts go. */
+.soloed { background: color-mix(in srgb, currentColor 22%, #0c0e14); }
+.solo-mark { position: absolute; top: -0.75em; left: -0.75em; display: flex; padding: 0.2em; border-radius: 50%; background: currentColor; }
+.phones { width: 1.1em; height: 1.1em; color: #0c0e14; stroke-width: 2.5; }
+
 .round { translate: -50% -50%; padding: 0.05em 0.5em; color: #ffe3a6; cursor: pointer; }
 .note, .share { color: var(--muted-foreground); }
 .share { width: 2.8em; text-align: right; font-variant-numeric: tabular-nums; }

@@ -1,4 +1,5 @@
 // The tags on the bench. A part's shows its share of the energy, and is its handle.
+import icons { Icon }
 import page
 import ../drawing/colors { color_of }
 import ../rules/instrument { Joint }
@@ -10,6 +11,7 @@ import ../state/engine
 import ../state/joining
 import ../state/notes
 import ../state/pointers
+import ../state/solo
 import ../state/workshop
 
 // The room that any part's tag needs in this window. Another's name and note may be a fifth longer
@@ -37,12 +39,15 @@ fn choose(part: Part, is_by_keyboard: Bool) {
 
 pub view PartTag(part: Part) {
   live share = engine.levels.describe(part.id)
+  live is_soloed = solo.id == part.id
 
   color = color_of(part.id)
 
   <button
     class="plain tag"
+    class.soloed={@is_soloed}
     aria-label={part.name()}
+    aria-description={if @is_soloed { "Soloed" } else { none }}
     aria-pressed={workshop.selected_part?.id == part.id}
     on.click={choose(part, event.click_count == 0)}
     on.pointerdown={pointers.pick_up(event, part)}
@@ -60,6 +65,9 @@ pub view PartTag(part: Part) {
     <b>{part.name()}</b>
     <span class="note">{pitch.note_name(part.note)}</span>
     <span class="share">{@share}</span>
+    if @is_soloed {
+      <span class="solo-mark"><Icon name={icons.headphones} class="phones"/></span>
+    }
   </button>
 }
 
