@@ -5,10 +5,11 @@ import ./joining
 import ./notes
 import ./playback
 import ./playing
+import ./solo
 import ./transport
 import ./workshop
 
-pub type Action = use(Exciter) | spring | stop | record | play | loop_phrase | undo | redo | help
+pub type Action = use(Exciter) | spring | stop | record | play | loop_phrase | solo | undo | redo | help
 
 pub live all = [
   Command { id: Action.use(:mallet), label: "Mallet", keys: "1" },
@@ -20,6 +21,8 @@ pub live all = [
   Command { id: Action.record, label: "Record, or stop recording", keys: "shift+r" },
   Command { id: Action.play, label: "Play the phrase, or stop it", keys: "shift+p" },
   Command { id: Action.loop_phrase, label: "Loop", keys: "shift+l" },
+  // S is a note, and may be the very key that's holding the bow.
+  Command { id: Action.solo, label: "Solo: hear only the selected part", keys: "shift+o" },
   Command { id: Action.undo, label: "Undo", keys: "mod+z" },
   Command { id: Action.redo, label: "Redo", keys: "mod+shift+z" },
   Command { id: Action.help, label: "This help", keys: "?" },
@@ -47,10 +50,11 @@ fn run(chosen: Action, event: KeyEvent) {
     :use(exciter) => playing.choose(exciter)
     :spring => if workshop.has_room_for_joint { joining.pick_up() }
     :stop => if joining.is_on { joining.put_down() } else { transport.damp(event.time_stamp) }
-    :record | :play | :loop_phrase if event.repeat => {}
+    :record | :play | :loop_phrase | :solo if event.repeat => {}
     :record => transport.toggle_recording(event.time_stamp)
     :play => transport.toggle_playing(event.time_stamp)
     :loop_phrase => playback.toggle_loop()
+    :solo => if workshop.selected_part is some(part) { solo.toggle(part) }
     :undo => workshop.go_back()
     :redo => workshop.go_forward()
     :help => show_help(true)

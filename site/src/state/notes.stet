@@ -46,7 +46,11 @@ pub fn press(key: Key, at: Stamp) {
 }
 
 pub fn release(key: Key, at: Stamp) {
+  was_down = playing.holds.keys.has(key)
   playing.release_key(key, at)
+
+  // On some layouts a shortcut is on a note's key, and its release mustn't change the pitch.
+  if not was_down { return }
 
   // A bow or a breath goes back to the key that's still down, but a struck note keeps its pitch.
   if playing.holds.by_keys is some(stroke) and playing.holds.keys.last() is some(earlier) {

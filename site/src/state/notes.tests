@@ -51,3 +51,15 @@ test "the keyboard alone chooses where the keys play" {
   // The string runs from 60 to 500.
   expect tab.attribute(css(".keys-spot"), "cx") == "170"
 }
+
+// On a Dvorak keyboard, the O of Solo's shortcut is where the note S is.
+test "letting go of a key that played no note leaves the pitch alone" {
+  tab = open_muted()
+  tab.click("Bow")
+  tab.key_down("h")
+  tab.type("Pitch", "47")
+  tab.key_down("ctrl")
+  tab.press("s")
+  tab.key_up("ctrl")
+  expect tab.texts(css(".keys .down")) == ["H"] and tab.texts(css(".shift")) == []
+}

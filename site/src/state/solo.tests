@@ -93,6 +93,33 @@ test "a solo damps nothing, doesn't stop a recording, and isn't in its phrase" {
   expect soloed(tab) == ""
 }
 
+test "the shortcut solos the part under a held bow, and plays no note" {
+  set_time_limit(120s)
+  tab = open_muted()
+  tab.click("Bow")
+  tab.key_down("h")
+  for heard in ["String A", ""] {
+    tab.key_down("shift")
+    tab.key_down("o")
+    tab.key_repeat("o")
+    expect tab.texts(css(".keys .down")) == ["H"]
+    for key in ["o", "shift"] { tab.key_up(key) }
+    wait(200ms)
+    expect soloed(tab) == heard and sounding(tab) == [true, true, false]
+    expect tab.texts(css(".keys .down")) == ["H"] and tab.count(css(".shift")) == 0
+  }
+}
+
+test "the shortcut is in the help, and does nothing on an empty bench" {
+  tab = open_tab("/")
+  open_preset(tab, "Empty bench")
+  tab.press("shift+o")
+  add_new(tab, "String")
+  expect soloed(tab) == ""
+  tab.click("Help")
+  expect tab.is_visible("Solo.") and tab.is_visible("Solo: hear only the selected part")
+}
+
 test "removing the part ends its solo, and neither Undo nor a new gong brings it back" {
   tab = open_tab("/")
   solo_part(tab, "Gong B")

@@ -49,6 +49,10 @@ pub view Help() {
       " A soft spring passes mostly the resonances that two parts share. Sand marks the still points of the one that you've chosen, where a joint would pass next to none of it. The dotted line shows where both parts move the most, and “Coupled” says how near your best joint comes to that, less whatever a joint that pulls the other way cancels. A stiff spring mixes everything, and bends the pitch, so the advice tries its joint in the whole instrument. What it “passes” is the most of the resonance's energy that the second part holds within 0.3 s."
     </p>
     <p>
+      <b>"Solo."</b>
+      " To hear what a part's joints bring it, select it, press Solo, and play another. Only the soloed part is heard, while the glow, the shares, the chart and the advice still show them all. Solo again, or Hear all, ends it, and so does removing the part or opening another instrument. It lasts through Undo and Redo, and isn't kept in the instrument, its phrase or a link."
+    </p>
+    <p>
       <b>"Record."</b>
       " Record waits for your first touch, and takes down your playing until you press Stop, for up to 30 seconds. Play performs that phrase on the instrument as it is now. With Loop on, you can build and play along, and use Undo and Redo to compare two designs. Stop lets the instrument ring out. Damp, Mute, hiding the tab and opening another instrument also stop the phrase, or a recording. A new phrase replaces the old one, and a part that's removed takes its touches with it."
     </p>
