@@ -1,5 +1,6 @@
 // The phrase as a sound file, from a player of its own that nobody hears.
 import ../rules/instrument { Instrument }
+import ../rules/parts { PartId }
 import ../rules/phrase { Phrase }
 import ./orders { Orders }
 import ./player { Player }
@@ -12,10 +13,10 @@ const bytes_per_step = 2 * channels
 const steps_per_block = steps_per_second / 100
 
 // One pass from silence, and all that rings on after it.
-pub fn of(design: Instrument, played: Phrase) -> List<u8> {
+pub fn of(design: Instrument, played: Phrase, solo: PartId? = none) -> List<u8> {
   var unheard = Player(), sound = List<u8>()
   var block = List.filled(channels * steps_per_block, F32(0.0))
-  _ = Orders { design, playback: :starting(played) }.carry_out(edit unheard)
+  _ = Orders { design, playback: :starting(played), solo }.carry_out(edit unheard)
   while not unheard.is_at_rest() {
     unheard.fill(edit block)
     for sample in block { sound.put_le16(u16.wrap(in_16_bits(sample))) }

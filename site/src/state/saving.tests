@@ -1,6 +1,6 @@
 import math
 import test_tabs { css, open_tab, wait }
-import ../helpers { open_muted, record, saved_sound, sounding }
+import ../helpers { open_muted, record, saved_sound, solo_part, sounding }
 import ../rules/examples { samples_in }
 import ../rules/pitch
 
@@ -32,6 +32,22 @@ test "a blow on the string is saved from its first millisecond to silence, and a
   tab.press("k")
   wait(100ms)
   expect sounding(tab)[0] and saved_sound(tab) == file
+}
+
+test "during a solo the file has just that part, and the page says so" {
+  set_time_limit(120s)
+  tab = open_tab("/")
+  tab.set_frame_rate(4)
+  record(tab, "h", 500ms)
+  whole = saved_sound(tab)
+  warning = "Saved only Gong B, since it was soloed. Hear all to save every part."
+  expect not tab.has_text(css("body"), "Saved only")
+  solo_part(tab, "Gong B")
+  alone = samples_in(saved_sound(tab))
+  expect (peak(alone, 0) - 0.06).abs() < 0.01 and (peak(alone, 1) - 0.11).abs() < 0.01
+  expect alone.size == samples_in(whole).size and tab.is_visible(warning)
+  tab.click("Hear all")
+  expect saved_sound(tab) == whole
 }
 
 test "the file ends with the phrase or when the tube is at rest, whichever is later" {
