@@ -71,10 +71,10 @@ await visit(null, async ({ command, read, until, click, listen }) => {
   const out = switched.findIndex((it, i) => it !== whole[i])
   const back = switched.findLastIndex((it, i) => it !== whole[i]) + 1
   check(`the gong goes after ${out >> 6} ms, and is back as if it had been heard all along at ${back >> 6} ms`, 0 < out && back < switched.length - 6400)
-  check("apart from two fades of 15 ms, just the string is heard meanwhile", back - out > 6400 && switched.slice(out + 960, back - 960).every((it, i) => it === alone[out + 960 + i]))
+  check("apart from two fades of 10 ms, just the string is heard meanwhile", back - out > 6400 && switched.slice(out + 640, back - 640).every((it, i) => it === alone[out + 640 + i]))
   const steepest = samples => samples.slice(2, switched.length).reduce((most, it, i) => Math.max(most, Math.abs(it - samples[i])), 0)
-  const isGradual = (start, from) => switched.slice(start, start + 32).every((it, i) => Math.abs(it - from[start + i]) < 0.001)
-  check("neither fade clicks", isGradual(out, whole) && isGradual(back - 32, whole) && isGradual(back - 960, alone) && steepest(switched) <= 1.01 * Math.max(steepest(whole), steepest(alone)))
+  const isGradual = (start, from) => switched.slice(start, start + 20).every((it, i) => Math.abs(it - from[start + i]) < 0.001)
+  check("neither fade clicks", isGradual(out, whole) && isGradual(back - 20, whole) && isGradual(back - 640, alone) && steepest(switched) <= 1.01 * Math.max(steepest(whole), steepest(alone)))
 
   await click("Mallet")
   await click("Record")

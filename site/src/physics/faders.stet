@@ -3,8 +3,8 @@
 import ../rules/parts { PartId, max_parts }
 import ./rotation { steps_per_second }
 
-// A fader moves one notch at each step, so it takes 15 ms from off to full.
-pub const full = steps_per_second * 15 / 1000
+// A fader moves one notch at each step, so it takes 10 ms from off to full.
+pub const full = steps_per_second / 100
 type Notch = Int where 0 <= it <= full
 
 pub type Faders {

@@ -53,7 +53,7 @@ test "the instrument comes to rest as usual, whichever part is heard" {
   expect running.is_at_rest()
 }
 
-test "under a bow, a switch glides from one sound to the very samples of the other in 15 ms" {
+test "under a bow, a switch glides from one sound to the very samples of the other in 10 ms" {
   (from, to) = (each(none, some(0), some(1)), each(none, some(0), some(1), some(2)))
   bowed = Orders { design: bench, held: [touch(:bow, 0)] }
   var before = Player(), after = Player()
@@ -63,23 +63,23 @@ test "under a bow, a switch glides from one sound to the very samples of the oth
   left = run(edit before, Orders { ..bowed, solo: from }, 40)
   reached = run(edit after, Orders { ..bowed, solo: to }, 40)
   heard = run(edit switched, Orders { ..bowed, solo: to }, 40)
-  expect heard[64 * 15..] == reached[64 * 15..]
+  expect heard[64 * 10..] == reached[64 * 10..]
 
   // Wherever the two sounds differ enough to tell, it has gone about as far as the time has.
-  for i in 0..64 * 15 {
+  for i in 0..64 * 10 {
     gap = unbent(reached[i]) - unbent(left[i])
     gone = unbent(heard[i]) - unbent(left[i])
-    expect (gone - gap * F64(i) / 960.0).abs() <= 0.1 * gap.abs() + 1e-6
+    expect (gone - gap * F64(i) / 640.0).abs() <= 0.1 * gap.abs() + 1e-6
   }
 }
 
 test "a fade that's turned back goes on from where it was" {
   var moving = Faders(), last = 1.0
-  for (solo, steps) in [(some(1), 200), (none, 100), (some(2), 100), (some(0), 480)] {
+  for (solo, steps) in [(some(1), 200), (none, 100), (some(2), 100), (some(0), 320)] {
     moving.aim(solo)
     for _ in 0..steps {
       moving.step()
-      expect (moving.gain(0) - last).abs() < 0.004
+      expect (moving.gain(0) - last).abs() < 0.005
       last = moving.gain(0)
     }
   }
@@ -108,7 +108,7 @@ test "no run of solos changes any motion, and after them the samples are as if t
     }
   }
 
-  run(edit plain, orders, 15)
-  run(edit soloed, orders, 15)
+  run(edit plain, orders, 10)
+  run(edit soloed, orders, 10)
   expect run(edit soloed, orders, 10) == run(edit plain, orders, 10)
 }

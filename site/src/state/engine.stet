@@ -80,7 +80,7 @@ fn play_aloud(context: AudioContext) {
     batch = await next_orders()
     show(await kept.run((edit it) => batch.carry_out(edit it)))
 
-    // A switch has to be over within 30 ms, and its fade takes 15, so it can't wait for a tick.
+    // A switch has to be over within 30 ms, and its fade takes 10, so it can't wait for a tick.
     await race(() => sleep(tick), () => { await until solo.id != batch.solo })
   }
 }
