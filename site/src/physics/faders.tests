@@ -79,12 +79,12 @@ test "a fade that's turned back goes on from where it was" {
     moving.aim(solo)
     for _ in 0..steps {
       moving.step()
-      expect (moving.gain(0) - last).abs() < 0.005
-      last = moving.gain(0)
+      expect (moving.pass(0, 1.0) - last).abs() < 0.005
+      last = moving.pass(0, 1.0)
     }
   }
 
-  expect [0, 1, 2].map(part => moving.gain(part)) == [1.0, 0.0, 0.0]
+  expect [0, 1, 2].map(part => moving.pass(part, 1.0)) == [1.0, 0.0, 0.0]
 }
 
 test "no run of solos changes any motion, and after them the samples are as if there'd been none" (

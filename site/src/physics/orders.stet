@@ -3,6 +3,7 @@ import ../rules/energies { Energy, are_zero }
 import ../rules/instrument { Instrument, Place }
 import ../rules/parts { PartId, max_parts }
 import ../rules/phrase { Beat }
+import ./faders { are_settled }
 import ./hands { Stroke }
 import ./player { Event, Playback, Player, is_released, is_spared }
 import ./synth { energy_in, is_left_alone, is_let_go, is_on, is_untouched }
@@ -52,6 +53,12 @@ pub fn Orders.carry_out(self, edit target: Player) -> Reading {
     :starting(started) => some(started)
     :going_on => old target.playing
     :going_on_with(changed) => if old target.playing is none { none } else { some(changed) }
+  }
+
+  // The solo is the one that's ordered, and only a change to it starts a fade.
+  claim target.synth.faders.solo == @solo
+  claim if @solo == old target.synth.faders.solo and are_settled(old target.synth.faders) {
+    are_settled(target.synth.faders)
   }
 
   // Orders that play nothing can't stop the instrument from dying away.

@@ -3,6 +3,7 @@
 import ../rules/instrument { Instrument, Place }
 import ../rules/parts { PartId }
 import ../rules/phrase { Beat, Phrase }
+import ./faders { are_settled }
 import ./fading { left_after }
 import ./hands { Stroke, longest_blow }
 import ./rotation { steps_per_second }
@@ -55,6 +56,7 @@ pub spec fn is_spared(player: Player, island: Set<Int>) -> Bool {
 
 pub fn Player.new() -> Player {
   claim result.playing is none and is_released(result)
+  claim result.synth.faders.solo is none and are_settled(result.synth.faders)
   claim every island: Set<Int> { is_spared(result, island) }
 
   Player {}
@@ -139,6 +141,10 @@ pub fn Player.fill(edit self, edit block: [F32]) {
   // A phrase can end here, but not start or change, and it takes its bows and breaths with it.
   claim @playing is none or @playing == old @playing
   claim if is_released(old self) { is_released(self) }
+
+  // It can't change a solo, or start a fade.
+  claim @synth.faders.solo == old @synth.faders.solo
+  claim if are_settled(old @synth.faders) { are_settled(@synth.faders) }
 
   // Once it has stopped and she has let go, the instrument dies away to exact silence.
   claim if old @playing is none and is_released(old self) and block.size >= 2 * longest_blow {

@@ -4,7 +4,7 @@ import ../rules/instrument { Instrument }
 import ../rules/parts { PartId, max_parts }
 import ../rules/pitch
 import ./body { Body }
-import ./faders { Faders }
+import ./faders { Faders, are_settled, notches_left }
 import ./fading { left_after }
 import ./hands { Hand, Stroke, Touch, full_speed, longest_blow }
 import ./mixing
@@ -26,7 +26,7 @@ pub type Synth {
   scale: F64 = 1.0,
   network: Network = wiring.empty_network(),
   hands: List<Hand> = [],
-  faders: Faders = Faders(),
+  pub readonly faders: Faders = Faders(),
 }
   claim wiring.follows(@network, @design)
   claim @network.bodies.size == max_parts
@@ -56,6 +56,7 @@ pub fn Synth.new() -> Synth {
 
 pub fn Synth.obey(edit self, command: Command) {
   claim @design == if command is :build(design) { design } else { old @design }
+  claim identical(@faders, old @faders)
 
   // A bow or a breath is on just if it's held and its part is there, so letting go takes it off.
   claim if command is :hold(touches) {
@@ -149,6 +150,20 @@ fn Synth.hold(edit self, touches: [Stroke]) {
 
 // From now on only this part is to be heard, or all of them if it's none.
 pub fn Synth.solo(edit self, heard: PartId?) {
+  claim @faders.solo == heard
+
+  // It damps nothing, and takes no hand off.
+  claim identical(self, Synth { ..old self, faders: @faders })
+
+  // Nothing that's sounding jumps, and nothing that's still has to wait for a fade.
+  claim every part: PartId {
+    if is_still(self, part) {
+      faders.has_arrived(@faders, part)
+    } else {
+      @faders.notches[part] == (old @faders).notches[part]
+    }
+  }
+
   @faders.aim(heard)
 
   // A still part can't click, and its fade would let through a blow that comes with the solo.
@@ -166,6 +181,19 @@ pub spec fn is_left_alone(synth: Synth, island: Set<Int>) -> Bool {
 // Fills a block with samples for the left and the right ear in turn.
 pub fn Synth.fill(edit self, edit block: [F32]) {
   claim @design == old @design
+
+  // The motion is that of plain steps, which know nothing of a solo.
+  claim after_steps(old @network, old @hands, block.size / 2) is some((moved, hands_after))
+    and identical(@network, moved)
+    and identical(@hands, hands_after.filter(hand => not hand.has_bounced_off()))
+
+  // A fade moves a notch at each step, and so is over within 10 ms.
+  claim @faders.solo == old @faders.solo
+  claim every part: PartId {
+    notches_left(@faders, part) == max(0, notches_left(old @faders, part) - block.size / 2)
+  }
+
+  claim if block.size / 2 >= steps_per_second / 100 { are_settled(@faders) }
 
   // A mallet leaves by itself, so once the rest have been let go, one block leaves it untouched.
   claim every stroke: Stroke { is_on(self, stroke) == is_on(old self, stroke) }
@@ -196,12 +224,35 @@ pub fn Synth.fill(edit self, edit block: [F32]) {
       energy(@network) <= left_after(energy(old @network), frame)
     }
 
+    invariant identical(some((@network, @hands)), after_steps(old @network, old @hands, frame))
+    invariant every part: PartId {
+      notches_left(@faders, part) == max(0, notches_left(old @faders, part) - frame)
+    }
+
     @step()
     @faders.step()
     (block[2 * frame], block[2 * frame + 1]) = @listen()
   }
 
   @hands.retain(hand => not hand.has_bounced_off())
+}
+
+spec fn after_steps(wired: Network, playing: List<Hand>, steps: Int) -> (Network, List<Hand>)? {
+  require playing.size <= Size.max_items()
+
+  claim if result is some(after) { after.1.size == playing.size }
+
+  if steps <= 0 { return (wired, playing) }
+  (moved, hands_after) = try after_steps(wired, playing, steps - 1)
+  after_step(moved, hands_after)
+}
+
+// Only proofs call this. Its result is optional because they read a call that panics as none.
+fn after_step(take wired: Network, take playing: List<Hand>) -> (Network, List<Hand>)? {
+  claim if result is some(after) { after.1.size == old playing.size }
+
+  move_on(edit wired, edit playing)
+  (wired, playing)
 }
 
 // However hard it was played, 68 untouched seconds leave no energy at all.
@@ -226,8 +277,12 @@ fn Synth.step(edit self) {
     if is_left_alone(old self, island) { is_left_alone(self, island) }
   }
 
-  for edit hand in @hands { hand.play(edit @network.bodies[hand.touch.place.part]) }
-  if not @network.is_still() { @network.step() }
+  move_on(edit @network, edit @hands)
+}
+
+fn move_on(edit wired: Network, edit playing: List<Hand>) {
+  for edit hand in playing { hand.play(edit wired.bodies[hand.touch.place.part]) }
+  if not wired.is_still() { wired.step() }
 }
 
 fn Synth.listen(self) -> (F32, F32) {

@@ -9,7 +9,17 @@ import ./solo
 import ./transport
 import ./workshop
 
-pub type Action = use(Exciter) | spring | stop | record | play | loop_phrase | solo | undo | redo | help
+pub type Action =
+  | use(Exciter)
+  | spring
+  | stop
+  | record
+  | play
+  | loop_phrase
+  | solo
+  | undo
+  | redo
+  | help
 
 pub live all = [
   Command { id: Action.use(:mallet), label: "Mallet", keys: "1" },
