@@ -95,6 +95,9 @@ pub fn Orders.carry_out(self, edit target: Player) -> Reading {
   if @transposition is some(cents) { target.transpose(cents) }
   for event in @events {
     invariant synth.design_of(target.synth) == @design
+    invariant if is_untouched(old target.synth) and every part: PartId { not plays(self, part) } {
+      is_untouched(target.synth)
+    }
 
     // Only a blow on the island could wake it, and these orders have none.
     invariant every island: Set<Int> {
