@@ -31,7 +31,7 @@ test "one part is soloed at a time, until Solo is pressed again or Hear all is" 
   expect soloed(tab) == ""
 }
 
-test "the tags, the chart and the advice show the whole instrument, whichever part is heard" {
+test "the glow, the tags, the chart and the advice show the whole instrument, whichever part is heard" {
   set_time_limit(180s)
   shown = ["", "Gong B", "String A"].map(heard => {
     tab = open_muted(browser: "hearing {heard}")
@@ -43,6 +43,13 @@ test "the tags, the chart and the advice show the whole instrument, whichever pa
       wait(300ms)
       expect sounding(tab) == [true, true, false]
       seen.extend(shares(tab))
+    }
+
+    scale = tab.bounding_box(css("#glow")).width / 1000.0
+    for (x, y) in [(280.0, 140.0), (870.0, 270.0)] {
+      glow = tab.color_at(css("#glow"), x * scale, y * scale)
+      expect glow.a > 0
+      seen.push("{glow.r} {glow.g} {glow.b} {glow.a}")
     }
 
     seen.push(tab.attribute(css(".stream path:first-of-type"), "d") else panic("it has a band"))
