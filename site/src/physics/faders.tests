@@ -1,4 +1,3 @@
-import arrays
 import random
 import ../rules/examples { blow, phrase_of, stroke, touch }
 import ../rules/presets { Preset }
@@ -32,12 +31,13 @@ test "a soloed part has its usual side and loudness, even if the blow comes with
   }
 }
 
-test "the solos add up to the whole sound, and a silent part's solo is exact silence" {
-  [whole, string, gong, tube] = arrays.map([none, some(0), some(1), some(2)], solo => {
-    var running = Player()
-    run(edit running, Orders { design: bench, events: struck, solo }, 200)
-  })
+fn blow_with(solo: PartId?) -> List<F64> {
+  var running = Player()
+  run(edit running, Orders { design: bench, events: struck, solo }, 200)
+}
 
+test "the solos add up to the whole sound, and a silent part's solo is exact silence" {
+  (whole, string, gong, tube) = (blow_with(none), blow_with(0), blow_with(1), blow_with(2))
   expect tube.all(sample => sample == 0.0)
   for i, sample in whole {
     expect (unbent(string[i]) + unbent(gong[i]) - unbent(sample)).abs() < 1e-6
