@@ -1,0 +1,50 @@
+# Reviews
+
+## 2027-01-08, of commit 844e48d
+
+Three bugs, all seen in the built page in a real Chromium. None is in Solo itself, and no proved rule was seen to fail.
+
+### Bugs, worst first
+
+**1. With the browser's storage full, opening another instrument erases hers, and says that it was put aside.**
+- Input: record a 30 s bow that slides all the time (17 KB saved). Change its fine tuning or ring time, open Tug of war, and press Undo. Repeat until the storage is full, which took 298 rounds. In the last round, reload in place of Undo. With phrases of the size that README.md's Limits give, it would take about 20.
+- Right: her instrument is still there, on the bench or in the menu. It was safely saved before she opened the preset, and README.md promises "every instrument that was put aside to open another".
+- Seen: the page said "The last instrument is put aside, in the Instruments menu", and listed it there. It also said "Your changes couldn't be saved on this device", though it did save Tug of war over hers. After the reload, hers was nowhere in the storage. The page has no way to free any room.
+
+**2. A held bow jumps to a note that no key asked for, if another part has been selected meanwhile.**
+- Input: open Cello with a halo, with String A selected. Hold the key A, and then D as well. Click String B's tag, as she would to solo it, and let go of D.
+- Right: String A goes back to C3, 131 Hz, as it does without the click. README.md says that "the pitch returns to one that's still down".
+- Seen: it sounded at 87.5 Hz, with "all parts 7 semitones down". Letting go of A instead should leave D's note alone, but went from 4 semitones up to 3 down, and a recording kept that wrong note.
+
+**3. The advice says that a resonance "fades faster than a spring can pass it" when that isn't so.** To set up a case, store its line under `instrument` in localStorage, and reload.
+- Input A: compare String B with Tube A, at 220 Hz.
+
+      {"parts":[{"id":0,"kind":"tube","note":57,"ring":8,"x":250,"y":130},{"id":1,"kind":"string","note":45,"ring":80,"x":500,"y":280},{"id":2,"kind":"plate","note":64,"ring":60,"x":750,"y":430}],"joints":[{"from":{"part":1,"spot":{"x":600}},"to":{"part":2,"spot":{"x":600}},"stiffness":11},{"from":{"part":0,"spot":{"x":400}},"to":{"part":2,"spot":{"x":300}},"stiffness":12}]}
+
+- Right: it doesn't say that no spring can pass it, since one on those very spots does.
+- Seen: "At stiffness 12, it will pass 19%. Little will pass, because the resonance fades faster than a spring can pass it." After "Join them there", it said "Joint 3 passes 19%. At stiffness 1, it would reach 20%", and at stiffness 1 it passed 22%.
+- Input B: compare String B with Plate C, at 330 Hz. Every part has the longest ring, 12 s.
+
+      {"parts":[{"id":0,"kind":"plate","note":64,"ring":120,"x":250,"y":130},{"id":1,"kind":"string","note":45,"ring":120,"x":500,"y":280},{"id":2,"kind":"plate","note":64,"ring":120,"x":750,"y":430}],"joints":[{"from":{"part":0,"spot":{"x":200}},"to":{"part":2,"spot":{"x":500}},"stiffness":10},{"from":{"part":0,"spot":{"x":900}},"to":{"part":2,"spot":{"x":500}},"stiffness":12},{"from":{"part":0,"spot":{"x":700}},"to":{"part":2,"spot":{"x":600}},"stiffness":11}]}
+
+- Right: it doesn't blame fading. The resonance rings for about 7 s, and a trial lasts 0.3 s. Without the three joints, it passes 36% even with the usual, shorter rings.
+- Seen: "At stiffness 8, it will pass 19%", with the same warning.
+
+### For the owner to decide
+
+- **The 2 ms between readings can give a needless warning.** README.md names this gap. In input A above, the page says 19%, and a scratch copy that read every 4 steps found 25%.
+- **A suggestion is never tried softer than its starting stiffness.** That's as README.md says, but in input A it offers 12 where 1 passes more.
+- **Instruments that are put aside can't be named or deleted.** Hundreds then have the same label, but for a number, and they lead to bug 1. With the storage full, a reload took 4 s.
+- **Should Save sound follow a solo?** It does, and says so. The last session asked this too.
+- **While a partner picker has the focus, the note keys, Shift+O and Escape do nothing,** and a letter such as T changes the partner. So she has to click elsewhere before she can play.
+
+### Tried, and found sound
+
+- About 4,000 random presses, drags, held keys, edits, solos, recordings and Undos. There was no error, and after every release and Stop, the instrument came to rest.
+- Two fingers dragged off their parts, a key let go after the focused button had gone, and 40 presses of Mute while playing.
+- Escape in a menu and in the help during a loop, sliders dragged past a gong's rim and then reloaded, a reload during a recording, and a change from a second tab.
+- A link cut short, opened twice, and followed by Back. Eight links that each break a rule of the design or the phrase were all refused.
+- A solo in eleven window sizes from 320 px up, where the bench and the keys stayed put and the page never scrolled sideways. At 320 px the "Coupled" column is past the panel's edge, but its table scrolls.
+- In a scratch copy, the advice for every preset with each kind of part added, and for 750 drawn instruments. Nothing panicked.
+
+Nothing was tried on a real phone, in another browser or by ear.
