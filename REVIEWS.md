@@ -48,3 +48,45 @@ Three bugs, all seen in the built page in a real Chromium. None is in Solo itsel
 - In a scratch copy, the advice for every preset with each kind of part added, and for 750 drawn instruments. Nothing panicked.
 
 Nothing was tried on a real phone, in another browser or by ear.
+
+## 2027-01-08, a second look, of commit be95dc0
+
+This looked where the first review didn't, in the built page in a real Chromium. It found three more bugs, and none loses data. No proved rule was seen to fail. The code hasn't changed, so the three above are still open.
+
+### Bugs, worst first
+
+**4. On a phone that's held sideways, the bench fills the screen, and then the page won't scroll.**
+- Input: a touch screen of 844 × 390. Flick up once from just above the bench, to get to the keys. Then swipe up or down anywhere.
+- Right: she can go on to Record, the keys and the panels, or back to the tools and Damp.
+- Seen: the page stopped with the bench over the whole height of the screen, and no button but its tags in view. None of ten swipes moved it, even from empty parts of the bench. Only a 10 px strip at the screen's edge still scrolls, and nothing shows that. It's the same at 667 × 375 and 568 × 320, once the bench is scrolled to the top.
+
+**5. On a blown plate, seven of the thirteen keys don't sound their note.**
+- Input: open Empty bench, add a plate, and choose Breath. Change nothing else. Hold each key for 2 s, with Damp between them.
+- Right: a scale from C4 to C5, as the bow gives on that plate. README.md says that the keys "play the selected part as a tune", and its Limits except only a low part with a short ring.
+- Seen: A, S, E, D and F gave their notes, at a level of 0.29, and G gave its own under a squeal. W, T, Y, H, U, J and K had 0.004 or less within a semitone of theirs, and squealed instead. W should be 277 Hz, and was mostly 2,980 and 551 Hz. H should be 440 Hz, and was mostly 6,225 and 873 Hz.
+
+**6. Play does nothing during an instrument's first recording.**
+- Input: on the first bench, press Record, the key H, and then the Play button.
+- Right: README.md says that during a recording, "Play ends it and plays the new phrase". Shift+P does that here, and so does the button if there's an older phrase.
+- Seen: the button was disabled, and the recording went on.
+
+### For the owner to decide
+
+- **A joint is credited with what the others pass.** On the first bench, press "Join them there", and set the stiffness to 1. It says "Joint 2 passes 57%", but 55% passed before it was there, and with Joint 1 cut it passes 11%. The gamelan's first suggestion "will pass 68%", and 68% passes without it. That's how README.md defines the figure, but she can't tell that a joint adds nothing.
+- **The chart keeps the last instrument's energy, in the new one's colors.** Strike String C in Cello with a halo, open the first bench, and strike its string. The widest band is then in Tube C's green, right under "The loose tube stays silent".
+- **A gong is flat when it's bowed or blown,** by about 67 and 26 cents, on every key. Bowed, a new gong's 220 Hz sounds at 212 Hz, which is nearer the key below. The panel counts resonances as shared only within 15 cents.
+- **A friend's instrument vanishes from its tab when she changes her own in another.** Open a link in a second tab, and move a slider in the first. The second then shows hers, with no word of it. The friend's isn't in Undo, the menu or the address, so she needs the link again.
+- **Play at is forgotten.** Set it to 50% on String A. After any Undo, or a press on the gong, it's back at 12%. So two designs that she compares by the keys are struck at different spots.
+- **A suggestion can land on a spot that a stiff spring already holds.** README.md names this gap. Join the middle of an A2 string to a C6 plate at stiffness 12, and compare it with a second A2 string. For 110 Hz it suggests that same middle, at stiffness 10, which passes 23% and so gets no warning.
+
+### Tried, and found sound
+
+- The pitch of all 13 keys with the bow and the breath, on a new part of each kind, and on four of the presets. Only the plate and the gong were off, as above, though on a string or a tube an overtone is often louder than the note.
+- Five fingers and a key at full force, on five parts with eight of the stiffest joints, while a loose sixth was soloed. Every sample was exactly zero, and it came to rest 9 s after the release.
+- A change from another tab while this one was frozen, or had been left and was reached by Back. Storage that's blocked gives a notice. A damaged put-aside list gives none, but its text is kept under another key.
+- Double clicks on Cut and Remove, a second mouse button during a stroke, keys behind the help, and choosing and tuning in a sorted table.
+- A bow held past a recording's 30 s, Save sound while a slider moved, and three minutes of a loop.
+- Filling five benches to six parts, in four window sizes. No tag covered the middle of another, and the longest pause was 0.09 s.
+- In a scratch copy, the advice for the presets' shared resonances, both ways round, which made 158 cases. Nothing panicked.
+
+The phones were Chromium's emulation. Nothing was tried on a real one, in another browser or by ear.
