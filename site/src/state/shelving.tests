@@ -1,6 +1,12 @@
 import codec
-import test_tabs { BrowserTab, css, open_tab, role }
+import json
+import random
+import test_tabs { BrowserTab, css, open_tab, role, wait }
 import ../helpers { names, open_preset, phrase_time, readings, record }
+import ../rules/instrument { Instrument }
+import ../rules/parts { Part }
+import ../rules/pitch { Note }
+import ../rules/presets { Preset }
 
 with test_tabs
 
@@ -87,4 +93,122 @@ test "leaving an unchanged preset never asks, and nor does leaving one that's pu
   expect readings(tab)[1] == "+7¢"
   open_another(tab, each(Way.all))
   expect names(tab) == ["String A", "String B"] and not tab.is_visible(question)
+}
+
+data Stored { instruments: List<Instrument> }
+Stored is json.Json
+
+fn stored(tab: BrowserTab) -> List<Instrument> {
+  json.decode<Stored>(tab.stored(:local, "shelf") else return []).instruments
+}
+
+fn title_of(position: Size, design: Instrument) -> Text {
+  "Put aside {position + 1}: {design.parts.map(part => part.kind.name).join(", ")}"
+}
+
+fn lone_tube(note: Note) -> Instrument {
+  var design = Instrument()
+  design.put(Part { ..Part(0, :tube), note })
+  design
+}
+
+type Step =
+  | retune
+  | open_preset
+  | open_link
+  | open_listed
+  | fill_or_free
+  | reload
+  | other_tab_puts_aside
+  | other_tab_interrupts_recording
+
+// What should be on the bench and in the storage, leaving out phrases.
+data Model {
+  bench: Instrument = Preset.gong_string.build(),
+  aside: List<Instrument> = [],
+  is_full: Bool = false,
+}
+
+// She has just chosen another instrument.
+fn Model.leave_for(edit self, tab: BrowserTab, opened: Instrument, would_keep: Bool) {
+  is_at_risk = not @aside.has(@bench) and not Preset.all.any(it => it.build() == @bench)
+  expect tab.is_visible(question) == (is_at_risk and @is_full)
+  if is_at_risk and @is_full {
+    tab.click(if would_keep { "Keep mine" } else { "Open anyway" })
+    if would_keep { return }
+  } else if is_at_risk {
+    @aside.push(@bench)
+  }
+
+  @bench = opened
+}
+
+// No earlier step has used `note`, or the one below it.
+fn Model.take_step(edit self, tab: BrowserTab, step: Step, note: Note, edit rng: random.Rng) {
+  would_keep = rng.below(2) == 0
+  match step {
+    :retune => {
+      tab.type("Pitch", "{note}")
+      @bench.put(Part { ..@bench.parts[0], note })
+    }
+    :open_preset => {
+      open_preset(tab, "Tug of war")
+      @leave_for(tab, Preset.twins.build(), would_keep)
+    }
+    :open_link => {
+      tab.visit("/#" + codec.base64_url(json.encode(lone_tube(note))))
+      @leave_for(tab, lone_tube(note), would_keep)
+    }
+    :open_listed => if not @aside.is_empty() {
+      position = rng.below(@aside.size)
+      opened = copy @aside[position]
+      open_preset(tab, title_of(position, opened))
+      @leave_for(tab, opened, would_keep)
+    }
+    :fill_or_free => {
+      @is_full = not @is_full
+      tab.set_storage_full(@is_full)
+    }
+    :reload => {
+      tab.reload()
+      tab.set_frame_rate(1)
+      saved = tab.stored(:local, "instrument") else json.encode(Preset.gong_string.build())
+      @bench = json.decode<Instrument>(saved).without_phrase()
+    }
+    :other_tab_puts_aside => if not @is_full {
+      @aside.push(lone_tube(note))
+      tab.store(:local, "shelf", json.encode(Stored {
+        instruments: stored(tab) + [lone_tube(note)],
+      }))
+    }
+    :other_tab_interrupts_recording => if not @is_full {
+      @take_step(tab, :retune, note, edit rng)
+      tab.click("Record")
+      tab.press("h")
+      tab.store(:local, "instrument", json.encode(lone_tube(note - 1)))
+      @aside.push(@bench)
+      @bench = lone_tube(note - 1)
+    }
+  }
+}
+
+test "whatever she does, and however the storage fills, what's called put aside is stored" {
+  set_time_limit(180s)
+  var rng = random.new(each(0..4)), model = Model {}
+  tab = open_quiet()
+  var steps = Step.all[..] + Step.all + [Step.fill_or_free, :retune, :open_preset, :open_link]
+  rng.shuffle(edit steps)
+  for i, step in steps {
+    before = model.aside.size
+    model.take_step(tab, step, 84 - 2 * i, edit rng)
+    wait(100ms)
+    expect (step, stored(tab).map(it => it.without_phrase())) == (step, model.aside)
+    expect listed(tab).reversed()
+      == List.filled_by(model.aside.size, at => title_of(at, model.aside[at]))
+    expect says_put_aside(tab) == (model.aside.size > before and step != :other_tab_puts_aside)
+    expect tab.texts(css(".tag .note")) == model.bench.parts.map(part => pitch.note_name(part.note))
+
+    // The toasts go.
+    wait(6s)
+  }
 }
