@@ -1,7 +1,10 @@
+import widgets/dialog
 import widgets/toasts
 import widgets/tooltips
 import ./state/commands
 import ./state/playing
+import ./state/shelving
+import ./state/workshop
 import ./views/bench { Bench }
 import ./views/help { Help, Hint }
 import ./views/history { EnergyHistory }
@@ -11,6 +14,15 @@ import ./views/masthead { Masthead }
 import ./views/resonances { Resonances }
 import ./views/toolbar { Toolbar }
 import ./views/transport { Transport }
+
+// Another instrument is opened only once hers is safe, or she has agreed to lose it.
+claim before workshop.put_on_bench(_) {
+  shelving.put_aside returned true or dialog.confirm returned true
+}
+
+claim before workshop.borrow(_) {
+  shelving.put_aside returned true or dialog.confirm returned true
+}
 
 view Page() {
   // While the browser's menu is open, the page doesn't hear what's let go.
@@ -33,6 +45,7 @@ view Page() {
       <Resonances/>
     </aside>
     if commands.shows_help { <Help/> }
+    <dialog.ConfirmDialog/>
     <toasts.ToastList/>
     <tooltips.Tooltips/>
   </div>

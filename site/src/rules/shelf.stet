@@ -9,12 +9,16 @@ pub Shelf is Json
 
 pub fn Shelf.new() -> Shelf { Shelf {} }
 
+pub fn Shelf.can_reopen(self, design: Instrument) -> Bool {
+  @instruments.has(design) or is_preset(design)
+}
+
 // Returns false if there was no need, since it can be opened again already.
 pub fn Shelf.put_aside(edit self, design: Instrument) -> Bool {
   claim @instruments.has(design) or is_preset(design)
   claim @instruments == if result { old @instruments + [design] } else { old @instruments }
 
-  if @instruments.has(design) or is_preset(design) { return false }
+  if @can_reopen(design) { return false }
   @instruments.push(design)
   true
 }

@@ -24,8 +24,10 @@ task open_link {
   code = router.fragment()
   if code.is_empty() { return }
   if link.decode(code) is some(design) {
-    workshop.borrow(design)
-    toasts.show("Opened a shared instrument.")
+    if await workshop.leave_design() {
+      workshop.borrow(design)
+      toasts.show("Opened a shared instrument.")
+    }
   } else {
     toasts.show("That link is damaged, so it wasn't opened.", kind: :error)
   }

@@ -69,9 +69,12 @@ pub fn follow(held: Holds, at: Stamp) {
 
 pub fn forget(part: PartId) { @draft.forget(part) }
 
+// The phrase, if she were to stop then.
+pub fn phrase_by(at: Stamp) -> Phrase? { phrase_at(beat_at(at)) }
+
 // Ends the recording, and returns its phrase unless she played nothing.
 pub fn finish(at: Stamp) -> Phrase? {
-  made = phrase_at(beat_at(at))
+  made = phrase_by(at)
   (@is_on, @first_touch, @draft, @progress) = (false, none, Draft(), none)
   made
 }

@@ -1,7 +1,7 @@
 import codec
 import json
 import random
-import test_tabs { BrowserTab, css, open_tab, role, wait }
+import test_tabs { BrowserTab, css, open_blank_tab, open_tab, role, wait }
 import ../helpers { names, open_preset, phrase_time, readings, record }
 import ../rules/instrument { Instrument }
 import ../rules/parts { Part }
@@ -95,6 +95,77 @@ test "leaving an unchanged preset never asks, and nor does leaving one that's pu
   expect names(tab) == ["String A", "String B"] and not tab.is_visible(question)
 }
 
+test "keeping hers stops no phrase, recording or solo, and changes no tool" {
+  set_time_limit(120s)
+  tab = open_hers_with_storage_full()
+  for button in ["Solo", "Loop", "Play"] { tab.click(button) }
+  open_preset(tab, "Bell clarinet")
+  tab.press("escape")
+  expect not tab.is_visible(question) and phrase_time(tab) == "0.0 of 1.0 s"
+  expect tab.is_visible("Only String A is heard")
+  expect tab.attribute("Mallet", "aria-pressed") == "true"
+
+  tab.click("Record")
+  tab.press("h")
+  wait(2s)
+  open_preset(tab, "Bell clarinet")
+  tab.click("Keep mine")
+  expect phrase_time(tab) == "2.0 of 30.0 s"
+  open_preset(tab, "Bell clarinet")
+  tab.click("Open anyway")
+  tab.click("Undo")
+  expect phrase_time(tab) == "2.0 s"
+}
+
+test "a key that's let go behind the question is let go" {
+  tab = open_hers_with_storage_full()
+  tab.key_down("h")
+  open_preset(tab, "Tug of war")
+  expect tab.is_visible(question) and tab.texts(css(".keys .down")) == ["H"]
+  tab.key_up("h")
+  expect tab.texts(css(".keys .down")) == []
+}
+
+test "a link that opens the page asks too, and a reload after Open anyway still brings hers" {
+  tab = open_hers_with_storage_full()
+  tab.close()
+  fresh = open_blank_tab()
+  fresh.set_storage_full(true)
+  open_another(fresh, :link)
+  fresh.click("Open anyway")
+  expect names(fresh) == ["String A", "String B"]
+  fresh.reload()
+  expect has_hers(fresh)
+}
+
+test "a recording that another tab interrupts is offered back, if it can't be put aside" {
+  tab = open_hers_with_storage_full()
+  tab.click("Record")
+  tab.press("h")
+  wait(2s)
+  tab.store(:local, "instrument", json.encode(Preset.twins.build()))
+  wait(20s)
+  expect names(tab).size == 2 and listed(tab) == [] and not says_put_aside(tab)
+  tab.click("Bring it back")
+  expect readings(tab)[1] == "+7¢" and phrase_time(tab) == "2.0 s"
+}
+
+test "after a save has failed, the menu still follows what another tab puts aside" {
+  tab = open_quiet()
+  if each(true, false) {
+    tab.store(:local, "shelf", json.encode(Stored { instruments: [] }))
+  }
+
+  tab.type("Fine tuning", "7")
+  tab.set_storage_full(true)
+  open_preset(tab, "Tug of war")
+  tab.click("Keep mine")
+  tab.set_storage_full(false)
+  tab.store(:local, "shelf", json.encode(Stored { instruments: [lone_tube(60)] }))
+  open_preset(tab, "Tug of war")
+  expect listed(tab) == ["Put aside 2: string, gong, tube", "Put aside 1: tube"]
+}
+
 data Stored { instruments: List<Instrument> }
 Stored is json.Json
 
@@ -172,8 +243,8 @@ fn Model.take_step(edit self, tab: BrowserTab, step: Step, note: Note, edit rng:
     :reload => {
       tab.reload()
       tab.set_frame_rate(1)
-      saved = tab.stored(:local, "instrument") else json.encode(Preset.gong_string.build())
-      @bench = json.decode<Instrument>(saved).without_phrase()
+      text = tab.stored(:local, "instrument") else json.encode(Preset.gong_string.build())
+      @bench = json.decode<Instrument>(text).without_phrase()
     }
     :other_tab_puts_aside => if not @is_full {
       @aside.push(lone_tube(note))

@@ -1,6 +1,7 @@
 // The design that's on the bench, its history, and what's selected in it.
 import storage
 import extra/undo
+import widgets/dialog
 import widgets/toasts
 import ../rules/instrument { Instrument, Joint, max_joints }
 import ../rules/parts { Part, PartId }
@@ -8,7 +9,6 @@ import ../rules/phrase { Phrase }
 import ../rules/presets { Preset }
 import ../rules/room { TagSize }
 import ../rules/shapes { Kind }
-import ../rules/shelf { Shelf }
 import ./comparing
 import ./engine
 import ./joining
@@ -16,14 +16,12 @@ import ./notes
 import ./playback
 import ./playing
 import ./recording
+import ./shelving
 import ./solo
 import ./transport
 
 live saved =
   storage.slot("instrument", Preset.gong_string.build(), on.outside_change: follow_other_tab())
-
-live saved_shelf = storage.slot("shelf", Shelf())
-pub live on_shelf: List<Instrument> = @saved_shelf.value.instruments
 
 pub var design: Instrument = @saved.value
 
@@ -123,15 +121,21 @@ pub fn cut(index: Size) {
   @selected_joint = none
 }
 
-pub fn open(preset: Preset) {
+pub action open(preset: Preset) {
+  skip if running
+
+  if not await leave_design() { return }
   put_on_bench(preset.build())
   playing.choose(preset.exciter)
 }
 
-pub fn put_on_bench(opened: Instrument) {
-  transport.stop(recording.now())
-  solo.end()
-  put_aside()
+pub action reopen(hers: Instrument) {
+  skip if running
+
+  if await leave_design() { put_on_bench(hers) }
+}
+
+fn put_on_bench(opened: Instrument) {
   is_other_recording = opened.phrase != @design.phrase
   change((edit it) => it = opened)
   if is_other_recording { @recording_number += 1 }
@@ -142,9 +146,6 @@ pub fn put_on_bench(opened: Instrument) {
 
 // Puts someone else's instrument on the bench. It isn't saved until it's changed.
 pub fn borrow(borrowed: Instrument) {
-  transport.stop(recording.now())
-  solo.end()
-  put_aside()
   @history.record(version())
   if borrowed.phrase != @design.phrase { @recording_number += 1 }
   @design = borrowed
@@ -153,11 +154,25 @@ pub fn borrow(borrowed: Instrument) {
 }
 
 // Undo doesn't outlast a reload, so it isn't enough to keep an instrument that's being replaced.
-fn put_aside() {
-  leaving = copy @design
-  if @saved_shelf.change(it => it.put_aside(leaving)) {
-    toasts.show("The last instrument is put aside, in the Instruments menu.")
+// Returns false, with nothing changed, if it can't be put aside and she'd rather keep it.
+pub fn leave_design() -> Bool {
+  now = recording.now()
+  var leaving = copy @design
+  if recording.phrase_by(now) is some(made) { leaving.set_phrase(made) }
+  if not shelving.put_aside(leaving) {
+    would_open = await dialog.confirm(
+      "Your instrument can't be stored",
+      detail: "This browser's storage is full or blocked. If you open another, Undo can bring yours back only until you reload.",
+      accept: "Open anyway",
+      decline: "Keep mine",
+      is_destructive: true,
+    )
+    if not would_open { return false }
   }
+
+  transport.stop(now)
+  solo.end()
+  true
 }
 
 // Undo would now erase the other tab's work, so the history goes.
@@ -165,13 +180,23 @@ fn follow_other_tab() {
   // So would saving what she was recording here, so that's put aside with its own design.
   if recording.finish(recording.now()) is some(made) {
     @design.set_phrase(made)
-    put_aside()
+    if not shelving.put_aside(@design) { offer_back(@design) }
   }
 
   playback.stop()
   @design = @saved.value
   @history.clear()
   start_afresh()
+}
+
+// The other tab has already saved over hers, so it's too late to ask.
+action offer_back(hers: Instrument) {
+  overlap if running
+
+  notice = "Another tab changed the instrument, and what you were recording couldn't be stored."
+  if await toasts.show_with_button(notice, "Bring it back", kind: :error, duration: 0s) {
+    reopen(hers)
+  }
 }
 
 pub fn go_back() {

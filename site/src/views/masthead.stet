@@ -4,6 +4,7 @@ import widgets/menus
 import ../rules/presets { Preset }
 import ../state/commands
 import ../state/links
+import ../state/shelving
 import ../state/solo
 import ../state/workshop
 import ./controls { PartName }
@@ -18,10 +19,10 @@ pub view Masthead() {
         for preset in Preset.all {
           <menus.MenuItem on.click={workshop.open(preset)}>{preset.title}</menus.MenuItem>
         }
-        if not workshop.on_shelf.is_empty() { <hr/> }
-        for i, design in reverse workshop.on_shelf key i {
+        if not shelving.instruments.is_empty() { <hr/> }
+        for i, design in reverse shelving.instruments key i {
           kinds = design.parts.map(part => part.kind.name).join(", ")
-          <menus.MenuItem on.click={workshop.put_on_bench(design)}>
+          <menus.MenuItem on.click={workshop.reopen(design)}>
             "Put aside {i + 1}: {kinds}"
           </menus.MenuItem>
         }

@@ -1,0 +1,32 @@
+// The instruments that are put aside. The list has only what the browser has really stored.
+import json
+import storage
+import widgets/toasts
+import ../rules/instrument { Instrument }
+import ../rules/shelf { Shelf }
+
+const storage_key = "shelf"
+
+live saved = storage.slot(storage_key, Shelf(), shows_notice: false)
+pub live instruments: List<Instrument> = @saved.value.instruments
+
+// Returns false if it would be lost, since it can't be opened again and couldn't be stored.
+pub fn put_aside(design: Instrument) -> Bool {
+  @saved.read_again()
+  if @saved.value.can_reopen(design) { return true }
+  if not store(it => _ = it.put_aside(design)) { return false }
+  toasts.show("The last instrument is put aside, in the Instruments menu.")
+  true
+}
+
+// A slot keeps a change that it couldn't save, and ignores other tabs until a save works. So this
+// takes such a change back, which can only be saved if a list was stored before.
+fn store(make_change: pure fn(edit Shelf)) -> Bool {
+  is_first = Storage.get(:local, storage_key) is none
+  if is_first and not Storage.set(:local, storage_key, json.encode(Shelf())) { return false }
+  before = copy @saved.value
+  @saved.change(make_change)
+  if not @saved.has_failed { return true }
+  @saved.change((edit it) => it = before)
+  false
+}
