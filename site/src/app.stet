@@ -24,6 +24,8 @@ claim before workshop.borrow(_) {
   shelving.put_aside returned true or dialog.confirm returned true
 }
 
+claim before shelving.delete(_) { dialog.confirm returned true }
+
 view Page() {
   // While the browser's menu is open, the page doesn't hear what's let go.
   <div

@@ -13,6 +13,8 @@ pub const longest = 30 * beats_per_second
 pub type Beat = Int where 0 <= it <= longest
 pub type Length = Int where shortest <= it <= longest
 
+pub fn seconds(beats: Beat) -> Text { (F64(beats) / F64(beats_per_second)).to_fixed(1) }
+
 // As far as the keys can move the instrument.
 pub type Semitones = Int where -11 <= it <= 12
 

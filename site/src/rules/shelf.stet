@@ -23,6 +23,14 @@ pub fn Shelf.put_aside(edit self, design: Instrument) -> Bool {
   true
 }
 
+// This goes by the instrument and not its position, which another tab may have changed.
+pub fn Shelf.delete(edit self, design: Instrument) {
+  claim not @instruments.has(design)
+  claim @instruments == (old @instruments).filter(other => other != design)
+
+  @instruments.retain(other => other != design)
+}
+
 fn is_preset(design: Instrument) -> Bool { Preset.all.any(preset => preset.build() == design) }
 
 test "an instrument of her own is put aside once, and a preset never is" {

@@ -56,7 +56,7 @@ fn all_within_reach(tab: BrowserTab) -> List<List<Text>> {
   tab.reload()
   var found: List<List<Text>> = [bench(tab)]
   tab.click("Instruments")
-  titles = tab.texts(role(:menuitem)).filter(title => not Preset.all.any(it => it.title == title))
+  titles = tab.texts(role(:menuitem)).filter(title => title.starts_with("Put aside"))
   tab.press("escape")
   for title in titles {
     open_preset(tab, title)
@@ -75,7 +75,9 @@ test "her own instrument isn't lost when she tries one from the menu" {
   expect tab.is_visible("The last instrument is put aside, in the Instruments menu.")
   expect all_within_reach(tab).has(hers)
   tab.click("Instruments")
-  expect tab.texts(role(:menuitem))[6..] == ["Put aside 1: string, gong, tube, plate"]
+
+  // The bin beside it has no text.
+  expect tab.texts(role(:menuitem))[6..] == ["Put aside 1: string, gong, tube, plate", ""]
 }
 
 fn link_to_lone_tube(note: Int) -> Text {

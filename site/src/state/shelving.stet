@@ -1,8 +1,10 @@
 // The instruments that are put aside. The list has only what the browser has really stored.
 import json
 import storage
+import widgets/dialog
 import widgets/toasts
 import ../rules/instrument { Instrument }
+import ../rules/phrase
 import ../rules/shelf { Shelf }
 
 const storage_key = "shelf"
@@ -19,11 +21,37 @@ pub fn put_aside(design: Instrument) -> Bool {
   true
 }
 
+// `title` is what the menu calls it.
+pub action ask_to_delete(design: Instrument, title: Text) {
+  skip if running
+
+  contents = if design.phrase is some(played) {
+    "{title}, with a phrase of {phrase.seconds(played.length)} s"
+  } else {
+    "{title}, with no phrase"
+  }
+
+  is_sure = await dialog.confirm(
+    "Delete this instrument?",
+    detail: "{contents}. This can't be undone.",
+    accept: "Delete",
+    is_destructive: true,
+  )
+  if is_sure { delete(design) }
+}
+
+fn delete(design: Instrument) {
+  if not store(it => it.delete(design)) {
+    toasts.show("This browser wouldn't delete it.", kind: :error)
+  }
+}
+
 // A slot keeps a change that it couldn't save, and ignores other tabs until a save works. So this
 // takes such a change back, which can only be saved if a list was stored before.
 fn store(make_change: pure fn(edit Shelf)) -> Bool {
   is_first = Storage.get(:local, storage_key) is none
   if is_first and not Storage.set(:local, storage_key, json.encode(Shelf())) { return false }
+  @saved.read_again()
   before = copy @saved.value
   @saved.change(make_change)
   if not @saved.has_failed { return true }

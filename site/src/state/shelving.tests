@@ -166,6 +166,48 @@ test "after a save has failed, the menu still follows what another tab puts asid
   expect listed(tab) == ["Put aside 2: string, gong, tube", "Put aside 1: tube"]
 }
 
+fn open_with_three_aside() -> BrowserTab {
+  tab = open_quiet()
+  tab.store(:local, "shelf", json.encode(Stored { instruments: [60, 61, 62].map(lone_tube) }))
+  tab
+}
+
+fn stored_notes(tab: BrowserTab) -> List<Int> { stored(tab).map(it => Int(it.parts[0].note)) }
+
+test "the keyboard alone deletes one that's put aside, once she confirms, and the bench stays" {
+  set_time_limit(120s)
+  tab = open_with_three_aside()
+  tab.type("Fine tuning", "7")
+  for (answer, left) in [("Cancel", 3), ("Delete", 2)] {
+    tab.press_in("Instruments", "enter")
+    for key in ["end", "up", "up", "enter"] { tab.press(key) }
+    expect tab.is_visible("Put aside 2: tube, with no phrase. This can't be undone.")
+    if answer == "Delete" { tab.press("tab") }
+    expect tab.is_focused(answer)
+    tab.press("enter")
+    expect listed(tab).size == left and tab.is_focused("Instruments")
+  }
+
+  expect stored_notes(tab) == [60, 62] and names(tab).size == 3 and readings(tab)[1] == "+7¢"
+}
+
+test "it's the one that she chose that's deleted, whatever another tab does meanwhile" {
+  tab = open_with_three_aside()
+  open_preset(tab, "Delete Put aside 2: tube")
+  changed = Stored { instruments: [61, 62, 63].map(lone_tube) }
+  tab.store(:local, "shelf", json.encode(changed), is_heard: each(true, false))
+  tab.click("Delete")
+  expect stored_notes(tab) == [62, 63]
+}
+
+test "one that the browser won't delete stays on the list" {
+  tab = open_with_three_aside()
+  tab.set_storage_full(true)
+  open_preset(tab, "Delete Put aside 2: tube")
+  tab.click("Delete")
+  expect tab.is_visible("This browser wouldn't delete it.") and listed(tab).size == 3
+}
+
 data Stored { instruments: List<Instrument> }
 Stored is json.Json
 
@@ -188,6 +230,7 @@ type Step =
   | open_preset
   | open_link
   | open_listed
+  | delete_listed
   | fill_or_free
   | reload
   | other_tab_puts_aside
@@ -235,6 +278,12 @@ fn Model.take_step(edit self, tab: BrowserTab, step: Step, note: Note, edit rng:
       opened = copy @aside[position]
       open_preset(tab, title_of(position, opened))
       @leave_for(tab, opened, would_keep)
+    }
+    :delete_listed => if not @aside.is_empty() and not @is_full {
+      position = rng.below(@aside.size)
+      open_preset(tab, "Delete {title_of(position, @aside[position])}")
+      tab.click(if would_keep { "Cancel" } else { "Delete" })
+      if not would_keep { _ = @aside.remove(position) }
     }
     :fill_or_free => {
       @is_full = not @is_full

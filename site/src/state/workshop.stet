@@ -162,7 +162,7 @@ pub fn leave_design() -> Bool {
   if not shelving.put_aside(leaving) {
     would_open = await dialog.confirm(
       "Your instrument can't be stored",
-      detail: "This browser's storage is full or blocked. If you open another, Undo can bring yours back only until you reload.",
+      detail: "This browser's storage is full or blocked. If you open another, Undo can bring yours back only until you reload. To make room, delete one that's put aside, in the Instruments menu.",
       accept: "Open anyway",
       decline: "Keep mine",
       is_destructive: true,

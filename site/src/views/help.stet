@@ -58,7 +58,7 @@ pub view Help() {
     </p>
     <p>
       <b>"Keep."</b>
-      " The phrase is saved with the instrument, and a link carries both unless it would be too long. Save sound downloads one pass as a WAV file, from silence until the instrument is at rest. During a solo, the file has only that part."
+      " The phrase is saved with the instrument, and a link carries both unless it would be too long. Opening another instrument puts yours aside, in the Instruments menu, where you can also delete it. Save sound downloads one pass as a WAV file, from silence until the instrument is at rest. During a solo, the file has only that part."
     </p>
     <shortcuts.Sheet commands={commands.all}/>
     <footer><button class="primary" on.click={commands.show_help(false)}>"Close"</button></footer>

@@ -1,6 +1,7 @@
 // The title, and the commands that act on the whole instrument.
 import icons { Icon }
 import widgets/menus
+import ../rules/instrument { Instrument }
 import ../rules/presets { Preset }
 import ../state/commands
 import ../state/links
@@ -21,10 +22,7 @@ pub view Masthead() {
         }
         if not shelving.instruments.is_empty() { <hr/> }
         for i, design in reverse shelving.instruments key i {
-          kinds = design.parts.map(part => part.kind.name).join(", ")
-          <menus.MenuItem on.click={workshop.reopen(design)}>
-            "Put aside {i + 1}: {kinds}"
-          </menus.MenuItem>
+          <PutAside number={i + 1} design={design}/>
         }
       </menus.Menu>
       <button
@@ -63,6 +61,17 @@ pub view Masthead() {
       </button>
     </div>
   </header>
+}
+
+view PutAside(number: Int, design: Instrument) {
+  title = "Put aside {number}: {design.parts.map(part => part.kind.name).join(", ")}"
+
+  <div class="put-aside" role="group">
+    <menus.MenuItem on.click={workshop.reopen(design)}>{title}</menus.MenuItem>
+    <menus.MenuItem aria-label="Delete {title}" on.click={shelving.ask_to_delete(design, title)}>
+      <Icon name={icons.trash_2}/>
+    </menus.MenuItem>
+  </div>
 }
 
 // A solo takes the tagline's place.

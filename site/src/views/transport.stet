@@ -2,14 +2,12 @@
 import browser
 import icons { Icon }
 import ../drawing/colors { color_of }
-import ../rules/phrase { Beat, Phrase, beats_per_second }
+import ../rules/phrase { Beat, Phrase, seconds }
 import ../state/playback
 import ../state/recording
 import ../state/saving
 import ../state/transport
 import ../state/workshop
-
-fn seconds(beats: Beat) -> Text { (F64(beats) / F64(beats_per_second)).to_fixed(1) }
 
 pub view Transport() {
   live has_no_phrase = workshop.design.phrase is none
