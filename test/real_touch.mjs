@@ -25,7 +25,7 @@ for (const [width, height] of sideways) {
     for (const by of [-40, 40]) {
       await click("Damp")
       await until("isSilent()")
-      const moved = await swipe(await bringToMiddle(810, 270), by, () => until("!isSilent()"))
+      const moved = await swipe(await bringToMiddle(810, 270), by, { beforeLifting: () => until("!isSilent()") })
       check(`${screen}, a bow that's dragged ${by} px on Gong B sounds, and the page stays put`, moved === 0)
     }
   })

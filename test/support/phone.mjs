@@ -18,12 +18,13 @@ export async function onPhone([width, height], instrument, use) {
     const touch = (type, ...points) =>
       command("Input.dispatchTouchEvent", { type, timestamp: timestamp++, touchPoints: points.map(([x, y], id) => ({ x, y, id })) })
 
-    // Drags a finger down by `by`, and gives how far the page scrolled. `meanwhile` runs before it lifts.
-    async function swipe([x, y], by, meanwhile = async () => {}) {
+    // Drags a finger down by `by`, and gives how far the page scrolled.
+    async function swipe([x, y], by, { onLanding, beforeLifting } = {}) {
       const before = await read("scrollY")
       await touch("touchStart", [x, y])
+      await onLanding?.()
       for (const part of [0.5, 1]) await touch("touchMove", [x, y + part * by])
-      await meanwhile()
+      await beforeLifting?.()
       await touch("touchEnd")
       return await afterFrames("scrollY") - before
     }
