@@ -12,15 +12,19 @@ const crowded = {
 
 const [columns, rowsPerScreen] = [13, 5]
 
-// This runs in the page, while her finger is down.
-function whatIsTouched(x, y) {
-  const touched = document.elementFromPoint(x, y)
+// This runs in the page. The browser may move a touch onto a button that it only just misses.
+function whatIsTouched(touched, x, y) {
   if (touched.closest(".tag, .keys, .over-part, .over-pin")) return "something to play"
-  return touched.closest(".bench") ? "bare bench" : "other"
+  if (!touched.closest(".bench")) return "other"
+
+  // The last pixel round a part does neither.
+  const beside = [[2, 0], [-2, 0], [0, 2], [0, -2]].map(([right, down]) => document.elementFromPoint(x + right, y + down))
+  return touched.matches(".reach") && beside.some(other => other !== touched) ? "edge" : "bare bench"
 }
 
 async function survey([width, height], instrument) {
   await onPhone([width, height], instrument, async ({ read, swipe, scrollTo }) => {
+    await read("addEventListener('pointerdown', event => window.lastPressed = event.target, true)")
     const pageHeight = await read("document.documentElement.scrollHeight")
     const [scrolling, wrong] = [[], []]
     for (let top = height / rowsPerScreen / 2; top < pageHeight; top += height / rowsPerScreen) {
@@ -29,7 +33,7 @@ async function survey([width, height], instrument) {
         const scrolled = await scrollTo(top - height / 2)
         const point = [width * (column + 0.5) / columns, top - scrolled]
         let touched
-        const look = async () => touched = await read(`(${whatIsTouched})(${point})`)
+        const look = async () => touched = await read(`(${whatIsTouched})(lastPressed, ${point})`)
         const hasMoved = await swipe(point, scrolled > 0 ? 40 : -40, { onLanding: look }) !== 0
         if (touched === (hasMoved ? "something to play" : "bare bench")) wrong.push(`${touched} at ${point[0]}, ${top}`)
         if (hasMoved) count++

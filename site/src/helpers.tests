@@ -22,7 +22,17 @@ pub fn open_short_tube() -> BrowserTab {
 
 // On the first bench, the string runs from 60 to 500 at a height of 140, and the tube from 110 to
 // 470 at 440. The gong's center is at 770, 270, and its radius is 110.
-pub fn point(tab: BrowserTab, x: F64, y: F64) { tab.point_at(css("#bench"), x, y) }
+pub fn point(tab: BrowserTab, x: F64, y: F64) {
+  scale = pixels_per_unit(tab)
+  tab.point_at(css(".surface"), x * scale, y * scale)
+}
+
+pub fn finger_down_at(tab: BrowserTab, x: F64, y: F64, finger: Int = 1) {
+  scale = pixels_per_unit(tab)
+  tab.finger_down(css(".surface"), x * scale, y * scale, finger: finger)
+}
+
+fn pixels_per_unit(tab: BrowserTab) -> F64 { tab.bounding_box(css("#bench")).width / 1000.0 }
 
 pub fn press_at(tab: BrowserTab, x: F64, y: F64) {
   point(tab, x, y)

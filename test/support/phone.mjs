@@ -39,6 +39,6 @@ export async function onPhone([width, height], instrument, use) {
       return onScreen()
     }
 
-    await use({ read, until, click, touch, swipe, scrollTo, bringToMiddle })
+    await use({ read, until, click, swipe, scrollTo, bringToMiddle })
   })
 }

@@ -1,5 +1,5 @@
 import test_tabs { BrowserTab, css, wait }
-import ../helpers { click_at, open_muted, point, press_at, readings, sounding }
+import ../helpers { click_at, finger_down_at, open_muted, point, press_at, readings, sounding }
 
 with test_tabs
 
@@ -45,7 +45,7 @@ test "a spring that's dropped on nothing, or interrupted, makes no joint" {
   tab = open_muted()
   drag_spring(tab, 560.0, 540.0)
   expect joint_count(tab) == 1 and tab.count(css(".loose")) == 0
-  tab.finger_down(css("#bench"), 200.0, 440.0)
+  finger_down_at(tab, 200.0, 440.0)
   tab.finger_move(css("#bench"), 770.0, 270.0)
   expect tab.count(css(".loose")) == 1
   tab.cancel_touch()

@@ -1,6 +1,6 @@
 // Every way of holding a bow or a breath, against every way that the hold can end or be disturbed.
 import test_tabs { BrowserTab, css, role, wait }
-import ../helpers { open_short_tube, press_at, sounding }
+import ../helpers { finger_down_at, open_short_tube, press_at, sounding }
 
 with test_tabs
 
@@ -9,7 +9,7 @@ type Grip = mouse_on_bench | finger_on_bench | mouse_on_key | finger_on_key | le
 fn take_hold(tab: BrowserTab, grip: Grip) {
   match grip {
     :mouse_on_bench => press_at(tab, 130.0, 440.0)
-    :finger_on_bench => tab.finger_down(css("#bench"), 130.0, 440.0)
+    :finger_on_bench => finger_down_at(tab, 130.0, 440.0)
     :mouse_on_key => {
       tab.point_at("A3", 15.0, 70.0)
       tab.pointer_down()
@@ -152,7 +152,7 @@ test "the browser's menu ends a stroke, but doesn't open over the bench or the k
   tab = open_short_tube()
   tab.click("Breath")
   tab.key_down("h")
-  tab.right_click(css("#bench"))
+  tab.right_click(css(".surface"))
   tab.right_click("C4")
   expect is_played(tab)
   tab.right_click(css("h1"))

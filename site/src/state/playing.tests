@@ -1,5 +1,5 @@
 import test_tabs { css, wait }
-import ../helpers { click_at, open_muted, point, press_at, shares, sounding }
+import ../helpers { click_at, finger_down_at, open_muted, point, press_at, shares, sounding }
 
 with test_tabs
 
@@ -40,8 +40,8 @@ test "two fingers play at once, and lifting one leaves the other" {
   set_time_limit(120s)
   tab = open_muted()
   tab.click("Bow")
-  tab.finger_down(css("#bench"), 130.0, 440.0, finger: 1)
-  tab.finger_down(css("#bench"), 130.0, 140.0, finger: 2)
+  finger_down_at(tab, 130.0, 440.0, finger: 1)
+  finger_down_at(tab, 130.0, 140.0, finger: 2)
   wait(100ms)
   tab.finger_up(finger: 2)
   wait(2s)

@@ -10,7 +10,7 @@ import ./playing
 import ./workshop
 
 // How near a part or a joint's pin a press has to be, in the bench's units.
-const part_reach = 26.0
+pub const part_reach = 26.0
 const pin_reach = 12.0
 
 type Gesture =

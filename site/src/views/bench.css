@@ -9,10 +9,14 @@
     radial-gradient(ellipse at 50% 35%, #191d27, #090b10 85%);
   user-select: none;
   -webkit-user-select: none;
-  touch-action: none;
 }
 
 svg { position: absolute; inset: 0; width: 100%; height: 100%; }
+.surface { position: absolute; inset: 0; overflow: clip; }
+
+/* The spare pixel is for rounding, which would let a finger on the very edge both play and scroll. */
+.reach { position: absolute; translate: -50% -50%; box-sizing: content-box; padding: 1px; touch-action: none; }
+
 .over-part { cursor: crosshair; }
 .over-pin { cursor: grab; }
 .aim { fill: rgb(255 255 255 / 0.1); stroke: rgb(255 255 255 / 0.7); stroke-width: 1.5; }

@@ -1,9 +1,9 @@
 // The bench, where the instrument is built and played.
 import ../rules/layout
-import ../rules/parts { bench_height, bench_width }
+import ../rules/parts { Part, bench_height, bench_width }
 import ../state/notes
 import ../state/playback
-import ../state/pointers
+import ../state/pointers { part_reach }
 import ../state/workshop
 import ./figures { Figure, Materials }
 import ./glow { Glow }
@@ -18,11 +18,8 @@ pub view Bench() {
       for part in workshop.design.parts { <Figure part={part}/> }
     </svg>
     <Glow/>
-    <svg
-      id="bench"
-      viewBox="0 0 {bench_width} {bench_height}"
-      role="img"
-      aria-label="The instrument"
+    <div
+      class="surface"
       on.pointerdown={pointers.press(event)}
       on.pointermove={pointers.hover(event)}
       on.pointerleave={pointers.leave()}
@@ -31,19 +28,47 @@ pub view Bench() {
       on.pointerup={pointers.lift(event)}
       on.pointercancel={pointers.cancel(event)}
     >
-      <Suggestion/>
-      for i, joint in workshop.design.joints key i {
-        <Spring joint={joint} is_selected={workshop.selected_joint == i}/>
-      }
-      <LooseSpring/>
-      <KeysSpot/>
-      <Marks/>
-      <Aim/>
-    </svg>
+      <svg
+        id="bench"
+        viewBox="0 0 {bench_width} {bench_height}"
+        role="img"
+        aria-label="The instrument"
+      >
+        <Suggestion/>
+        for i, joint in workshop.design.joints key i {
+          <Spring joint={joint} is_selected={workshop.selected_joint == i}/>
+        }
+        <LooseSpring/>
+        <KeysSpot/>
+        <Marks/>
+        <Aim/>
+      </svg>
+      for part in workshop.design.parts { <Reach part={part}/> }
+    </div>
     for i, joint in workshop.design.joints key i { <JointTag index={i} joint={joint}/> }
     for part in workshop.design.parts { <PartTag part={part}/> }
   </div>
 }
+
+// This covers just the points where a press would touch the part or one of its pins, so a finger
+// scrolls the page from anywhere else. Chromium ignores `touch-action` on the shapes in an <svg>.
+view Reach(part: Part) {
+  (width, height) = layout.extent(part.kind)
+  across = width + 2.0 * part_reach
+  down = (if part.kind.is_flat { height } else { 0.0 }) + 2.0 * part_reach
+
+  <div
+    class="reach"
+    style.left="{in_percent(F64(part.x))}cqw"
+    style.top="{in_percent(F64(part.y))}cqw"
+    style.width="{in_percent(across)}cqw"
+    style.height="{in_percent(down)}cqw"
+    style.border-radius="{in_percent(if part.kind == :gong { across / 2.0 } else { part_reach })}cqw"
+  ></div>
+}
+
+// Of the bench's width.
+fn in_percent(length: F64) -> F64 { 100.0 * length / F64(bench_width) }
 
 // A small ring where the keys would play.
 view KeysSpot() {
