@@ -1,4 +1,4 @@
-import test_tabs { css, open_tab }
+import test_tabs { BrowserTab, css, open_tab }
 import ./helpers { solo_part }
 
 with test_tabs
@@ -21,6 +21,23 @@ test "the page fits a phone, and so does each tool" {
     box = tab.bounding_box(tool)
     expect 0.0 <= box.x <= F64(width) - box.width and not tab.overflows_horizontally(tool)
   }
+}
+
+// The figures that are cut off, or would have to be scrolled sideways to.
+fn hidden_figures(tab: BrowserTab) -> List<Text> {
+  (panel, cells) = (tab.bounding_box(css(".shared")), css(".shared th, .shared td"))
+  (boxes, texts) = (tab.bounding_boxes(cells), tab.texts(cells))
+  List
+    .filled_by(boxes.size, i => i)
+    .filter(i => boxes[i].x < panel.x or boxes[i].x + boxes[i].width > panel.x + panel.width)
+    .map(i => copy texts[i])
+}
+
+test "the Coupled figures can be read in full on the narrowest phone" {
+  tab = open_tab("/")
+  tab.resize(320, 640)
+  expect tab.texts(css(".shared td:last-child")) == ["42%", "15%", "18%", "17%"]
+  expect hidden_figures(tab) == [] and not tab.overflows_horizontally(css(".shared"))
 }
 
 test "the longest transposition covers neither the keys nor their heading, and moves neither" {
