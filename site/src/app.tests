@@ -1,5 +1,5 @@
 import test_tabs { BrowserTab, css, open_tab }
-import ./helpers { solo_part }
+import ./helpers { add_new, open_preset, solo_part }
 
 with test_tabs
 
@@ -38,6 +38,26 @@ test "the Coupled figures can be read in full on the narrowest phone" {
   tab.resize(320, 640)
   expect tab.texts(css(".shared td:last-child")) == ["42%", "15%", "18%", "17%"]
   expect hidden_figures(tab) == [] and not tab.overflows_horizontally(css(".shared"))
+}
+
+// Two high tubes have the widest figures, and so many rows that their table scrolls.
+test "at any width, nothing in the panels has to be scrolled sideways to" {
+  set_time_limit(120s)
+  tab = open_tab("/")
+  open_preset(tab, "Empty bench")
+  for cents in ["45", "30"] {
+    add_new(tab, "Tube")
+    for (slider, level) in [("Pitch", "59"), ("Fine tuning", cents)] { tab.type(slider, level) }
+  }
+
+  expect tab.texts(css(".shared tr:last-child td")) == ["9884 Hz", "20 & 20", "−15¢", "no joint"]
+  for width in List.filled_by(13, i => 320 + 10 * i) + [641, 993, 1280] {
+    tab.resize(width, 640)
+    expect (width, hidden_figures(tab)) == (width, [])
+    for box in [".shared", ".resonances", ".inspector"] {
+      expect (width, box, tab.overflows_horizontally(css(box))) == (width, box, false)
+    }
+  }
 }
 
 test "the longest transposition covers neither the keys nor their heading, and moves neither" {
