@@ -22,3 +22,10 @@
 }
 
 .near-miss button { flex: none; }
+
+/* The headings are the widest cells, so on a phone they give way. */
+@media (max-width: 25rem) {
+  .shared :global(td), .shared :global(th) { padding-inline: 0.2rem; }
+  .shared :global(th) { font-size: 0.75rem; }
+  .shared :global(th svg) { width: 0.75rem; margin-inline: -0.15rem; }
+}
