@@ -24,7 +24,7 @@ pub fn move_to(place: Place) {
 pub fn forget() { @last_touched = none }
 
 // Spots where a part speaks well with any tool.
-table usual_spot(kind: Kind) -> Spot {
+pub table usual_spot(kind: Kind) -> Spot {
   :string => Spot { x: 120 }
   :gong   => Spot { x: 120, y: 400 }
   :plate  => Spot { x: 300, y: 400 }
