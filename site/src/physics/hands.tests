@@ -1,9 +1,15 @@
+import codec
 import math
-import ../rules/instrument { Instrument }
-import ../rules/pitch
-import ../rules/shapes { Kind }
+import sha256
+import ../rules/examples { blow, phrase_of, stroke, touch }
+import ../rules/holds { Key }
+import ../rules/instrument { Instrument, Joint }
+import ../rules/phrase { Cue }
+import ../rules/pitch { Note }
+import ../rules/shapes { Kind, Spot }
 import ../state/notes
 import ./synth { Synth }
+import ./wav
 
 // The Fourier transform of a power of two of samples, by halving.
 fn spectrum(samples: [F64]) -> List<(F64, F64)> {
@@ -42,15 +48,15 @@ fn alone(part: Part) -> Synth {
   playing
 }
 
-// Holds a key as the page does, and gives how far the loudest frequency ends up from its note.
-fn cents_off(edit playing: Synth, part: Part, exciter: Exciter, key: Int, seconds: Int = 2) -> Int {
+// Holds a key for 2 s, and gives how far the loudest frequency ends up from its note.
+fn cents_off(edit playing: Synth, part: Part, exciter: Exciter, key: Int) -> Int {
   note = notes.note_of(key, part)
   place = Place { part: part.id, spot: notes.usual_spot(part.kind) }
   playing.obey(:transpose(100 * (note - part.note)))
   playing.obey(:hold([Touch { exciter, place, force: 60 }]))
-  var block = List.filled(64_000 * seconds, F32(0.0))
+  var block = List.filled(2 * 64_000, F32(0.0))
   playing.fill(edit block)
-  pitch.cents_between(pitch.hertz(note, 0), loudest_hertz(block))
+  pitch.cents_between(440.0 * pitch.interval(100 * (note - 69)), loudest_hertz(block))
 }
 
 // Each key is played from silence.
@@ -64,4 +70,60 @@ fn scale_on(kind: Kind, exciter: Exciter) -> List<Int> {
 test "on a new plate, every key gives its note, blown or bowed" {
   set_time_limit(120s)
   expect scale_on(:plate, each(Exciter.breath, :bow)).filter(cents => cents.abs() > 15) == []
+}
+
+// README.md lists where the loudest frequency isn't the key's note.
+table usual_cents(kind: Kind, exciter: Exciter) -> List<Int> {
+  :gong   | :bow    => [-67]
+  :gong   | :breath => [-26]
+  :string | :breath => [0, 1200]
+  _       | _       => [0]
+}
+
+test "every kind of new part holds its pitch at every key, under either tool" {
+  set_time_limit(120s)
+  (kind, exciter) = (each(Kind.all), each(Exciter.breath, :bow))
+  for cents in scale_on(kind, exciter) {
+    expect usual_cents(kind, exciter).any(usual => (cents - usual).abs() <= 15)
+  }
+}
+
+test "a blown plate gives any tune's notes, at any pitch, and even if it's ringing from a blow" (
+  note: Note,
+  tune: (Key, Key, Key),
+  struck_at: Spot?,
+) {
+  set_time_limit(120s)
+  plate = Part { ..Part(0, :plate), note }
+  var playing = alone(plate)
+  if struck_at is some(spot) {
+    playing.obey(:strike(Touch { exciter: :mallet, place: Place { part: 0, spot }, force: 100 }))
+  }
+
+  for key in [tune.0, tune.1, tune.2] {
+    expect cents_off(edit playing, plate, :breath, key).abs() <= 15
+  }
+}
+
+// A change to one of these changes how phrases that are already saved sound.
+test "a phrase's blows and bows give the very samples that they always have" {
+  set_time_limit(120s)
+  var design = Instrument()
+  for id, kind in Kind.all { design.put(Part { ..Part(id, kind), ring: 10 }) }
+  for id in 0..3 {
+    (from, to) = (touch(:bow, id, x: 700).place, touch(:bow, id + 1, x: 300).place)
+    expect design.join(Joint { from, to })
+  }
+
+  var cues = List<Cue>()
+  for id in 0..4 {
+    cues.push(blow(id, 60 * id, semitones: id))
+    cues.push(Cue {
+      ..stroke(:bow, id, 60 * id + 10, 60 * id + 60),
+      slides: [(60 * id + 40, 300, 400)],
+    })
+  }
+
+  expect codec.hex(sha256.sha256(wav.of(design, phrase_of(cues, 240))))
+    == "05080f0d3ce8a004b9cf92804fe8017d591f5c09c86b867e929dc6f70d301ecc"
 }
