@@ -4,7 +4,7 @@ import json { Json }
 import math { pi }
 import ../rules/instrument { Place }
 import ../rules/parts { Part }
-import ../rules/shapes { Percent }
+import ../rules/shapes { Mode, Percent }
 import ./body { Body }
 import ./rotation { steps_per_second }
 
@@ -30,20 +30,30 @@ pub type Hand {
 
 // How the spot under a hand responds.
 // - `motions`: how much each resonance moves there
+// - `felt`: how much of each one the hand feels
 // - `mobility`: the speed that it gains at once from an impulse of 1
 // - `impedance`: the impulse at each step that would keep it at a speed of 1, if no wave came back
-data Contact { motions: List<F64>, mobility: F64, impedance: F64 }
+data Contact { motions: List<F64>, felt: List<F64>, mobility: F64, impedance: F64 }
 
-fn contact_with(part: Part, place: Place, scale: F64) -> Contact {
-  motions = part.kind.motions(place.spot)
+fn contact_with(part: Part, touch: Touch, scale: F64) -> Contact {
+  motions = part.kind.motions(touch.place.spot)
+  felt = List.filled_by(motions.size, mode => motions[mode] * feel_for(touch.exciter, part, mode))
   mobility = math.sum_of(motions[..part.resonances(scale: scale).size], motion => motion * motion)
-  Contact { motions, mobility, impedance: 8.0 * part.hertz(0) * scale / F64(steps_per_second) }
+  impedance = 8.0 * part.hertz(0) * scale / F64(steps_per_second)
+  Contact { motions, felt, mobility, impedance }
+}
+
+// A plate's high resonances would take the reed over, and squeal. So there it's too slow to follow
+// much above four times the note.
+fn feel_for(exciter: Exciter, part: Part, mode: Mode) -> F64 {
+  if exciter != :breath or part.kind != :plate { return 1.0 }
+  1.0 / (1.0 + (part.kind.ratio(mode) / 4.0).powi(2))
 }
 
 pub fn Hand.new(touch: Touch, part: Part, scale: F64) -> Hand {
   claim result.touch == touch
 
-  Hand { touch, contact: contact_with(part, touch.place, scale) }
+  Hand { touch, contact: contact_with(part, touch, scale) }
 }
 
 // Goes on with an earlier hand's stroke, so that sliding a bow doesn't start its note again.
@@ -61,7 +71,7 @@ pub fn Hand.has_bounced_off(self) -> Bool {
 pub fn Hand.play(edit self, edit body: Body) {
   claim @touch == old @touch and @age == old @age + 1
 
-  speed = body.velocity_at(@contact.motions) / full_speed
+  speed = body.velocity_at(@contact.felt) / full_speed
   impulse = match @touch.exciter {
     :mallet => @strike()
     :bow => @rub(speed)
