@@ -1,5 +1,8 @@
-import test_tabs { css, wait }
-import ../helpers { click_at, open_muted, sounding }
+import json
+import test_tabs { BrowserTab, css, open_tab, wait }
+import ../helpers { click_at, open_muted, open_preset, sounding }
+import ../rules/instrument { Instrument }
+import ../rules/pitch
 
 with test_tabs
 
@@ -62,4 +65,59 @@ test "letting go of a key that played no note leaves the pitch alone" {
   tab.press("s")
   tab.key_up("ctrl")
   expect tab.texts(css(".keys .down")) == ["H"] and tab.texts(css(".shift")) == []
+}
+
+fn record_on_halo() -> BrowserTab {
+  tab = open_tab("/")
+  tab.set_frame_rate(1)
+  open_preset(tab, "Cello with a halo")
+  tab.click("Record")
+  tab
+}
+
+fn shift(tab: BrowserTab) -> Text { tab.texts(css(".shift")).join("") }
+
+// Stops the recording, and gives the part and the note of each touch, as Play would sound it.
+fn recorded_notes(tab: BrowserTab) -> List<Text> {
+  tab.click("Stop")
+  design = json.decode<Instrument>(tab.stored(:local, "instrument") else return [])
+  played = design.phrase else return []
+  played.cues.value.map(cue => {
+    part = design.part_under(cue.touch.place)
+    "{part.name()} {pitch.note_name(part.note + cue.semitones)}"
+  })
+}
+
+// A step presses a letter, lets one go, or else clicks a tag.
+fn take_steps(tab: BrowserTab, steps: [Str]) {
+  for step in steps {
+    match step[0] {
+      '+' => tab.key_down(step[1..])
+      '-' => tab.key_up(step[1..])
+      else => tab.click(css(".tag", showing: step))
+    }
+
+    wait(100ms)
+  }
+}
+
+test "a bow goes back to the key that's still down on its own part, whatever is selected" {
+  tab = record_on_halo()
+  take_steps(tab, ["+a", "+d", "String B", "-d"])
+  expect shift(tab) == ""
+  expect recorded_notes(tab) == ["String A C3", "String A E3", "String A C3"]
+}
+
+test "letting go of the earlier key leaves the note alone, whatever is selected" {
+  tab = record_on_halo()
+  take_steps(tab, ["+a", "+d", "String B", "-a"])
+  expect shift(tab) == "all parts 4 semitones up"
+  expect recorded_notes(tab) == ["String A C3", "String A E3"]
+}
+
+test "a key that's pressed after another part is selected takes the bow there" {
+  tab = record_on_halo()
+  take_steps(tab, ["+a", "String B", "+d", "-d"])
+  expect shift(tab) == "all parts 7 semitones down"
+  expect recorded_notes(tab) == ["String A C3", "String B E3", "String B C3"]
 }
