@@ -1,6 +1,7 @@
 import json
+import random
 import test_tabs { BrowserTab, css, open_tab, wait }
-import ../helpers { click_at, open_muted, open_preset, sounding }
+import ../helpers { add_new, click_at, open_muted, open_preset, sounding }
 import ../rules/instrument { Instrument }
 import ../rules/pitch
 
@@ -120,4 +121,41 @@ test "a key that's pressed after another part is selected takes the bow there" {
   take_steps(tab, ["+a", "String B", "+d", "-d"])
   expect shift(tab) == "all parts 7 semitones down"
   expect recorded_notes(tab) == ["String A C3", "String B E3", "String B C3"]
+}
+
+// The halo's parts and a new gong, each with its octave and its semitones above that octave's C.
+const selectable = [("String A", 3, 0), ("String B", 3, 7), ("Plate D", 4, 0), ("Gong E", 3, 9)]
+const playable = [("a", "C", 0), ("d", "E", 4), ("h", "A", 9)]
+
+test "in any order of keys and selections, a stroke sounds the latest key that's down" {
+  set_time_limit(180s)
+  seed = each(0..4)
+  var rng = random.new(seed), down = List<Int>(), heard = List<Text>()
+  tab = record_on_halo()
+  tab.click(if seed % 2 == 0 { "Bow" } else { "Breath" })
+  add_new(tab, "Gong")
+  var selected = 3, played = 3
+  for _ in 0..30 {
+    (key, latest) = (rng.below(3), down.last())
+    if rng.below(3) == 0 {
+      selected = rng.below(4)
+      take_steps(tab, [selectable[selected].0])
+    } else if down.has(key) {
+      down.retain(other => other != key)
+      take_steps(tab, ["-{playable[key].0}"])
+    } else {
+      down.push(key)
+      played = selected
+      take_steps(tab, ["+{playable[key].0}"])
+    }
+
+    sounded = down.last() else continue
+    ((part, octave, own), (_, name, wanted)) = (selectable[played], playable[sounded])
+    if sounded != latest { heard.push("{part} {name}{octave}") }
+    way = if wanted > own { "up" } else { "down" }
+    expect shift(tab)
+      == if wanted == own { "" } else { "all parts {(wanted - own).abs()} semitones {way}" }
+  }
+
+  expect recorded_notes(tab) == heard
 }
