@@ -41,7 +41,7 @@ pub fn note_of(key: Key, part: Part) -> Size { part.note / 12 * 12 + key }
 pub fn press(key: Key, at: Stamp) {
   part = workshop.selected_part else return
   if playing.holds.keys.has(key) { return }
-  transpose_to(key)
+  transpose_to(key, part)
   playing.press_key(key, place_on(part), at)
 }
 
@@ -55,15 +55,12 @@ pub fn release(key: Key, at: Stamp) {
   // A bow or a breath goes back to the key that's still down, but a struck note keeps its pitch.
   if playing.holds.by_keys is some(stroke) and playing.holds.keys.last() is some(earlier) {
     before = copy engine.transposition
-    transpose_to(earlier)
+    transpose_to(earlier, workshop.design.part_under(stroke.place))
     if engine.transposition != before { recording.take_down(:keys, stroke, at) }
   }
 }
 
-fn transpose_to(key: Key) {
-  part = workshop.selected_part else return
-  engine.transpose(100 * (note_of(key, part) - part.note))
-}
+fn transpose_to(key: Key, part: Part) { engine.transpose(100 * (note_of(key, part) - part.note)) }
 
 // This goes by where a key is on the computer's keyboard, whatever its layout.
 pub fn key_for(event: KeyEvent) -> Key? {
