@@ -3,6 +3,7 @@
 // thread.
 import ../physics/trial { Share }
 import ./instrument { Instrument, Stiffness, stiffest }
+import ./parts { Part, longest_ring }
 import ./sharing { Match, Partners }
 
 const one_percent = trial.whole / 100
@@ -68,6 +69,10 @@ pub fn Question.answer(self) -> Forecast {
     every stiffness: Stiffness { @passes_at(stiffness) < enough }
   }
 
+  // Fading is blamed only if longer rings would really help.
+  spec lasting = @ringing_longest().passes_at(result.stiffness)
+  claim if result.trouble is some(:fades) { lasting > 0 and lasting >= 2 * result.passes }
+
   (stiffness, passes) = if @is_suggested {
     @best_from(@stiffness())
   } else {
@@ -122,6 +127,16 @@ fn Question.in_tune(self) -> Question? {
   var tuned = copy self
   tuned.design.put(@partners.in_tune(@pair) else try swapped.in_tune(back))
   tuned
+}
+
+// The same question once both partners ring for 12 s.
+fn Question.ringing_longest(self) -> Question {
+  var lasting = copy self
+  for part in [@partners.first, @partners.second] {
+    lasting.design.put(Part { ..part, ring: longest_ring })
+  }
+
+  lasting
 }
 
 // The nearest whole percent, or none if it's under 1. Too little is never rounded up to enough.

@@ -51,7 +51,9 @@ fn forecast_for(design: Instrument, partners: Partners, pair: Match) -> Forecast
 
 fn fraction(share: Share) -> F64 { F64(share) / 1e9 }
 
-test "in any instrument, a suggested joint passes a fifth if any stiffer one would" (seed: u32) {
+test "in any instrument, a suggestion passes a fifth if any stiffer one would, or says truly why" (
+  seed: u32,
+) {
   set_time_limit(120s)
   (design, partners, pair) = drawn_instrument(seed)
   soft = partners.suggest(pair, design)
@@ -71,6 +73,14 @@ test "in any instrument, a suggested joint passes a fifth if any stiffer one wou
     other = heard_passing(with_joint(design, Joint { ..soft, stiffness }), partners, pair)
     expect other < 0.2 and other < heard + 1e-6
   }
+
+  if forecast.trouble is none | some(:out_of_tune) { return }
+  var lasting = copy joined
+  for id in [partners.first.id, partners.second.id] {
+    lasting.put(Part { ..joined.parts[id], ring: 120 })
+  }
+
+  expect (forecast.trouble == :fades) == (heard_passing(lasting, partners, pair) >= 2.0 * heard)
 }
 
 // The stiffness, the percent and the trouble, for two parts' shared resonance at this position.
