@@ -10,7 +10,7 @@ const one_percent = trial.whole / 100
 const enough = 20 * one_percent
 
 // Why little passes.
-pub type Trouble = needs(Stiffness) | out_of_tune | fades
+pub type Trouble = needs(Stiffness) | out_of_tune | fades | unexplained
 
 pub type Forecast {
   pub readonly stiffness: Stiffness,
@@ -65,13 +65,15 @@ pub fn Question.answer(self) -> Forecast {
     not @is_suggested and @passes_at(named) >= enough and is_best(self, 1, named)
   }
 
-  claim if not @is_suggested and result.trouble is some(:out_of_tune | :fades) {
+  claim if not @is_suggested and result.trouble is some(:out_of_tune | :fades | :unexplained) {
     every stiffness: Stiffness { @passes_at(stiffness) < enough }
   }
 
-  // Fading is blamed only if longer rings would really help.
+  // Fading is blamed only if longer rings would really help, and isn't passed over if they would.
   spec lasting = @ringing_longest().passes_at(result.stiffness)
-  claim if result.trouble is some(:fades) { lasting > 0 and lasting >= 2 * result.passes }
+  claim if result.trouble is some(:fades | :unexplained) {
+    (result.trouble == :fades) == (lasting > 0 and lasting >= 2 * result.passes)
+  }
 
   (stiffness, passes) = if @is_suggested {
     @best_from(@stiffness())
@@ -87,10 +89,18 @@ pub fn Question.answer(self) -> Forecast {
     }
   }
 
-  tuned = @in_tune()?.passes_at(stiffness) else passes
-  is_doubled = tuned > passes and tuned >= 2 * passes
-  Forecast { stiffness, passes, trouble: if is_doubled { :out_of_tune } else { :fades } }
+  trouble: Trouble = if doubles(passes, @in_tune()?.passes_at(stiffness) else passes) {
+    :out_of_tune
+  } else if doubles(passes, @ringing_longest().passes_at(stiffness)) {
+    :fades
+  } else {
+    :unexplained
+  }
+
+  Forecast { stiffness, passes, trouble }
 }
+
+fn doubles(before: Share, after: Share) -> Bool { after > before and after >= 2 * before }
 
 // From `softest` up, it's the first that passes enough. If none does, it's the first that passes
 // most.

@@ -78,7 +78,7 @@ test "parts that are out of tune get a warning, until they're tuned" {
 
 test "a resonance that fades too fast gets a warning, and can still be joined" {
   tab = open_high_tubes("2")
-  warning = "Little will pass, because the resonance fades faster than a spring can pass it."
+  warning = "Little will pass, because the resonance fades too fast."
   expect figures(tab) == "At stiffness 12, it will pass under 1%. {warning}"
   tab.click("Join them there")
   expect figures(tab) == "Joint 1 passes under 1%. {warning}" and readings(tab)[0] == "12 of 12"

@@ -178,7 +178,8 @@ view Figures(found: Forecast, existing: Size?) {
       match trouble {
         :needs(stiffness) => " At stiffness {stiffness}, it would reach 20%."
         :out_of_tune => " Little will pass, because they're out of tune."
-        :fades => " Little will pass, because the resonance fades faster than a spring can pass it."
+        :fades => " Little will pass, because the resonance fades too fast."
+        :unexplained => " Little will pass."
       }
     </span>
   }
