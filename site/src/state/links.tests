@@ -1,7 +1,8 @@
 import codec
 import test_tabs { BrowserTab, css, open_blank_tab, open_tab, role, wait }
 import ../helpers {
-  add_new, names, open_muted, open_preset, phrase_time, record, saved_sound, sounding, touches,
+  add_new, names, open_muted, open_preset, phrase_time, readings, record, saved_sound, sounding,
+  touches,
 }
 import ../rules/presets { Preset }
 
@@ -212,4 +213,24 @@ test "an older link opens with no phrase, and one whose phrase is damaged is ref
 
   tab.visit("/#{old_code}")
   expect names(tab) == ["String A", "String B"] and tab.is_disabled("Play")
+}
+
+const gong_in_corner = `{"parts":[{"id":0,"kind":"gong","note":57,"ring":110,"x":0,"y":0},`
+  + `{"id":1,"kind":"string","note":45,"ring":80,"x":600,"y":400}],`
+  + `"joints":[{"from":{"part":0,"spot":{"x":1000,"y":1000}},"to":{"part":1,"spot":{"x":300}}}],`
+  + `"phrase":{"length":100,"cues":[{"start":0,"end":1,"semitones":0,"slides":[],"touch":`
+  + `{"exciter":"mallet","force":60,"place":{"part":0,"spot":{"x":1000,"y":1000}}}}]}}`
+
+test "an edited link opens with its gong on the bench, and its pin and its blow on the rim" {
+  tab = open_tab("/#" + codec.base64_url(gong_in_corner))
+  surface = tab.bounding_box(css("#bench"))
+  for box in [tab.bounding_box(css(".figure.gong")), tab.bounding_box("Gong A")] {
+    expect box.x >= surface.x and box.y >= surface.y
+  }
+
+  tab.click("Joint 1")
+  expect readings(tab) == ["6 of 12", "85.4%", "85.4%", "30.0%"]
+  opened =
+    codec.from_base64_exact(copied_code(tab), codec.base64_url_safe) else panic("it's a link")
+  expect opened.contains(`"place":{"part":0,"spot":{"x":854,"y":854}}`)
 }
