@@ -44,6 +44,13 @@ pub fn nearest_spot(part: Part, point: Point) -> Spot {
 // A spot in the corner of a gong's square is brought in to its rim.
 pub fn kept_on(part: Part, spot: Spot) -> Spot { nearest_spot(part, point_of(part, spot)) }
 
+// Whether a drag can leave a spot here. On a gong's rim it's rounded, and so may lie up to half a
+// thousandth outside each way.
+pub fn is_on(part: Part, spot: Spot) -> Bool {
+  (across, down) = (F64(spot.x - 500).abs() - 0.5, F64(spot.y - 500).abs() - 0.5)
+  part.kind != :gong or across.hypot(down) <= 500.0
+}
+
 // The nearest place on any part, if one is within `reach`. Of parts that overlap, the top one wins.
 pub fn place_at(design: Instrument, point: Point, reach: F64) -> Place? {
   part = try design.parts.reversed().min_by(it => gap(it, point).round())

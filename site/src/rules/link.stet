@@ -1,7 +1,11 @@
 // A link carries a whole instrument after its #, so sharing one needs no server.
 import codec
 import json
-import ./instrument { Instrument }
+import ./instrument { End, Instrument }
+import ./layout { Point }
+import ./parts { Part }
+import ./phrase { Cue }
+import ./shapes { Spot }
 
 const longest = 8000
 
@@ -29,5 +33,42 @@ fn address_of(page: Str, design: Instrument) -> Text {
 // Reads what's after the #, and returns none if it's damaged.
 pub fn decode(code: Str) -> Instrument? {
   bytes = try codec.from_base64_exact(code, codec.base64_url_safe)
-  json.try_decode<Instrument>(try bytes.utf8())
+  within_reach(try json.try_decode<Instrument>(try bytes.utf8()))
+}
+
+// An edited link can put a part, a pin or a touch where she couldn't have dragged it.
+fn within_reach(design: Instrument) -> Instrument {
+  var tidy = copy design
+  for part in design.parts {
+    tidy.put(layout.moved_to(part, Point { x: F64(part.x), y: F64(part.y) }))
+  }
+
+  for index, joint in design.joints {
+    for end in End.all {
+      place = joint.end(end)
+      tidy.slide(index, end, spot_on(design.part_under(place), place.spot))
+    }
+  }
+
+  if design.phrase is some(played) {
+    cues = played.cues.value.map(cue => cue_on(design.part_under(cue.touch.place), cue))
+    tidy.set_phrase(phrase.of(cues, played.length) else panic("a phrase has a touch"))
+  }
+
+  tidy
+}
+
+fn cue_on(part: Part, take cue: Cue) -> Cue {
+  cue.touch.place.spot = spot_on(part, cue.touch.place.spot)
+  cue.slides = cue.slides.map(((beat, x, y)) => {
+    spot = spot_on(part, Spot { x, y })
+    (beat, spot.x, spot.y)
+  })
+
+  cue
+}
+
+// Bringing in a spot that's on the rim already could round it to the next one.
+fn spot_on(part: Part, spot: Spot) -> Spot {
+  if layout.is_on(part, spot) { spot } else { layout.kept_on(part, spot) }
 }
