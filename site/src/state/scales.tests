@@ -1,15 +1,18 @@
+// What the keys sound like, on the synth alone.
 import codec
 import math
 import sha256
+import ../physics/hands { Exciter, Touch }
+import ../physics/synth { Synth }
+import ../physics/wav
 import ../rules/examples { blow, phrase_of, stroke, touch }
 import ../rules/holds { Key }
-import ../rules/instrument { Instrument, Joint }
+import ../rules/instrument { Instrument, Joint, Place }
+import ../rules/parts { Part }
 import ../rules/phrase { Cue }
 import ../rules/pitch { Note }
 import ../rules/shapes { Kind, Spot }
-import ../state/notes
-import ./synth { Synth }
-import ./wav
+import ./notes
 
 // The Fourier transform of a power of two of samples, by halving.
 fn spectrum(samples: [F64]) -> List<(F64, F64)> {
