@@ -1,5 +1,7 @@
 # Reviews
 
+Bugs 1 to 5 have since been fixed, what's put aside can be deleted, and the Coupled figures fit at 320 px. The owner chose to leave the other findings as they are, and README.md describes them.
+
 ## 2027-01-08, of commit 844e48d
 
 Three bugs, all seen in the built page in a real Chromium. None is in Solo itself, and no proved rule was seen to fail.
