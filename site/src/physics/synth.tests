@@ -1,5 +1,6 @@
 import math
 import random
+import ../rules/examples { made_of, on }
 import ../rules/instrument { Joint, Place, Stiffness }
 import ../rules/parts { Part, RingTime }
 import ../rules/peaks
@@ -8,18 +9,14 @@ import ../rules/shapes { Kind, Spot, Thousandths }
 import ../rules/sharing { Match, Partners }
 import ./hands { Exciter }
 
-fn built(all: [Part], joints: List<Joint> = []) -> Synth {
-  var design = Instrument()
-  for part in all { design.put(part) }
-  for joint in joints { _ = design.join(joint) }
-
+pub fn built(design: Instrument) -> Synth {
   var synth = Synth()
   synth.obey(:build(design))
   synth
 }
 
 fn play(edit synth: Synth, exciter: Exciter, part: PartId, x: Thousandths) {
-  touch = Touch { exciter, place: Place { part, spot: Spot { x, y: 400 } }, force: 60 }
+  touch = Touch { exciter, place: on(part, x, y: 400), force: 60 }
   synth.obey(if exciter == :mallet { :strike(touch) } else { :hold([touch]) })
 }
 
@@ -43,7 +40,7 @@ fn level_of(samples: [F64], hertz: F64) -> F64 {
 }
 
 test "a string that's struck in the middle sounds only its odd overtones" {
-  var synth = built([Part(0, :string)])
+  var synth = built(made_of([Part(0, :string)]))
   play(edit synth, :mallet, 0, 500)
   sound = run(edit synth, 200)
   expect [110.0, 330.0, 550.0].all(hertz => level_of(sound, hertz) > 0.04)
@@ -51,7 +48,7 @@ test "a string that's struck in the middle sounds only its odd overtones" {
 }
 
 test "a bow gives a string the sawtooth motion that Helmholtz saw" {
-  var synth = built([Part(0, :string)])
+  var synth = built(made_of([Part(0, :string)]))
   play(edit synth, :bow, 0, 120)
   run(edit synth, 3000)
   sizes = synth.energies()[0].map(it => it.sqrt())
@@ -61,7 +58,7 @@ test "a bow gives a string the sawtooth motion that Helmholtz saw" {
 }
 
 test "a tube sings for as long as it's blown, and then falls exactly silent" {
-  var synth = built([Part(0, :tube)])
+  var synth = built(made_of([Part(0, :tube)]))
   play(edit synth, :breath, 0, 0)
   run(edit synth, 1500)
   expect level_of(run(edit synth, 100), 220.0) > 0.04
@@ -73,7 +70,7 @@ test "a tube sings for as long as it's blown, and then falls exactly silent" {
 }
 
 test "transposing moves what's already ringing" {
-  var synth = built([Part(0, :string)])
+  var synth = built(made_of([Part(0, :string)]))
   play(edit synth, :mallet, 0, 500)
   run(edit synth, 10)
   synth.obey(:transpose(1200))
@@ -82,8 +79,7 @@ test "transposing moves what's already ringing" {
 }
 
 test "carrying a part across the bench doesn't damp the instrument" {
-  var design = Preset.chain.build(), carried = Synth()
-  carried.obey(:build(design))
+  var design = Preset.chain.build(), carried = built(design)
   play(edit carried, :mallet, 0, 200)
   var left_alone = copy carried
   for x in 200..260 {
@@ -101,13 +97,13 @@ fn total_energy(synth: Synth) -> F64 { math.sum_of(synth.energies(), modes => ma
 test "a suggested joint passes its resonance, and one at a still point passes none of it" {
   partners = Partners { first: Part(0, :string), second: Part(1, :gong) }
   suggested = partners.suggest(partners.shared()[0], Instrument())
-  var synth = built([partners.first, partners.second], joints: [suggested])
+  var synth = built(made_of([partners.first, partners.second], joints: [suggested]))
   play(edit synth, :mallet, 0, 250)
   run(edit synth, 270)
   expect synth.energies()[1][0] > 20.0 * synth.energies()[0][1]
 
-  at_still_point = Joint { ..suggested, from: Place { part: 0, spot: Spot { x: 500 } } }
-  synth = built([partners.first, partners.second], joints: [at_still_point])
+  at_still_point = Joint { ..suggested, from: on(0, 500) }
+  synth = built(made_of([partners.first, partners.second], joints: [at_still_point]))
   play(edit synth, :mallet, 1, 50)
   run(edit synth, 270)
   expect synth.energies()[0][1] == 0.0 and synth.energies()[0][0] > 0.0
@@ -118,11 +114,16 @@ data Link { from: PartId, to: PartId, start: Spot, end: Spot, stiffness: Stiffne
 fn built_from(first: Part, others: [Part], links: [Link]) -> Synth {
   var all: List<Part> = [first]
   all.extend(others)
-  built(all, joints: links.filter(link => link.from != link.to).map(link => Joint {
-    from: Place { part: all[link.from % all.size].id, spot: link.start },
-    to: Place { part: other_id(all, link), spot: link.end },
-    stiffness: link.stiffness,
-  }))
+  var design = made_of(all)
+  for link in links.filter(it => it.from != it.to) {
+    _ = design.join(Joint {
+      from: Place { part: all[link.from % all.size].id, spot: link.start },
+      to: Place { part: other_id(all, link), spot: link.end },
+      stiffness: link.stiffness,
+    })
+  }
+
+  built(design)
 }
 
 // Prefers a part that exists, so that most generated links become joints.
@@ -167,8 +168,8 @@ test "a part that isn't joined changes not one sample of what's heard" (
   exciter: Exciter,
   x: Thousandths,
 ) {
-  var alone = built([Part { ..played, id: 0 }])
-  var beside = built([Part { ..loose, id: 1 }, Part { ..played, id: 0 }])
+  var alone = built(made_of([Part { ..played, id: 0 }]))
+  var beside = built(made_of([Part { ..loose, id: 1 }, Part { ..played, id: 0 }]))
   play(edit alone, exciter, 0, x)
   play(edit beside, exciter, 0, x)
   expect run(edit beside, 4) == run(edit alone, 4)
@@ -186,7 +187,7 @@ test "turning any joints round changes not one sample of what's heard" (
     if (turned >> i) & 1 == 1 { reversed(synth.design.joints[i]) } else { synth.design.joints[i] }
   })
 
-  var twin = built(synth.design.parts, joints: joints)
+  var twin = built(made_of(synth.design.parts, joints: joints))
   play(edit synth, :mallet, played.id, x)
   play(edit twin, :mallet, played.id, x)
   expect run(edit twin, 4) == run(edit synth, 4)
@@ -217,7 +218,7 @@ test "moving any part, or adding or changing a loose one, disturbs nothing that'
 }
 
 test "each part is heard from its side of the bench" {
-  var synth = built([Part(0, :string, x: 0)])
+  var synth = built(made_of([Part(0, :string, x: 0)]))
   play(edit synth, :mallet, 0, 250)
   var block = List.filled(200, F32(0.0))
   synth.fill(edit block)
@@ -225,15 +226,15 @@ test "each part is heard from its side of the bench" {
 }
 
 test "a blow that was meant for a removed part doesn't land on the one that takes its id" {
-  var synth = built([Part(0, :string)])
+  var synth = built(made_of([Part(0, :string)]))
   play(edit synth, :mallet, 0, 250)
   synth.obey(:hush_part(0))
   expect run(edit synth, 2).all(sample => sample == 0.0)
 }
 
 test "a mallet of any force leaves within one of the browser's blocks, and a bow stays" {
-  var synth = built([Part(0, :string)])
-  place = Place { part: 0, spot: Spot { x: 120 } }
+  var synth = built(made_of([Part(0, :string)]))
+  place = on(0, 120)
   synth.obey(:strike(Touch { exciter: :mallet, place, force: each(0, 50, 100) }))
   play(edit synth, :bow, 0, 300)
   expect synth.hands.map(hand => hand.touch.exciter) == [:mallet, :bow]
@@ -246,12 +247,12 @@ test "the largest, stiffest and longest ringing instrument comes to rest" {
   set_time_limit(120s)
   all = List.filled_by(6, id => Part { ..Part(id, Kind.all[id % 4]), ring: 120 })
   joints = List.filled_by(8, i => Joint {
-    from: Place { part: i % 6, spot: Spot { x: 100 + 90 * i, y: 300 } },
-    to: Place { part: (i + 1) % 6, spot: Spot { x: 850 - 70 * i, y: 650 } },
+    from: on(i % 6, 100 + 90 * i, y: 300),
+    to: on((i + 1) % 6, 850 - 70 * i, y: 650),
     stiffness: 12,
   })
 
-  var synth = built(all, joints: joints)
+  var synth = built(made_of(all, joints: joints))
   play(edit synth, :bow, 0, 120)
   run(edit synth, 500)
   expect synth.network.bodies.all(body => not body.is_still())
@@ -262,7 +263,7 @@ test "the largest, stiffest and longest ringing instrument comes to rest" {
 
 // The partners, with just one resonance of the first ringing.
 fn set_ringing(partners: Partners, pair: Match, joints: [Joint]) -> Synth {
-  var synth = built([partners.first, partners.second], joints: joints)
+  var synth = built(made_of([partners.first, partners.second], joints: joints))
   only_that_mode = List.filled_by(20, mode => if mode == pair.first { 1.0 } else { 0.0 })
   synth.network.bodies[0].push(only_that_mode, full_speed)
   synth
@@ -343,8 +344,7 @@ test "whatever the parts, a suggested joint delivers at least a part in 500" (se
 
 // What README.md's measure gives for a whole instrument, on the synth that's heard.
 pub fn heard_passing(design: Instrument, partners: Partners, pair: Match) -> F64 {
-  var synth = Synth(), most = 0.0
-  synth.obey(:build(design))
+  var synth = built(design), most = 0.0
   only_that_mode = List.filled_by(20, mode => if mode == pair.first { 1.0 } else { 0.0 })
   synth.network.bodies[partners.first.id].push(only_that_mode, full_speed)
   for _ in 0..150 {
@@ -356,7 +356,7 @@ pub fn heard_passing(design: Instrument, partners: Partners, pair: Match) -> F64
 }
 
 fn soft_joint(from: Spot, to: Spot, stiffness: Stiffness = 2) -> Joint {
-  Joint { from: Place { part: 0, spot: from }, to: Place { part: 1, spot: to }, stiffness }
+  Joint { from: on(0, from.x, y: from.y), to: on(1, to.x, y: to.y), stiffness }
 }
 
 fn reversed(joint: Joint) -> Joint { Joint { ..joint, from: joint.to, to: joint.from } }
@@ -442,8 +442,8 @@ test "a stiff joint to a third part bends a resonance out of a soft joint's reac
   passed = [1, 6, 12].map(stiffness => {
     var synth = set_ringing(partners, pair, []), design = copy synth.design
     design.put(Part(2, :plate))
-    middle = Place { part: 1, spot: Spot { x: 500 } }
-    corner = Place { part: 2, spot: Spot { x: 30, y: 30 } }
+    middle = on(1, 500)
+    corner = on(2, 30, y: 30)
     expect design.join(Joint { from: middle, to: corner, stiffness })
     expect design.join(partners.suggest(pair, design))
     synth.obey(:build(design))
@@ -464,13 +464,8 @@ test "two joints on the same spots add up, whichever end each was dragged from" 
 test "a harder blow is louder and brighter" {
   var levels = List<(F64, F64)>()
   for force in [0, 100] {
-    var synth = built([Part(0, :string)])
-    synth.obey(:strike(Touch {
-      exciter: :mallet,
-      place: Place { part: 0, spot: Spot { x: 500 } },
-      force,
-    }))
-
+    var synth = built(made_of([Part(0, :string)]))
+    synth.obey(:strike(Touch { exciter: :mallet, place: on(0, 500), force }))
     sound = run(edit synth, 200)
     levels.push((level_of(sound, 110.0), level_of(sound, 990.0) / level_of(sound, 110.0)))
   }
@@ -479,8 +474,7 @@ test "a harder blow is louder and brighter" {
 }
 
 test "the bell clarinet's metal goes on singing after the breath, as its hint says" {
-  var synth = Synth()
-  synth.obey(:build(Preset.bell_pipe.build()))
+  var synth = built(Preset.bell_pipe.build())
   play(edit synth, :breath, 0, each(0, 60, 150))
   run(edit synth, 1500)
   synth.obey(:hold([]))

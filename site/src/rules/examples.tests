@@ -1,12 +1,29 @@
-// Short ways to write a phrase in a test. Times are in beats of 5 ms.
+// Short ways to write an instrument or a phrase in a test. Times are in beats of 5 ms.
 import ../physics/hands { Exciter, Touch }
-import ./instrument { Place }
-import ./parts { PartId }
+import ./instrument { Instrument, Joint, Place }
+import ./parts { Part, PartId }
 import ./phrase { Beat, Cue, Phrase, Semitones }
+import ./pitch { Note }
 import ./shapes { Spot, Thousandths }
 
+pub fn on(part: PartId, x: Thousandths, y: Thousandths = 500) -> Place {
+  Place { part, spot: Spot { x, y } }
+}
+
+pub fn made_of(all: [Part], joints: List<Joint> = []) -> Instrument {
+  var design = Instrument()
+  for part in all { design.put(part) }
+  for joint in joints {
+    if not design.join(joint) { panic("an example's joints fit its parts") }
+  }
+
+  design
+}
+
+pub fn lone_tube(note: Note) -> Instrument { made_of([Part { ..Part(0, :tube), note }]) }
+
 pub fn touch(exciter: Exciter, part: PartId, x: Thousandths = 120) -> Touch {
-  Touch { exciter, place: Place { part, spot: Spot { x } }, force: 60 }
+  Touch { exciter, place: on(part, x), force: 60 }
 }
 
 pub fn blow(part: PartId, start: Beat, semitones: Semitones = 0) -> Cue {

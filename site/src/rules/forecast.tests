@@ -1,9 +1,10 @@
 import random
 import ../physics/synth { heard_passing }
+import ./examples { made_of, on }
 import ./instrument { Joint, Place }
 import ./parts { Part, PartId, RingTime }
 import ./presets { Preset }
-import ./shapes { Kind, Spot, Thousandths }
+import ./shapes { Kind, Spot }
 
 // Three or four parts with some springs among them, and a resonance that two of them share.
 fn drawn_instrument(seed: Int) -> (Instrument, Partners, Match) {
@@ -94,17 +95,6 @@ fn advice(
   forecast =
     forecast_for(design, partners, partners.shared()[position]) else panic("nothing needs cutting")
   (forecast.stiffness, forecast.percent(), forecast.trouble)
-}
-
-fn made_of(all: [Part]) -> Instrument {
-  var design = Instrument()
-  for part in all { design.put(part) }
-
-  design
-}
-
-fn on(part: PartId, x: Thousandths, y: Thousandths = 500) -> Place {
-  Place { part, spot: Spot { x, y } }
 }
 
 test "on the first bench, the gong calls for a stiffer joint at 220 Hz, but not at 660 Hz" {

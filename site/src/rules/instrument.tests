@@ -1,16 +1,8 @@
-import ./examples { blow, phrase_of, stroke }
+import ./examples { blow, made_of, on, phrase_of, stroke }
 
-fn between(from: PartId, to: PartId) -> Joint {
-  spot = Spot { x: 300 }
-  Joint { from: Place { part: from, spot }, to: Place { part: to, spot } }
-}
+fn between(from: PartId, to: PartId) -> Joint { Joint { from: on(from, 300), to: on(to, 300) } }
 
-fn strings(count: Int) -> Instrument {
-  var made = Instrument()
-  for id in 0..count { made.put(Part(id, :string)) }
-
-  made
-}
+fn strings(count: Int) -> Instrument { made_of(List.filled_by(count, id => Part(id, :string))) }
 
 test "removing a part takes just its own joints, and frees its id" {
   var made = strings(6)

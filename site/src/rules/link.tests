@@ -1,4 +1,4 @@
-import ./examples { blow, phrase_of, stroke }
+import ./examples { blow, made_of, on, phrase_of, stroke }
 import ./instrument { Joint, Place }
 import ./layout { Point }
 import ./parts { Part }
@@ -25,11 +25,9 @@ fn opened(design: Instrument) -> Instrument {
 // The spot is used everywhere that one can be: at each end of a joint, and in a touch and a slide.
 fn using(part: Part, spot: Spot) -> Instrument {
   other = Part((part.id + 1) % 6, :string)
-  (here, there) = (Place { part: part.id, spot }, Place { part: other.id, spot: Spot { x: 0 } })
-  var design = Instrument(), bowed = stroke(:bow, part.id, 0, 10)
-  for it in [part, other] { design.put(it) }
-  expect design.join(Joint { from: here, to: there })
-    and design.join(Joint { from: there, to: here })
+  (here, there) = (Place { part: part.id, spot }, on(other.id, 0))
+  joints = [Joint { from: here, to: there }, Joint { from: there, to: here }]
+  var design = made_of([part, other], joints: joints), bowed = stroke(:bow, part.id, 0, 10)
   bowed.touch.place = here
   design.set_phrase(
     phrase_of([Cue { ..bowed, slides: [(5, spot.x, spot.y)] }, blow(other.id, 7)], 100)

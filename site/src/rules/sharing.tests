@@ -1,4 +1,4 @@
-import ./shapes { Kind }
+import ./examples { made_of, on }
 
 // A string at 110 Hz, and a tube at 220 Hz.
 const string_and_tube = Partners { first: Part(0, :string, x: 250), second: Part(1, :tube, x: 750) }
@@ -29,39 +29,32 @@ test "the suggestion joins the peaks that are nearest each other" {
   expect joint.from.spot.x == 750 and joint.to.spot.x == 0
 }
 
-fn bench_of(partners: Partners) -> Instrument {
-  var design = Instrument()
-  design.put(partners.first)
-  design.put(partners.second)
-  design
-}
-
 test "every shared resonance gets a suggestion that couples it fully" (first: Part, second: Part) {
   partners = Partners { first: Part { ..first, id: 0 }, second: Part { ..second, id: 1 } }
   for pair in partners.shared() {
-    var design = bench_of(partners)
+    var design = made_of([partners.first, partners.second])
     expect design.join(partners.suggest(pair, design)) and partners.coupling(pair, design) == 100
   }
 }
 
 test "coupling is the product of the motions, whichever way round the joint is" {
-  var design = bench_of(string_and_tube)
+  var design = made_of([string_and_tube.first, string_and_tube.second])
   pair = Match { first: 1, second: 0, cents: 0 }
   expect string_and_tube.coupling(pair, design) is none
 
-  on_tube = Place { part: 1, spot: Spot { x: 667 } }
-  expect design.join(Joint { from: Place { part: 0, spot: Spot { x: 500 } }, to: on_tube })
+  on_tube = on(1, 667)
+  expect design.join(Joint { from: on(0, 500), to: on_tube })
   expect string_and_tube.coupling(pair, design) == 0
-  expect design.join(Joint { from: on_tube, to: Place { part: 0, spot: Spot { x: 83 } } })
+  expect design.join(Joint { from: on_tube, to: on(0, 83) })
   expect string_and_tube.coupling(pair, design) == 25
 }
 
 test "a joint that pulls the other way takes off as much as its stiffness says" {
-  var design = bench_of(string_and_tube)
+  var design = made_of([string_and_tube.first, string_and_tube.second])
   pair = Match { first: 1, second: 0, cents: 0 }
-  to = Place { part: 1, spot: Spot { x: 0 } }
+  to = on(1, 0)
   for (x, stiffness) in [(250, 8), (750, 6)] {
-    expect design.join(Joint { from: Place { part: 0, spot: Spot { x } }, to, stiffness })
+    expect design.join(Joint { from: on(0, x), to, stiffness })
   }
 
   expect string_and_tube.coupling(pair, design) == 75

@@ -2,9 +2,9 @@ import codec
 import json
 import test_tabs { open_tab }
 import ../helpers { add_new, compared, open_preset }
-import ../rules/instrument { Instrument, Place }
+import ../rules/examples { made_of, on }
+import ../rules/instrument { Instrument }
 import ../rules/parts { Part }
-import ../rules/shapes { Spot }
 
 with test_tabs
 
@@ -18,14 +18,10 @@ test "an instrument opens comparing the parts of its first joint, and a new part
 }
 
 fn four_strings(joined: [(PartId, PartId)]) -> Instrument {
-  var design = Instrument()
-  for id in 0..4 { design.put(Part(id, :string, y: 60 + 120 * id)) }
-  for (from, to) in joined {
-    spot = Spot { x: 300 }
-    _ = design.join(Joint { from: Place { part: from, spot }, to: Place { part: to, spot } })
-  }
-
-  design
+  made_of(
+    List.filled_by(4, id => Part(id, :string, y: 60 + 120 * id)),
+    joints: joined.map(((from, to)) => Joint { from: on(from, 300), to: on(to, 300) }),
+  )
 }
 
 type Opening = link | reload | put_aside

@@ -1,9 +1,9 @@
 import json
 import test_tabs { BrowserTab, css, open_blank_tab, wait }
 import ../helpers { add_new, open_muted, open_preset, point, press_at, readings, shares }
-import ../rules/instrument { Instrument, Joint, Place, Stiffness }
-import ../rules/parts { Part, PartId }
-import ../rules/shapes { Spot, Thousandths }
+import ../rules/examples { made_of, on }
+import ../rules/instrument { Instrument, Joint, Stiffness }
+import ../rules/parts { Part }
 
 with test_tabs
 
@@ -119,11 +119,7 @@ test "whenever anything changes, the old figure goes at once, and never comes ba
 }
 
 // Opens a saved instrument, and gives the advice for one resonance of two of its parts.
-fn advice_for(all: [Part], joints: [Joint], first: Str, second: Str, hertz: Str) -> Text {
-  var design = Instrument()
-  for part in all { design.put(part) }
-  for joint in joints { expect design.join(joint) }
-
+fn advice_for(design: Instrument, first: Str, second: Str, hertz: Str) -> Text {
   tab = open_blank_tab()
   tab.store(:local, "instrument", json.encode(design))
   tab.visit("/")
@@ -133,34 +129,30 @@ fn advice_for(all: [Part], joints: [Joint], first: Str, second: Str, hertz: Str)
   figures(tab)
 }
 
-fn spring(from: (PartId, Thousandths), to: (PartId, Thousandths), stiffness: Stiffness) -> Joint {
-  Joint {
-    from: Place { part: from.0, spot: Spot { x: from.1 } },
-    to: Place { part: to.0, spot: Spot { x: to.1 } },
-    stiffness,
-  }
-}
-
 test "fading isn't blamed where the longest rings would pass little more" {
   all = [Part(0, :tube), Part(1, :string), Part(2, :plate)]
-  joints = [spring((1, 600), (2, 600), 11), spring((0, 400), (2, 300), 12)]
-  expect advice_for(all, joints, "String B", "Tube A", "220 Hz")
+  joints = [
+    Joint { from: on(1, 600), to: on(2, 600), stiffness: 11 },
+    Joint { from: on(0, 400), to: on(2, 300), stiffness: 12 },
+  ]
+  expect advice_for(made_of(all, joints: joints), "String B", "Tube A", "220 Hz")
     == "At stiffness 12, it will pass 19%. Little will pass."
 }
 
 test "nor where every part has the longest ring already" {
   all = [Part(0, :plate), Part(1, :string), Part(2, :plate)].map(it => Part { ..it, ring: 120 })
   joints = [
-    spring((0, 200), (2, 500), 10),
-    spring((0, 900), (2, 500), 12),
-    spring((0, 700), (2, 600), 11),
+    Joint { from: on(0, 200), to: on(2, 500), stiffness: 10 },
+    Joint { from: on(0, 900), to: on(2, 500), stiffness: 12 },
+    Joint { from: on(0, 700), to: on(2, 600), stiffness: 11 },
   ]
-  expect advice_for(all, joints, "String B", "Plate C", "330 Hz")
+  expect advice_for(made_of(all, joints: joints), "String B", "Plate C", "330 Hz")
     == "At stiffness 8, it will pass 19%. Little will pass."
 }
 
 test "but it's blamed for two high strings with the shortest ring" {
   string = Part { ..Part(0, :string), note: 84, ring: 2 }
-  expect advice_for([string, Part { ..string, id: 1 }], [], "String A", "String B", "8372 Hz")
+  design = made_of([string, Part { ..string, id: 1 }])
+  expect advice_for(design, "String A", "String B", "8372 Hz")
     == "At stiffness 12, it will pass 3%. Little will pass, because the resonance fades too fast."
 }

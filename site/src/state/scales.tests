@@ -3,11 +3,11 @@ import codec
 import math
 import sha256
 import ../physics/hands { Exciter, Touch }
-import ../physics/synth { Synth }
+import ../physics/synth { Synth, built }
 import ../physics/wav
-import ../rules/examples { blow, phrase_of, stroke, touch }
+import ../rules/examples { blow, made_of, on, phrase_of, stroke }
 import ../rules/holds { Key }
-import ../rules/instrument { Instrument, Joint, Place }
+import ../rules/instrument { Joint, Place }
 import ../rules/parts { Part }
 import ../rules/phrase { Cue }
 import ../rules/pitch { Note }
@@ -44,13 +44,6 @@ fn loudest_hertz(block: [F32]) -> F64 {
   (F64(top) + 2.0 * (above - below) / (below + 2.0 * peak + above)) * 32_000.0 / F64(size)
 }
 
-fn alone(part: Part) -> Synth {
-  var design = Instrument(), playing = Synth()
-  design.put(part)
-  playing.obey(:build(design))
-  playing
-}
-
 // Holds a key for 2 s, and gives how far the loudest frequency ends up from its note.
 fn cents_off(edit playing: Synth, part: Part, exciter: Exciter, key: Int) -> Int {
   note = notes.note_of(key, part)
@@ -65,7 +58,7 @@ fn cents_off(edit playing: Synth, part: Part, exciter: Exciter, key: Int) -> Int
 // Each key is played from silence.
 fn scale_on(kind: Kind, exciter: Exciter) -> List<Int> {
   List.filled_by(13, key => {
-    var playing = alone(Part(0, kind))
+    var playing = built(made_of([Part(0, kind)]))
     cents_off(edit playing, Part(0, kind), exciter, key)
   })
 }
@@ -98,7 +91,7 @@ test "a blown plate gives any tune's notes, at any pitch, and even if it's ringi
 ) {
   set_time_limit(120s)
   plate = Part { ..Part(0, :plate), note }
-  var playing = alone(plate)
+  var playing = built(made_of([plate]))
   if struck_at is some(spot) {
     playing.obey(:strike(Touch { exciter: :mallet, place: Place { part: 0, spot }, force: 100 }))
   }
@@ -111,12 +104,10 @@ test "a blown plate gives any tune's notes, at any pitch, and even if it's ringi
 // A change to one of these changes how phrases that are already saved sound.
 test "a phrase's blows and bows give the very samples that they always have" {
   set_time_limit(120s)
-  var design = Instrument()
-  for id, kind in Kind.all { design.put(Part { ..Part(id, kind), ring: 10 }) }
-  for id in 0..3 {
-    (from, to) = (touch(:bow, id, x: 700).place, touch(:bow, id + 1, x: 300).place)
-    expect design.join(Joint { from, to })
-  }
+  design = made_of(
+    List.filled_by(4, id => Part { ..Part(id, Kind.all[id]), ring: 10 }),
+    joints: List.filled_by(3, id => Joint { from: on(id, 700), to: on(id + 1, 300) }),
+  )
 
   var cues = List<Cue>()
   for id in 0..4 {

@@ -3,6 +3,7 @@ import json
 import random
 import test_tabs { BrowserTab, css, open_blank_tab, open_tab, role, wait }
 import ../helpers { names, open_preset, phrase_time, readings, record }
+import ../rules/examples { lone_tube }
 import ../rules/instrument { Instrument }
 import ../rules/parts { Part }
 import ../rules/pitch { Note }
@@ -217,12 +218,6 @@ fn stored(tab: BrowserTab) -> List<Instrument> {
 
 fn title_of(position: Size, design: Instrument) -> Text {
   "Put aside {position + 1}: {design.parts.map(part => part.kind.name).join(", ")}"
-}
-
-fn lone_tube(note: Note) -> Instrument {
-  var design = Instrument()
-  design.put(Part { ..Part(0, :tube), note })
-  design
 }
 
 type Step =
