@@ -1,10 +1,28 @@
-import test_tabs { BrowserTab, css, open_blank_tab, open_tab, wait }
+import codec
+import json
+import test_tabs { BrowserTab, css, open_blank_tab, open_tab, role, wait }
+import ./rules/instrument { Instrument }
 
 // A test's browser never asks the audio thread for sound. Muted, the same synth runs on the page.
 pub fn open_muted(browser: Str = "tab") -> BrowserTab {
   tab = open_tab("/", browser: browser)
   tab.set_frame_rate(10)
   tab.click("Mute")
+  tab
+}
+
+// This is for a test that doesn't listen. The page isn't muted, so no synth runs.
+pub fn open_quiet() -> BrowserTab {
+  tab = open_tab("/")
+  tab.set_frame_rate(1)
+  tab
+}
+
+// Compares String A and Tube C. The string has every multiple of 110 Hz, and the tube every odd
+// multiple of 220 Hz.
+pub fn open_string_and_tube() -> BrowserTab {
+  tab = open_muted()
+  tab.type("Second partner", "Tube C")
   tab
 }
 
@@ -52,6 +70,9 @@ pub fn names(tab: BrowserTab) -> List<Text> { tab.texts(css(".tag b")) }
 
 pub fn readings(tab: BrowserTab) -> List<Text> { tab.texts(css(".inspector .reading")) }
 
+// What the heading of the keys says of the transposition.
+pub fn shift(tab: BrowserTab) -> Text { tab.texts(css(".shift")).join("") }
+
 // The two parts in the panel of shared resonances.
 pub fn compared(tab: BrowserTab) -> Text {
   label = tab.attribute(css(".spectrum"), "aria-label") else ""
@@ -66,6 +87,23 @@ pub fn add_new(tab: BrowserTab, kind: Str) {
 pub fn open_preset(tab: BrowserTab, title: Str) {
   tab.click("Instruments")
   tab.click(title)
+}
+
+// What the Instruments menu lists below the presets.
+pub fn listed(tab: BrowserTab) -> List<Text> {
+  tab.click("Instruments")
+  titles = tab.texts(role(:menuitem)).filter(title => title.starts_with("Put aside"))
+  tab.press("escape")
+  titles
+}
+
+pub fn link_to(design: Instrument) -> Text { "/#" + codec.base64_url(json.encode(design)) }
+
+// Copies a link, and gives what's after its #.
+pub fn copied_code(tab: BrowserTab) -> Text {
+  tab.click("Copy a link")
+  (_, some(code)) = (tab.copied() else "").cut('#') else panic("no link was copied")
+  code
 }
 
 pub fn solo_part(tab: BrowserTab, name: Str) {

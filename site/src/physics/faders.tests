@@ -1,6 +1,7 @@
 import random
 import ../rules/examples { blow, phrase_of, stroke, touch }
 import ../rules/presets { Preset }
+import ./measures { peak }
 import ./orders { Orders }
 import ./player { Event, Player }
 
@@ -17,8 +18,6 @@ fn run(edit running: Player, orders: Orders, milliseconds: Int) -> ignorable Lis
   running.fill(edit block)
   block.map(sample => F64(sample))
 }
-
-fn peak(sound: [F64], ear: Int) -> F64 { sound.chunks(2).map(it => it[ear].abs()).max() else 0.0 }
 
 // What a sample was before it was bent to fit the speakers.
 fn unbent(sample: F64) -> F64 { sample / (1.0 - sample * sample).sqrt() }

@@ -8,6 +8,7 @@ import ../rules/presets { Preset }
 import ../rules/shapes { Kind, Spot, Thousandths }
 import ../rules/sharing { Match, Partners }
 import ./hands { Exciter }
+import ./measures { level_of }
 
 pub fn built(design: Instrument) -> Synth {
   var synth = Synth()
@@ -25,18 +26,6 @@ fn run(edit synth: Synth, milliseconds: Int) -> ignorable List<F64> {
   var block = List.filled(64 * milliseconds, F32(0.0))
   synth.fill(edit block)
   List.filled_by(block.size / 2, frame => F64(block[2 * frame]))
-}
-
-// The amplitude of one frequency in a sound, by a Fourier sum.
-fn level_of(samples: [F64], hertz: F64) -> F64 {
-  var real = 0.0, imaginary = 0.0
-  for i, sample in samples {
-    angle = math.tau * hertz * F64(i) / 32_000.0
-    real += sample * angle.cos()
-    imaginary += sample * angle.sin()
-  }
-
-  2.0 * real.hypot(imaginary) / F64(samples.size)
 }
 
 test "a string that's struck in the middle sounds only its odd overtones" {

@@ -1,6 +1,7 @@
 import codec
-import ../rules/examples { blow, phrase_of, samples_in, stroke }
+import ../rules/examples { blow, phrase_of, stroke }
 import ../rules/presets { Preset }
+import ./measures { samples_in }
 
 test "the header says 16-bit stereo at 32,000 samples a second, and how much there is" {
   file = of(Preset.gong_string.build(), phrase_of([blow(2, 0)], 600))

@@ -37,11 +37,3 @@ pub fn stroke(exciter: Exciter, part: PartId, start: Beat, end: Beat) -> Cue {
 pub fn phrase_of(cues: List<Cue>, length: Beat) -> Phrase {
   phrase.of(cues, length) else panic("an example has a touch")
 }
-
-// A saved file's samples, for the left and the right ear in turn.
-pub fn samples_in(file: [u8]) -> List<Int> {
-  List.filled_by(
-    (file.size - 44) / 2,
-    i => Int(i16.wrap(file.le16(44 + 2 * i) else panic("it's in the file"))),
-  )
-}

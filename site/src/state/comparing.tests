@@ -1,7 +1,5 @@
-import codec
-import json
 import test_tabs { open_tab }
-import ../helpers { add_new, compared, open_preset }
+import ../helpers { add_new, compared, link_to, open_preset }
 import ../rules/examples { made_of, on }
 import ../rules/instrument { Instrument }
 import ../rules/parts { Part }
@@ -38,7 +36,7 @@ test "however an instrument is opened, what was compared before doesn't matter" 
     tab.type("First partner", "String A")
     tab.type("Second partner", if opening == :link { "Gong B" } else { "String B" })
     match opening {
-      :link => tab.visit("/#" + codec.base64_url(json.encode(design)))
+      :link => tab.visit(link_to(design))
       :reload => {
         // A borrowed instrument is saved once it's changed.
         tab.type("Rings for", "33")

@@ -1,6 +1,8 @@
 import json
 import test_tabs { BrowserTab, css, open_blank_tab, wait }
-import ../helpers { add_new, open_muted, open_preset, point, press_at, readings, shares }
+import ../helpers {
+  add_new, open_muted, open_preset, open_string_and_tube, point, press_at, readings, shares,
+}
 import ../rules/examples { made_of, on }
 import ../rules/instrument { Instrument, Joint, Stiffness }
 import ../rules/parts { Part }
@@ -14,12 +16,6 @@ fn shown(tab: BrowserTab) -> Text { tab.texts(css(".forecast")).join("") }
 fn figures(tab: BrowserTab) -> Text {
   wait(200ms)
   shown(tab)
-}
-
-fn open_string_and_tube() -> BrowserTab {
-  tab = open_muted()
-  tab.type("Second partner", "Tube C")
-  tab
 }
 
 test "the advice gives the stiffness and what passes, before the joint is made and after" {

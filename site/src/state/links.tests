@@ -1,9 +1,10 @@
 import codec
 import test_tabs { BrowserTab, css, open_blank_tab, open_tab, role, wait }
 import ../helpers {
-  add_new, names, open_muted, open_preset, phrase_time, readings, record, saved_sound, sounding,
-  touches,
+  add_new, copied_code, link_to, listed, names, open_muted, open_preset, open_quiet, phrase_time,
+  readings, record, saved_sound, sounding, touches,
 }
+import ../rules/examples { lone_tube }
 import ../rules/presets { Preset }
 
 with test_tabs
@@ -33,8 +34,7 @@ test "a second tab follows the first, and can't undo its work" {
 test "a link opens the instrument for a friend, without erasing hers" {
   tab = open_tab("/")
   open_preset(tab, "Tug of war")
-  tab.click("Copy a link")
-  (_, some(code)) = (tab.copied() else "").cut('#') else panic("no link was copied")
+  code = copied_code(tab)
 
   friend = open_tab("/", browser: "friend")
   add_new(friend, "Plate")
@@ -56,10 +56,7 @@ fn bench(tab: BrowserTab) -> List<Text> { tab.texts(css(".tag b, .tag .note")) }
 fn all_within_reach(tab: BrowserTab) -> List<List<Text>> {
   tab.reload()
   var found: List<List<Text>> = [bench(tab)]
-  tab.click("Instruments")
-  titles = tab.texts(role(:menuitem)).filter(title => title.starts_with("Put aside"))
-  tab.press("escape")
-  for title in titles {
+  for title in listed(tab) {
     open_preset(tab, title)
     found.push(bench(tab))
   }
@@ -81,17 +78,12 @@ test "her own instrument isn't lost when she tries one from the menu" {
   expect tab.texts(role(:menuitem))[6..] == ["Put aside 1: string, gong, tube, plate", ""]
 }
 
-fn link_to_lone_tube(note: Int) -> Text {
-  tube = `{"id":0,"kind":"tube","ring":8,"x":290,"y":440,"note":` + "{note}}"
-  "/#" + codec.base64_url(`{"joints":[],"parts":[` + tube + "]}")
-}
-
 test "nor when she undoes a friend's link, and redoes it" {
   set_time_limit(120s)
   tab = open_tab("/")
   add_new(tab, "Plate")
   hers = bench(tab)
-  tab.visit(link_to_lone_tube(60))
+  tab.visit(link_to(lone_tube(60)))
   tab.click("Undo")
   tab.click("Redo")
   expect names(tab) == ["Tube A"] and all_within_reach(tab).has(hers)
@@ -128,8 +120,8 @@ fn leave_for_another(tab: BrowserTab, visit: Visit) -> BrowserTab {
   other = if visit is :link_in_new_tab | :preset_in_other_tab { open_blank_tab() } else { tab }
   match visit {
     :preset => open_preset(other, "Tug of war")
-    :link | :link_in_new_tab => other.visit(link_to_lone_tube(60))
-    :two_links => for note in [61, 62] { other.visit(link_to_lone_tube(note)) }
+    :link | :link_in_new_tab => other.visit(link_to(lone_tube(60)))
+    :two_links => for note in [61, 62] { other.visit(link_to(lone_tube(note))) }
     :preset_in_other_tab => {
       other.visit("/")
       open_preset(other, "Bell clarinet")
@@ -137,12 +129,6 @@ fn leave_for_another(tab: BrowserTab, visit: Visit) -> BrowserTab {
   }
 
   other
-}
-
-fn copied_code(tab: BrowserTab) -> Text {
-  tab.click("Copy a link")
-  (_, some(code)) = (tab.copied() else "").cut('#') else panic("no link was copied")
-  code
 }
 
 fn expect_kept(tab: BrowserTab, file: [u8]) {
@@ -178,8 +164,7 @@ test "a phrase outlasts a reload, a link and being put aside, and sounds only on
 
 test "a phrase that's too long for a link is left out of it, and the page says so" {
   set_time_limit(120s)
-  tab = open_tab("/")
-  tab.set_frame_rate(1)
+  tab = open_quiet()
   record(tab, List.filled(50, "h").join(" "), 10ms)
   code = copied_code(tab)
   expect tab.is_visible(

@@ -1,7 +1,7 @@
 import json
 import random
-import test_tabs { BrowserTab, css, open_tab, wait }
-import ../helpers { add_new, click_at, open_muted, open_preset, sounding }
+import test_tabs { BrowserTab, css, wait }
+import ../helpers { add_new, click_at, open_muted, open_preset, open_quiet, shift, sounding }
 import ../rules/instrument { Instrument }
 import ../rules/pitch
 
@@ -69,14 +69,11 @@ test "letting go of a key that played no note leaves the pitch alone" {
 }
 
 fn record_on_halo() -> BrowserTab {
-  tab = open_tab("/")
-  tab.set_frame_rate(1)
+  tab = open_quiet()
   open_preset(tab, "Cello with a halo")
   tab.click("Record")
   tab
 }
-
-fn shift(tab: BrowserTab) -> Text { tab.texts(css(".shift")).join("") }
 
 // Stops the recording, and gives the part and the note of each touch, as Play would sound it.
 fn recorded_notes(tab: BrowserTab) -> List<Text> {

@@ -2,14 +2,12 @@ import codec
 import test_tabs { BrowserTab, becomes_true, css, role, wait }
 import ../helpers {
   add_new, click_at, names, open_muted, open_preset, open_short_tube, phrase_time, point, press_at,
-  record, shares, sounding, touches,
+  record, shares, shift, sounding, touches,
 }
 
 with test_tabs
 
 fn is_playing(tab: BrowserTab) -> Bool { phrase_time(tab).contains(" of ") }
-
-fn shift(tab: BrowserTab) -> Text { tab.texts(css(".shift")).join("") }
 
 // Damps whatever rang while it was being recorded, and plays the phrase round and round.
 fn start_loop(tab: BrowserTab) {

@@ -1,19 +1,12 @@
 import codec
 import json
-import test_tabs { BrowserTab, css, open_tab, wait }
+import test_tabs { BrowserTab, wait }
 import ../helpers {
-  add_new, click_at, names, open_preset, phrase_time, point, press_at, record, touches,
+  add_new, click_at, names, open_preset, open_quiet, phrase_time, point, press_at, record, touches,
 }
 import ../rules/instrument { Instrument }
 
 with test_tabs
-
-// Nothing here listens, so the page isn't muted, and no synth runs.
-fn open_quiet() -> BrowserTab {
-  tab = open_tab("/")
-  tab.set_frame_rate(1)
-  tab
-}
 
 // Each touch of the saved phrase, with its tool, part, spot, force, semitones and slides.
 fn saved_touches(tab: BrowserTab) -> List<Text> {

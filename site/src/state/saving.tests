@@ -1,19 +1,12 @@
 import math
 import test_tabs { css, open_tab, wait }
 import ../helpers { open_muted, record, saved_sound, solo_part, sounding }
-import ../rules/examples { samples_in }
+import ../physics/measures { in_ear, level_of, peak, sound_in }
 import ../rules/pitch
 
 with test_tabs
 
-fn seconds(samples: [Int]) -> F64 { F64(samples.size) / 64_000.0 }
-
-fn peak(samples: [Int], ear: Int) -> F64 {
-  var most = 0
-  for i in ear..samples.size by 2 { most = max(most, samples[i].abs()) }
-
-  F64(most) / 32_767.0
-}
+fn seconds(samples: [F64]) -> F64 { F64(samples.size) / 64_000.0 }
 
 test "a blow on the string is saved from its first millisecond to silence, and always alike" {
   set_time_limit(120s)
@@ -22,9 +15,9 @@ test "a blow on the string is saved from its first millisecond to silence, and a
   expect tab.is_disabled("Save sound")
   record(tab, "h", 1s)
   file = saved_sound(tab)
-  samples = samples_in(file)
+  samples = sound_in(file)
   expect tab.downloads().map(it => it.name) == ["grafted-instrument.wav"]
-  expect samples[..64].any(it => it != 0) and samples[samples.size - 64..].all(it => it == 0)
+  expect samples[..64].any(it => it != 0.0) and samples[samples.size - 64..].all(it => it == 0.0)
   expect 7.3 <= seconds(samples) <= 7.5
 
   tab.click("Mute")
@@ -43,9 +36,9 @@ test "during a solo the file has just that part, and the page says so" {
   warning = "Saved only Gong B, since it was soloed. Hear all to save every part."
   expect not tab.has_text(css("body"), "Saved only")
   solo_part(tab, "Gong B")
-  alone = samples_in(saved_sound(tab))
+  alone = sound_in(saved_sound(tab))
   expect (peak(alone, 0) - 0.06).abs() < 0.01 and (peak(alone, 1) - 0.11).abs() < 0.01
-  expect alone.size == samples_in(whole).size and tab.is_visible(warning)
+  expect alone.size == sound_in(whole).size and tab.is_visible(warning)
   tab.click("Hear all")
   expect saved_sound(tab) == whole
 }
@@ -56,11 +49,11 @@ test "the file ends with the phrase or when the tube is at rest, whichever is la
   tab.set_frame_rate(4)
   tab.click("Tube C")
   record(tab, "h", 3s)
-  samples = samples_in(saved_sound(tab))
-  expect 3.0 <= seconds(samples) <= 3.1 and samples[76_800..].all(it => it == 0)
+  samples = sound_in(saved_sound(tab))
+  expect 3.0 <= seconds(samples) <= 3.1 and samples[76_800..].all(it => it == 0.0)
   expect peak(samples, 0).to_fixed(2) == "0.19" and peak(samples, 1).to_fixed(2) == "0.11"
   record(tab, "h", 200ms)
-  expect 1.1 <= seconds(samples_in(saved_sound(tab))) <= 1.3
+  expect 1.1 <= seconds(sound_in(saved_sound(tab))) <= 1.3
 }
 
 test "saving shows that it's working, isn't seen on the bench, and has the design as it was" {
@@ -85,23 +78,13 @@ test "saving shows that it's working, isn't seen on the bench, and has the desig
   expect tab.downloads().map(it => it.body) == [before, before]
 }
 
-// How strong one pitch is in the left ear, during the 0.3 s from `start`.
-fn level_of(samples: [Int], start: F64, hertz: F64) -> F64 {
-  var real = 0.0, imaginary = 0.0
+// Of the notes from A2 to E♭3, the one whose six lowest overtones are the strongest in the left
+// ear, during the 0.3 s from `start`.
+fn note_at(samples: [F64], start: F64) -> Text {
   first = (start * 32_000.0).to_int_clamped()
-  for step in 0..9600 {
-    angle = math.tau * hertz * F64(step) / 32_000.0
-    real += F64(samples[2 * (first + step)]) * angle.cos()
-    imaginary += F64(samples[2 * (first + step)]) * angle.sin()
-  }
-
-  real.hypot(imaginary)
-}
-
-// Of the notes from A2 to E♭3, the one whose six lowest overtones are the strongest.
-fn note_at(samples: [Int], start: F64) -> Text {
+  left = in_ear(samples[2 * first..2 * (first + 9600)], 0)
   note = List.filled_by(7, i => 45 + i).max_by(it => {
-    math.sum(List.filled_by(6, i => level_of(samples, start, F64(i + 1) * pitch.hertz(it, 0))))
+    math.sum(List.filled_by(6, i => level_of(left, F64(i + 1) * pitch.hertz(it, 0))))
   })
 
   pitch.note_name(note else panic("there are seven notes"))
@@ -116,7 +99,7 @@ test "the phrase keeps its own tool, force and part, and follows the string's pi
   tab.type("Force", "10")
   tab.click("Gong B")
   expect saved_sound(tab) == file
-  expect [0.0, 0.4].map(start => note_at(samples_in(file), start)) == ["A2", "C3"]
+  expect [0.0, 0.4].map(start => note_at(sound_in(file), start)) == ["A2", "C3"]
 
   tab.click("Play")
   wait(100ms)
@@ -126,6 +109,6 @@ test "the phrase keeps its own tool, force and part, and follows the string's pi
 
   tab.click("String A")
   tab.type("Pitch", "47")
-  raised = samples_in(saved_sound(tab))
+  raised = sound_in(saved_sound(tab))
   expect [0.0, 0.4].map(start => note_at(raised, start)) == ["B2", "D3"]
 }

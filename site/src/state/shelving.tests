@@ -1,8 +1,8 @@
 import codec
 import json
 import random
-import test_tabs { BrowserTab, css, open_blank_tab, open_tab, role, wait }
-import ../helpers { names, open_preset, phrase_time, readings, record }
+import test_tabs { BrowserTab, css, open_blank_tab, wait }
+import ../helpers { link_to, listed, names, open_preset, open_quiet, phrase_time, readings, record }
 import ../rules/examples { lone_tube }
 import ../rules/instrument { Instrument }
 import ../rules/parts { Part }
@@ -12,20 +12,6 @@ import ../rules/presets { Preset }
 with test_tabs
 
 const question = "Your instrument can't be stored"
-
-fn open_quiet() -> BrowserTab {
-  tab = open_tab("/")
-  tab.set_frame_rate(1)
-  tab
-}
-
-// What the Instruments menu lists below the presets.
-fn listed(tab: BrowserTab) -> List<Text> {
-  tab.click("Instruments")
-  titles = tab.texts(role(:menuitem)).filter(title => title.starts_with("Put aside"))
-  tab.press("escape")
-  titles
-}
 
 fn says_put_aside(tab: BrowserTab) -> Bool { tab.has_text(css("body"), "is put aside") }
 
@@ -265,7 +251,7 @@ fn Model.take_step(edit self, tab: BrowserTab, step: Step, note: Note, edit rng:
       @leave_for(tab, Preset.twins.build(), would_keep)
     }
     :open_link => {
-      tab.visit("/#" + codec.base64_url(json.encode(lone_tube(note))))
+      tab.visit(link_to(lone_tube(note)))
       @leave_for(tab, lone_tube(note), would_keep)
     }
     :open_listed => if not @aside.is_empty() {

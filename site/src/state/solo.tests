@@ -1,7 +1,7 @@
 import test_tabs { BrowserTab, css, open_tab, role, wait }
 import ../helpers {
-  add_new, click_at, names, open_muted, open_preset, phrase_time, record, shares, solo_part,
-  sounding, touches,
+  add_new, click_at, copied_code, names, open_muted, open_preset, phrase_time, record, shares,
+  solo_part, sounding, touches,
 }
 
 with test_tabs
@@ -172,8 +172,7 @@ test "a solo isn't in Undo, a link or a save, and a reload or another instrument
 
 test "a link ends a solo, unless it's damaged" {
   tab = open_tab("/")
-  tab.click("Copy a link")
-  (_, some(code)) = (tab.copied() else "").cut('#') else panic("no link was copied")
+  code = copied_code(tab)
   solo_part(tab, "Gong B")
   tab.visit("/#eyJwYXJ0")
   expect soloed(tab) == "Gong B"

@@ -1,18 +1,13 @@
 import test_tabs { BrowserTab, css, wait }
-import ../helpers { add_new, click_at, compared, open_muted, open_preset, readings }
+import ../helpers {
+  add_new, click_at, compared, open_muted, open_preset, open_string_and_tube, readings,
+}
 
 with test_tabs
 
 fn rows(tab: BrowserTab) -> List<Text> { tab.texts(css(".shared tbody tr")) }
 
 fn advice(tab: BrowserTab) -> Text { tab.texts(css(".advice")).join("") }
-
-// The string has every multiple of 110 Hz, and the tube every odd multiple of 220 Hz.
-fn open_string_and_tube() -> BrowserTab {
-  tab = open_muted()
-  tab.type("Second partner", "Tube C")
-  tab
-}
 
 test "the table lists what a string and a tube share" {
   tab = open_string_and_tube()
