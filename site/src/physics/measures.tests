@@ -1,6 +1,9 @@
 // Ways to measure a sound in a test. A stereo sound has its samples for the left and the right ear
 // in turn.
 import math
+import ../rules/instrument { Instrument }
+import ../rules/sharing { Match, Partners }
+import ./synth { run, set_ringing }
 
 // A saved file's samples.
 pub fn samples_in(file: [u8]) -> List<Int> {
@@ -32,4 +35,22 @@ pub fn level_of(samples: [F64], hertz: F64) -> F64 {
   }
 
   2.0 * real.hypot(imaginary) / F64(samples.size)
+}
+
+// What README.md says that a joint passes, on the synth that's heard. This listens for 0.3 s. To
+// save time, it stops once the energy is more than `enough`.
+pub fn heard_passing(
+  design: Instrument,
+  partners: Partners,
+  pair: Match,
+  enough: F64 = 1.0,
+) -> F64 {
+  var ringing = set_ringing(design, partners.first.id, pair.first), most = 0.0
+  for _ in 0..150 {
+    run(edit ringing, 2)
+    most = max(most, math.sum(ringing.energies()[partners.second.id]))
+    if most > enough { break }
+  }
+
+  most
 }

@@ -10,6 +10,8 @@ pub fn on(part: PartId, x: Thousandths, y: Thousandths = 500) -> Place {
   Place { part, spot: Spot { x, y } }
 }
 
+pub fn reversed(joint: Joint) -> Joint { Joint { ..joint, from: joint.to, to: joint.from } }
+
 pub fn made_of(all: [Part], joints: List<Joint> = []) -> Instrument {
   var design = Instrument()
   for part in all { design.put(part) }

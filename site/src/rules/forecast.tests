@@ -1,5 +1,5 @@
 import random
-import ../physics/synth { heard_passing }
+import ../physics/measures { heard_passing }
 import ./examples { made_of, on }
 import ./instrument { Joint, Place }
 import ./parts { Part, PartId, RingTime }
