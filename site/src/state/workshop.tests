@@ -1,4 +1,4 @@
-import test_tabs { BrowserTab, css, wait }
+import test_tabs { BrowserTab, css, open_tab, wait }
 import ../helpers { add_new, click_at, names, open_muted, open_preset, point, readings, sounding }
 
 with test_tabs
@@ -69,4 +69,26 @@ test "a part is moved by its tag, in one step, or by the arrow keys" {
   tab.press_in("Tube C", "right")
   tab.press("up")
   expect tube_place(tab) == "translate(310 420)"
+}
+
+test "changes, and their undoing, outlast a reload" {
+  tab = open_tab("/")
+  add_new(tab, "Plate")
+  tab.type("Pitch", "60")
+  tab.reload()
+  tab.click(css(".tag", showing: "Plate D"))
+  expect tab.value("Pitch") == "60"
+  open_preset(tab, "Empty bench")
+  tab.click("Undo")
+  tab.reload()
+  expect names(tab).size == 4
+}
+
+test "a second tab follows the first, and can't undo its work" {
+  (first, second) = (open_tab("/"), open_tab("/"))
+  add_new(second, "Plate")
+  second.click("Joint 1")
+  open_preset(first, "Empty bench")
+  wait(100ms)
+  expect names(second).is_empty() and second.is_disabled("Undo")
 }
