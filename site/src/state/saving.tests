@@ -1,7 +1,13 @@
+import codec
 import math
+import sha256
 import test_tabs { css, open_tab, wait }
-import ../helpers { open_muted, record, saved_sound, solo_part, sounding }
+import ../helpers { link_to, open_muted, record, saved_sound, solo_part, sounding }
+import ../physics/hands { Touch }
 import ../physics/measures { in_ear, level_of, peak, sound_in }
+import ../rules/examples { made_of, on, phrase_of }
+import ../rules/parts { Part }
+import ../rules/phrase { Cue }
 import ../rules/pitch
 
 with test_tabs
@@ -111,4 +117,19 @@ test "the phrase keeps its own tool, force and part, and follows the string's pi
   tab.type("Pitch", "47")
   raised = sound_in(saved_sound(tab))
   expect [0.0, 0.4].map(start => note_at(raised, start)) == ["B2", "D3"]
+}
+
+// A change to this changes how phrases that are already saved sound.
+test "a link's transposed breath on a plate is saved as the very same file" {
+  set_time_limit(120s)
+  breath = Touch { exciter: :breath, place: on(0, 300, y: 400), force: 60 }
+  var design = made_of([Part { ..Part(0, :plate), note: 64, ring: 10 }])
+  design.set_phrase(
+    phrase_of([Cue { start: 0, end: 100, touch: breath, semitones: 5, slides: [] }], 200)
+  )
+  file = saved_sound(open_tab(link_to(design)))
+  expect file.size == 263_724
+  expect [0, 1].map(ear => (32_767.0 * peak(sound_in(file), ear)).round()) == [9038.0, 9038.0]
+  expect codec.hex(sha256.sha256(file))
+    == "c04a27ecc52903c5f53163a9facf908685687608be0fdecdf4f494133ef75597"
 }

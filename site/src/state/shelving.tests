@@ -303,6 +303,18 @@ test "it's the one that she chose that's deleted, whatever another tab does mean
   expect stored_notes(tab) == [62, 63]
 }
 
+test "one that's deleted while it's on the bench stays there, and is put aside again" {
+  set_time_limit(120s)
+  (tab, title) = (open_quiet(), "Put aside 1: string, gong, tube")
+  tab.type("Fine tuning", "7")
+  for item in ["Tug of war", title, "Delete {title}"] { open_preset(tab, item) }
+  expect tab.is_visible("{title}, with no phrase. This can't be undone.")
+  tab.click("Delete")
+  expect listed(tab) == [] and readings(tab)[1] == "+7¢"
+  open_preset(tab, "Tug of war")
+  expect listed(tab) == [title]
+}
+
 test "one that the browser won't delete stays on the list" {
   tab = open_with_three_aside()
   tab.set_storage_full(true)

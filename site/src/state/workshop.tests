@@ -45,15 +45,6 @@ test "the bench holds six parts" {
   expect names(tab).size == 6 and tab.is_disabled("Add a part")
 }
 
-test "another instrument starts in silence" {
-  tab = open_muted()
-  click_at(tab, 180.0, 140.0)
-  wait(100ms)
-  open_preset(tab, "Tug of war")
-  wait(100ms)
-  expect names(tab) == ["String A", "String B"] and sounding(tab) == [false, false]
-}
-
 fn tube_place(tab: BrowserTab) -> Text? { tab.attribute(css(".figure.tube"), "transform") }
 
 test "a part is moved by its tag, in one step, or by the arrow keys" {

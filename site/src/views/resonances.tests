@@ -33,6 +33,19 @@ test "the joint is made where the advice says, and couples fully until it's slid
   expect rows(tab)[1] == "660 Hz 6 & 2 0¢ 0%" and tab.is_visible("Join them there")
 }
 
+test "sorting the table keeps the chosen resonance, and a row still chooses its own" {
+  tab = open_muted()
+  tab.click("Coupled")
+  expect tab.texts(css(".shared .choice")) == ["660 Hz", "1210 Hz", "1100 Hz", "110 Hz"]
+  expect tab.texts(css(".shared td:last-child")) == ["15%", "17%", "18%", "42%"]
+  expect tab.is_checked("110 Hz")
+  tab.click(css(".shared tbody tr:first-child input"))
+  wait(1s)
+  expect advice(tab)
+    == "To pass 660 Hz best, join String A (91.7% along) to Gong B (0.0% across, 50.0% down)."
+  expect tab.texts(css(".forecast")) == ["At stiffness 8, it will pass 77%."]
+}
+
 test "the suggested joint is stiff enough to pass its resonance, though the gong bends it" {
   tab = open_string_and_tube()
   wait(1s)
