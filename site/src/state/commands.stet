@@ -1,10 +1,12 @@
 // What the computer's keyboard does.
 import widgets/shortcuts { Command }
 import ../physics/hands { Exciter }
+import ./editing
 import ./joining
 import ./notes
 import ./playback
 import ./playing
+import ./selection
 import ./solo
 import ./transport
 import ./workshop
@@ -58,13 +60,13 @@ pub fn key_up(event: KeyEvent) {
 fn run(chosen: Action, event: KeyEvent) {
   match chosen {
     :use(exciter) => playing.choose(exciter)
-    :spring => if workshop.has_room_for_joint { joining.pick_up() }
+    :spring => if editing.has_room_for_joint { joining.pick_up() }
     :stop => if joining.is_on { joining.put_down() } else { transport.damp(event.time_stamp) }
     :record | :play | :loop_phrase | :solo if event.repeat => {}
     :record => transport.toggle_recording(event.time_stamp)
     :play => transport.toggle_playing(event.time_stamp)
     :loop_phrase => playback.toggle_loop()
-    :solo => if workshop.selected_part is some(part) { solo.toggle(part) }
+    :solo => if selection.part is some(part) { solo.toggle(part) }
     :undo => workshop.go_back()
     :redo => workshop.go_forward()
     :help => show_help(true)

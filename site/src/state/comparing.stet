@@ -3,6 +3,7 @@ import ../rules/instrument { Joint }
 import ../rules/parts { PartId }
 import ../rules/shapes { Mode, Percent }
 import ../rules/sharing { Match, Partners }
+import ./selection
 import ./workshop
 
 type Choice = first_joint | newest | picked(PartId, PartId)
@@ -61,6 +62,6 @@ pub fn choose(pair: Match) { @chosen_modes = (pair.first, pair.second) }
 pub fn tune(pair: Match) {
   tuned = @partners?.in_tune(pair) else panic("only a tuning that can be made is offered")
   workshop.change(it => it.put(tuned))
-  workshop.select_part(tuned.id)
+  selection.select_part(tuned.id)
   choose(pair)
 }

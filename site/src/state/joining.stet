@@ -1,6 +1,6 @@
 // The spring tool. A spring is dragged from one part to another, or its ends are clicked in turn.
 import ../rules/instrument { Joint, Place }
-import ./workshop
+import ./editing
 
 pub var is_on = false
 
@@ -25,6 +25,6 @@ pub fn lift(place: Place?) {
 fn finish(place: Place?) -> Bool {
   (some(from), some(to)) = (@start, place) else return false
   if from.part == to.part { return false }
-  workshop.join(Joint { from, to })
+  editing.join(Joint { from, to })
   true
 }

@@ -7,6 +7,7 @@ import ../rules/shapes { Kind, Spot }
 import ./engine
 import ./playing
 import ./recording { Stamp }
+import ./selection
 import ./workshop
 
 pub const letters = ["A", "W", "S", "E", "D", "F", "T", "G", "Y", "H", "U", "J", "K"]
@@ -39,7 +40,7 @@ pub fn place_on(part: Part) -> Place {
 pub fn note_of(key: Key, part: Part) -> Size { part.note / 12 * 12 + key }
 
 pub fn press(key: Key, at: Stamp) {
-  part = workshop.selected_part else return
+  part = selection.part else return
   if playing.holds.keys.has(key) { return }
   transpose_to(key, part)
   playing.press_key(key, place_on(part), at)

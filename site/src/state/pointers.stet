@@ -3,10 +3,12 @@ import page
 import ../rules/instrument { End, Place }
 import ../rules/layout { Point }
 import ../rules/parts { Part, PartId, bench_width }
+import ./editing
 import ./engine
 import ./joining
 import ./notes
 import ./playing
+import ./selection
 import ./workshop
 
 // How near a part or a joint's pin a press has to be, in the bench's units.
@@ -59,10 +61,10 @@ pub fn press(event: PointerEvent) {
     joining.press(place_under(point))
   } else if pin_under(point) is some((joint, end)) {
     @gestures[event.id] = :slide_pin(joint, end)
-    workshop.select_joint(joint)
+    selection.select_joint(joint)
   } else if place_under(point) is some(place) {
     @gestures[event.id] = :stroke(place.part)
-    workshop.select_part(place.part)
+    selection.select_part(place.part)
     notes.remember(place)
     engine.transpose(0)
     playing.press(event.id, place, event.time_stamp)
@@ -74,7 +76,7 @@ pub fn pick_up(event: PointerEvent, part: Part) {
   point = bench_point(event)
   offset = Point { x: F64(part.x) - point.x, y: F64(part.y) - point.y }
   @gestures[event.id] = :carry(part.id, offset)
-  workshop.select_part(part.id)
+  selection.select_part(part.id)
 }
 
 pub fn move(event: PointerEvent) {
@@ -92,12 +94,12 @@ pub fn move(event: PointerEvent) {
 
 fn carry(id: PartId, center: Point) {
   part = workshop.design.part(id) else return
-  workshop.adjust_part(layout.moved_to(part, center))
+  editing.adjust_part(layout.moved_to(part, center))
 }
 
 fn slide_pin(index: Size, end: End, point: Point) {
   // Whatever renumbers the joints also clears the selection, and so ends this drag.
-  if workshop.selected_joint != index { return }
+  if selection.joint != index { return }
   place = place_on(workshop.design.joints[index].end(end).part, point) else return
   workshop.adjust(it => it.slide(index, end, place.spot))
 }

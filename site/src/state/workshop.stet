@@ -1,21 +1,17 @@
-// The design that's on the bench, its history, and what's selected in it.
+// The design that's on the bench, and its history.
 import storage
 import extra/undo
 import widgets/dialog
 import widgets/toasts
-import ../rules/instrument { Instrument, Joint, max_joints }
-import ../rules/parts { Part, PartId }
+import ../rules/instrument { Instrument }
 import ../rules/phrase { Phrase }
 import ../rules/presets { Preset }
-import ../rules/room { TagSize }
-import ../rules/shapes { Kind }
 import ./comparing
-import ./engine
-import ./joining
-import ./notes
+import ./editing
 import ./playback
 import ./playing
 import ./recording
+import ./selection
 import ./shelving
 import ./solo
 import ./transport
@@ -39,19 +35,6 @@ pub live can_go_forward = @history.can_redo()
 
 // A drag or a slider's travel is under way, and all of it will be one step to undo.
 var is_adjusting = false
-
-var chosen_part: PartId = 0
-pub live selected_part: Part? = @design.part(@chosen_part) else @design.parts.first()
-pub var selected_joint: Size? = none
-
-pub live has_room_for_joint = @design.joints.size < max_joints
-
-pub fn select_part(id: PartId) { (@chosen_part, @selected_joint) = (id, none) }
-
-pub fn select_joint(index: Size) {
-  @selected_joint = index
-  comparing.compare(@design.joints[index].from.part, @design.joints[index].to.part)
-}
 
 fn version() -> Version {
   Version { design: @design, recording_number: @recording_number }
@@ -86,41 +69,6 @@ pub fn keep_phrase(made: Phrase) {
   @saved.set(@design)
 }
 
-pub fn adjust_part(part: Part) { adjust(it => it.put(part)) }
-
-pub fn add_part(kind: Kind, tag: TagSize) {
-  id = @design.free_id() else return
-  change((edit it) => it = room.with_new_part(it, Part(id, kind), tag))
-  select_part(id)
-  comparing.compare_newest()
-
-  // The synth may not have heard yet that the last part with this id has gone.
-  engine.hush_part(id)
-}
-
-pub fn remove_part(id: PartId) {
-  change(it => it.remove(id))
-  @selected_joint = none
-  joining.let_go()
-  notes.forget()
-  playing.forget(id)
-  solo.end_if_gone()
-  if @design.phrase is none { playback.stop() }
-}
-
-// This puts the spring tool down, so that the next press plays the result.
-pub fn join(joint: Joint) {
-  index = @design.joints.size
-  change(it => _ = it.join(joint))
-  if @design.joints.size > index { select_joint(index) }
-  joining.put_down()
-}
-
-pub fn cut(index: Size) {
-  change(it => it.cut(index))
-  @selected_joint = none
-}
-
 pub action open(preset: Preset) {
   skip if running
 
@@ -139,9 +87,9 @@ fn put_on_bench(opened: Instrument) {
   is_other_recording = opened.phrase != @design.phrase
   change((edit it) => it = opened)
   if is_other_recording { @recording_number += 1 }
-  @chosen_part = 0
+  selection.select_part(0)
   comparing.compare_first_joint()
-  start_afresh()
+  editing.start_afresh()
 }
 
 // Puts someone else's instrument on the bench. It isn't saved until it's changed.
@@ -150,7 +98,8 @@ pub fn borrow(borrowed: Instrument) {
   if borrowed.phrase != @design.phrase { @recording_number += 1 }
   @design = borrowed
   comparing.compare_first_joint()
-  start_afresh()
+  @is_adjusting = false
+  editing.start_afresh()
 }
 
 // Undo doesn't outlast a reload, so it isn't enough to keep an instrument that's being replaced.
@@ -186,7 +135,8 @@ fn follow_other_tab() {
   playback.stop()
   @design = @saved.value
   @history.clear()
-  start_afresh()
+  @is_adjusting = false
+  editing.start_afresh()
 }
 
 // The other tab has already saved over hers, so it's too late to ask.
@@ -219,16 +169,6 @@ fn go_to(other: Version) {
   if other.recording_number != @recording_number or other.design.phrase is none { playback.stop() }
   (@design, @recording_number) = (other.design, other.recording_number)
   @saved.set(@design)
-  start_afresh()
-}
-
-// The whole design has been replaced, so its parts mustn't inherit the old ones' motion.
-fn start_afresh() {
   @is_adjusting = false
-  @selected_joint = none
-  joining.put_down()
-  notes.forget()
-  solo.end_if_gone()
-  if playback.beat is none { engine.transpose(0) }
-  playing.hush()
+  editing.start_afresh()
 }

@@ -4,6 +4,7 @@ import ../rules/parts { Part, bench_height, bench_width }
 import ../state/notes
 import ../state/playback
 import ../state/pointers { part_reach }
+import ../state/selection
 import ../state/workshop
 import ./figures { Figure, Materials }
 import ./glow { Glow }
@@ -36,7 +37,7 @@ pub view Bench() {
       >
         <Suggestion/>
         for i, joint in workshop.design.joints key i {
-          <Spring joint={joint} is_selected={workshop.selected_joint == i}/>
+          <Spring joint={joint} is_selected={selection.joint == i}/>
         }
         <LooseSpring/>
         <KeysSpot/>
@@ -72,7 +73,7 @@ fn in_percent(length: F64) -> F64 { 100.0 * length / F64(bench_width) }
 
 // A small ring where the keys would play.
 view KeysSpot() {
-  part = workshop.selected_part else return
+  part = selection.part else return
   point = layout.point_of(part, notes.place_on(part).spot)
 
   <circle class="keys-spot" cx={point.x.round()} cy={point.y.round()} r="7"/>

@@ -5,16 +5,18 @@ import ../rules/layout
 import ../rules/parts { Part }
 import ../rules/pitch
 import ../rules/shapes { Spot }
+import ../state/editing { adjust_part }
 import ../state/notes
+import ../state/selection
 import ../state/solo
-import ../state/workshop { adjust_part }
+import ../state/workshop
 import ./controls { PartName, Slider }
 
 pub view Inspector() {
   <section class="panel inspector" aria-label="Settings" tabindex="-1">
-    if workshop.selected_joint is some(index) {
+    if selection.joint is some(index) {
       <JointSettings index={index} joint={workshop.design.joints[index]} key={index}/>
-    } else if workshop.selected_part is some(part) {
+    } else if selection.part is some(part) {
       <PartSettings part={part} key={part.id}/>
     } else {
       <p class="muted">"The bench is empty. Add a part to begin."</p>
@@ -28,7 +30,7 @@ view PartSettings(part: Part) {
     <button class="ghost small end" aria-pressed={solo.id == part.id} on.click={solo.toggle(part)}>
       <Icon name={icons.headphones}/>"Solo"
     </button>
-    <button class="ghost small" on.click={workshop.remove_part(part.id)}>
+    <button class="ghost small" on.click={editing.remove_part(part.id)}>
       <Icon name={icons.trash_2}/>"Remove"
     </button>
   </header>
@@ -67,7 +69,7 @@ view PartSettings(part: Part) {
 view JointSettings(index: Size, joint: Joint) {
   <header class="row">
     <h2>"Joint {index + 1}"</h2>
-    <button class="ghost small end" on.click={workshop.cut(index)}>
+    <button class="ghost small end" on.click={editing.cut(index)}>
       <Icon name={icons.scissors}/>"Cut"
     </button>
   </header>

@@ -7,11 +7,11 @@ import ../state/notes
 import ../state/playing
 import ../state/pointers
 import ../state/recording { Stamp }
-import ../state/workshop
+import ../state/selection
 import ./controls { PartName }
 
 pub view Keys() {
-  part = workshop.selected_part else return
+  part = selection.part else return
 
   <section class="strip" aria-label="Keys">
     <h2><span class="title">"Play " <PartName part={part}/> " from the keys"</span><Shift/></h2>

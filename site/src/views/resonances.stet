@@ -9,6 +9,7 @@ import ../rules/pitch
 import ../rules/shapes { mode_count }
 import ../rules/sharing { Match, Partners }
 import ../state/comparing
+import ../state/editing
 import ../state/forecasting
 import ../state/playing
 import ../state/workshop
@@ -124,7 +125,7 @@ view Advice(partners: Partners, pair: Match) {
       "."
       if partners.opposes(pair, workshop.design, joint.from.spot, joint.to.spot) {
         " It would pull against the joints that they have, so cut those first."
-      } else if not workshop.has_room_for_joint {
+      } else if not editing.has_room_for_joint {
         " You'll have to cut another joint first."
       }
     } else {
@@ -148,8 +149,8 @@ view Advice(partners: Partners, pair: Match) {
     if comparing.suggestion is some(joint) {
       <button
         class="primary"
-        disabled={not workshop.has_room_for_joint or forecasting.outlook is some(:awaited)}
-        on.click={workshop.join(as_advised(joint))}
+        disabled={not editing.has_room_for_joint or forecasting.outlook is some(:awaited)}
+        on.click={editing.join(as_advised(joint))}
       >
         <Icon name={icons.spline}/>"Join them there"
       </button>

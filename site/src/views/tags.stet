@@ -11,6 +11,7 @@ import ../state/engine
 import ../state/joining
 import ../state/notes
 import ../state/pointers
+import ../state/selection
 import ../state/solo
 import ../state/workshop
 
@@ -33,7 +34,7 @@ fn nudge(part: Part, right: Int, down: Int) {
 
 // A pointer carries a part by its tag, and the keyboard fixes a spring to it there.
 fn choose(part: Part, is_by_keyboard: Bool) {
-  workshop.select_part(part.id)
+  selection.select_part(part.id)
   if is_by_keyboard and joining.is_on { joining.press(notes.place_on(part)) }
 }
 
@@ -48,7 +49,7 @@ pub view PartTag(part: Part) {
     class.soloed={@is_soloed}
     aria-label={part.name()}
     aria-description={if @is_soloed { "Soloed" } else { none }}
-    aria-pressed={workshop.selected_part?.id == part.id}
+    aria-pressed={selection.part?.id == part.id}
     on.click={choose(part, event.click_count == 0)}
     on.pointerdown={pointers.pick_up(event, part)}
     on.pointermove={pointers.move(event)}
@@ -77,10 +78,10 @@ pub view JointTag(index: Size, joint: Joint) {
   <button
     class="plain tag round"
     aria-label="Joint {index + 1}"
-    aria-pressed={workshop.selected_joint == index}
+    aria-pressed={selection.joint == index}
     style.left="{100.0 * middle.x / F64(bench_width)}%"
     style.top="{100.0 * middle.y / F64(bench_height)}%"
-    on.click={workshop.select_joint(index)}
+    on.click={selection.select_joint(index)}
   >
     {index + 1}
   </button>

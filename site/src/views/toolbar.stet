@@ -3,6 +3,7 @@ import icons { Icon }
 import widgets/menus
 import ../physics/hands { Exciter }
 import ../rules/shapes { Kind }
+import ../state/editing
 import ../state/engine
 import ../state/joining
 import ../state/playing
@@ -18,7 +19,7 @@ pub view Toolbar() {
       <ExciterButton exciter={:breath}><Icon name={icons.wind}/>"Breath"</ExciterButton>
       <button
         aria-pressed={joining.is_on}
-        disabled={not workshop.has_room_for_joint}
+        disabled={not editing.has_room_for_joint}
         on.click={joining.pick_up()}
       >
         <Icon name={icons.spline}/>"Spring"
@@ -59,7 +60,7 @@ view AddMenu() {
   <menus.Menu disabled={workshop.design.free_id() is none}>
     view label() { <Icon name={icons.plus}/>"Add a part" }
     for kind in Kind.all {
-      <menus.MenuItem on.click={workshop.add_part(kind, tags.size())}>{kind.title}</menus.MenuItem>
+      <menus.MenuItem on.click={editing.add_part(kind, tags.size())}>{kind.title}</menus.MenuItem>
     }
   </menus.Menu>
 }
