@@ -9,7 +9,7 @@ import ./playing
 import ./selection
 import ./solo
 import ./transport
-import ./workshop
+import ./undoing
 
 pub type Action =
   | use(Exciter)
@@ -67,8 +67,8 @@ fn run(chosen: Action, event: KeyEvent) {
     :play => transport.toggle_playing(event.time_stamp)
     :loop_phrase => playback.toggle_loop()
     :solo => if selection.part is some(part) { solo.toggle(part) }
-    :undo => workshop.go_back()
-    :redo => workshop.go_forward()
+    :undo => undoing.go_back()
+    :redo => undoing.go_forward()
     :help => show_help(true)
   }
 }

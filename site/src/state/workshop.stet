@@ -1,11 +1,11 @@
-// The design that's on the bench, and its history.
+// The design that's on the bench, which is saved in the browser.
 import storage
-import extra/undo
 import widgets/dialog
 import widgets/toasts
 import ../rules/instrument { Instrument }
 import ../rules/phrase { Phrase }
 import ../rules/presets { Preset }
+import ../rules/versions { Version }
 import ./comparing
 import ./editing
 import ./playback
@@ -15,42 +15,28 @@ import ./selection
 import ./shelving
 import ./solo
 import ./transport
+import ./undoing
 
 live saved =
   storage.slot("instrument", Preset.gong_string.build(), on.outside_change: follow_other_tab())
 
-pub var design: Instrument = @saved.value
-
-// This changes whenever another recording takes the phrase's place. A phrase that loses a part's
-// touches is still the same recording.
-var recording_number = 0
-
-data Version { design: Instrument, recording_number: Int }
-
-var history = undo.History<Version>.new()
-
-// Undo ends a recording first, which makes a step for it to take back.
-pub live can_go_back = @history.can_undo() or recording.so_far is not none
-pub live can_go_forward = @history.can_redo()
+pub var version = Version(@saved.value)
+pub live design: Instrument = @version.design
 
 // A drag or a slider's travel is under way, and all of it will be one step to undo.
 var is_adjusting = false
-
-fn version() -> Version {
-  Version { design: @design, recording_number: @recording_number }
-}
 
 // Makes part of a change, which `settle` finishes.
 pub fn adjust(make_change: fn(edit Instrument)) {
   var changed = @design
   make_change(edit changed)
   if changed == @design { return }
-  if not @is_adjusting { @history.record(version()) }
-  (@design, @is_adjusting) = (changed, true)
+  if not @is_adjusting { undoing.add_step(@version) }
+  (@version, @is_adjusting) = (@version.edited_to(changed), true)
 }
 
 pub fn settle() {
-  if @is_adjusting { @saved.set(@design) }
+  if @is_adjusting { save() }
   @is_adjusting = false
 }
 
@@ -63,11 +49,22 @@ pub fn change(make_change: fn(edit Instrument)) {
 // This is a step to undo even if she played just what the last phrase had.
 pub fn keep_phrase(made: Phrase) {
   settle()
-  @history.record(version())
-  @design.set_phrase(made)
-  @recording_number += 1
-  @saved.set(@design)
+  step_to(@version.with_recording(made))
+  save()
 }
+
+// Puts another instrument on the bench, as a step to undo, and doesn't save it.
+pub fn replace_with(opened: Instrument) { step_to(@version.replaced_by(opened)) }
+
+fn step_to(next: Version) {
+  undoing.add_step(@version)
+  go_to(next)
+}
+
+// This is no step to undo, and isn't saved.
+pub fn go_to(next: Version) { (@version, @is_adjusting) = (next, false) }
+
+pub fn save() { @saved.set(@design) }
 
 pub action open(preset: Preset) {
   skip if running
@@ -84,9 +81,12 @@ pub action reopen(hers: Instrument) {
 }
 
 fn put_on_bench(opened: Instrument) {
-  is_other_recording = opened.phrase != @design.phrase
-  change((edit it) => it = opened)
-  if is_other_recording { @recording_number += 1 }
+  settle()
+  if opened != @design {
+    replace_with(opened)
+    save()
+  }
+
   selection.select_part(0)
   comparing.compare_first_joint()
   editing.start_afresh()
@@ -94,11 +94,8 @@ fn put_on_bench(opened: Instrument) {
 
 // Puts someone else's instrument on the bench. It isn't saved until it's changed.
 pub fn borrow(borrowed: Instrument) {
-  @history.record(version())
-  if borrowed.phrase != @design.phrase { @recording_number += 1 }
-  @design = borrowed
+  replace_with(borrowed)
   comparing.compare_first_joint()
-  @is_adjusting = false
   editing.start_afresh()
 }
 
@@ -128,14 +125,13 @@ pub fn leave_design() -> Bool {
 fn follow_other_tab() {
   // So would saving what she was recording here, so that's put aside with its own design.
   if recording.finish(recording.now()) is some(made) {
-    @design.set_phrase(made)
-    if not shelving.put_aside(@design) { offer_back(@design) }
+    hers = @version.with_recording(made).design
+    if not shelving.put_aside(hers) { offer_back(hers) }
   }
 
   playback.stop()
-  @design = @saved.value
-  @history.clear()
-  @is_adjusting = false
+  go_to(Version(@saved.value))
+  undoing.forget_steps()
   editing.start_afresh()
 }
 
@@ -147,28 +143,4 @@ action offer_back(hers: Instrument) {
   if await toasts.show_with_button(notice, "Bring it back", kind: :error, duration: 0s) {
     reopen(hers)
   }
-}
-
-pub fn go_back() {
-  recording.stop(recording.now())
-  var earlier = version()
-  if @history.undo(edit earlier) { go_to(earlier) }
-}
-
-pub fn go_forward() {
-  // A new phrase leaves nothing to redo, but Redo still damps.
-  had_step = @history.can_redo()
-  recording.stop(recording.now())
-  var later = version()
-  @history.redo(edit later)
-  if had_step { go_to(later) }
-}
-
-// The same recording plays on, so that she can compare two designs.
-fn go_to(other: Version) {
-  if other.recording_number != @recording_number or other.design.phrase is none { playback.stop() }
-  (@design, @recording_number) = (other.design, other.recording_number)
-  @saved.set(@design)
-  @is_adjusting = false
-  editing.start_afresh()
 }

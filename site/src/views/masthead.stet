@@ -7,6 +7,7 @@ import ../state/commands
 import ../state/links
 import ../state/shelving
 import ../state/solo
+import ../state/undoing
 import ../state/workshop
 import ./controls { PartName }
 
@@ -29,8 +30,8 @@ pub view Masthead() {
         class="ghost icon"
         aria-label="Undo"
         data-tip="Undo"
-        disabled={not workshop.can_go_back}
-        on.click={workshop.go_back()}
+        disabled={not undoing.can_go_back}
+        on.click={undoing.go_back()}
       >
         <Icon name={icons.undo_2}/>
       </button>
@@ -38,8 +39,8 @@ pub view Masthead() {
         class="ghost icon"
         aria-label="Redo"
         data-tip="Redo"
-        disabled={not workshop.can_go_forward}
-        on.click={workshop.go_forward()}
+        disabled={not undoing.can_go_forward}
+        on.click={undoing.go_forward()}
       >
         <Icon name={icons.redo_2}/>
       </button>
