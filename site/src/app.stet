@@ -2,6 +2,7 @@ import widgets/dialog
 import widgets/toasts
 import widgets/tooltips
 import ./state/commands
+import ./state/opening
 import ./state/playing
 import ./state/shelving
 import ./state/workshop
@@ -16,11 +17,11 @@ import ./views/toolbar { Toolbar }
 import ./views/transport { Transport }
 
 // Another instrument is opened only once hers is safe, or she has agreed to lose it.
-claim before workshop.put_on_bench(_) {
+claim before opening.put_on_bench(_) {
   shelving.put_aside returned true or dialog.confirm returned true
 }
 
-claim before workshop.borrow(_) {
+claim before workshop.replace_with(_) {
   shelving.put_aside returned true or dialog.confirm returned true
 }
 

@@ -3,6 +3,7 @@ import browser
 import router
 import widgets/toasts
 import ../rules/link
+import ./opening
 import ./workshop
 
 pub action copy_link() {
@@ -24,10 +25,7 @@ task open_link {
   code = router.fragment()
   if code.is_empty() { return }
   if link.decode(code) is some(design) {
-    if await workshop.leave_design() {
-      workshop.borrow(design)
-      toasts.show("Opened a shared instrument.")
-    }
+    if await opening.open(design, :link) { toasts.show("Opened a shared instrument.") }
   } else {
     toasts.show("That link is damaged, so it wasn't opened.", kind: :error)
   }

@@ -21,6 +21,19 @@ pub fn put_aside(design: Instrument) -> Bool {
   true
 }
 
+// Undo doesn't outlast a reload, so it isn't enough to keep an instrument that's being replaced.
+// Returns false if it can't be put aside, and she'd rather keep it on the bench.
+pub fn put_aside_or_ask(design: Instrument) -> Bool {
+  if put_aside(design) { return true }
+  await dialog.confirm(
+    "Your instrument can't be stored",
+    detail: "This browser's storage is full or blocked. If you open another, Undo can bring yours back only until you reload. To make room, delete one that's put aside, in the Instruments menu.",
+    accept: "Open anyway",
+    decline: "Keep mine",
+    is_destructive: true,
+  )
+}
+
 // `title` is what the menu calls it.
 pub action ask_to_delete(design: Instrument, title: Text) {
   skip if running

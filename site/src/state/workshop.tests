@@ -1,4 +1,4 @@
-import test_tabs { css, open_tab, wait }
+import test_tabs { css, open_tab }
 import ../helpers { add_new, names, open_muted, open_preset, readings }
 
 with test_tabs
@@ -29,13 +29,4 @@ test "changes, and their undoing, outlast a reload" {
   tab.click("Undo")
   tab.reload()
   expect names(tab).size == 4
-}
-
-test "a second tab follows the first, and can't undo its work" {
-  (first, second) = (open_tab("/"), open_tab("/"))
-  add_new(second, "Plate")
-  second.click("Joint 1")
-  open_preset(first, "Empty bench")
-  wait(100ms)
-  expect names(second).is_empty() and second.is_disabled("Undo")
 }

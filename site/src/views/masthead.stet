@@ -5,10 +5,10 @@ import ../rules/instrument { Instrument }
 import ../rules/presets { Preset }
 import ../state/commands
 import ../state/links
+import ../state/opening
 import ../state/shelving
 import ../state/solo
 import ../state/undoing
-import ../state/workshop
 import ./controls { PartName }
 
 pub view Masthead() {
@@ -19,7 +19,7 @@ pub view Masthead() {
       <menus.Menu>
         view label() { "Instruments" <Icon name={icons.chevron_down}/> }
         for preset in Preset.all {
-          <menus.MenuItem on.click={workshop.open(preset)}>{preset.title}</menus.MenuItem>
+          <menus.MenuItem on.click={opening.open_preset(preset)}>{preset.title}</menus.MenuItem>
         }
         if not shelving.instruments.is_empty() { <hr/> }
         for i, design in reverse shelving.instruments key i {
@@ -68,7 +68,7 @@ view PutAside(number: Int, design: Instrument) {
   title = "Put aside {number}: {design.parts.map(part => part.kind.name).join(", ")}"
 
   <div class="put-aside" role="group">
-    <menus.MenuItem on.click={workshop.reopen(design)}>{title}</menus.MenuItem>
+    <menus.MenuItem on.click={opening.reopen(design)}>{title}</menus.MenuItem>
     <menus.MenuItem aria-label="Delete {title}" on.click={shelving.ask_to_delete(design, title)}>
       <Icon name={icons.trash_2}/>
     </menus.MenuItem>
