@@ -2,21 +2,22 @@
 import ../rules/shapes { mode_count }
 import ./rotation { Fading, Level, Rotation, has_faded, max_level, square }
 
-type Mode { swing: Fading, position: Level = 0, velocity: Level = 0 }
+// One resonance, as it's moving.
+type Oscillator { swing: Fading, position: Level = 0, velocity: Level = 0 }
 
-pub type Body { modes: List<Mode> }
-  claim @modes.size <= mode_count
+pub type Body { oscillators: List<Oscillator> }
+  claim @oscillators.size <= mode_count
 
-spec fn mode_energy(mode: Mode) -> Int {
+spec fn oscillator_energy(moving: Oscillator) -> Int {
   claim result >= 0
 
-  square(mode.position) + square(mode.velocity)
+  square(moving.position) + square(moving.velocity)
 }
 
 pub spec fn body_energy(body: Body) -> Int {
   claim result >= 0
 
-  body.modes.sum(mode_energy)
+  body.oscillators.sum(oscillator_energy)
 }
 
 pub spec fn most_energy() -> Int { mode_count * 2 * square(max_level) }
@@ -24,17 +25,17 @@ pub spec fn most_energy() -> Int { mode_count * 2 * square(max_level) }
 pub proof fn energy_is_bounded(body: Body) {
   claim body_energy(body) <= most_energy()
 
-  sum_bounds(body.modes, mode_energy, 0, 2 * square(max_level))
+  sum_bounds(body.oscillators, oscillator_energy, 0, 2 * square(max_level))
 }
 
 pub fn Body.new() -> Body {
   claim result.is_still() and body_energy(result) == 0
 
-  Body { modes: [] }
+  Body { oscillators: [] }
 }
 
 pub fn Body.is_still(self) -> Bool {
-  @modes.all(mode => mode.position == 0 and mode.velocity == 0)
+  @oscillators.all(it => it.position == 0 and it.velocity == 0)
 }
 
 // Gives the body other resonances, which take over the motion of the old ones.
@@ -44,9 +45,13 @@ pub fn Body.retune(edit self, swings: [Fading]) {
   claim body_energy(self) <= body_energy(old self)
   claim if old @is_still() { @is_still() }
 
-  @modes.truncate(swings.size)
+  @oscillators.truncate(swings.size)
   for i, swing in swings {
-    if i < @modes.size { @modes[i].swing = swing } else { @modes.push(Mode { swing }) }
+    if i < @oscillators.size {
+      @oscillators[i].swing = swing
+    } else {
+      @oscillators.push(Oscillator { swing })
+    }
   }
 }
 
@@ -55,8 +60,8 @@ pub fn Body.ring(edit self) {
   claim has_faded(body_energy(old self), body_energy(self))
   claim if old @is_still() { @is_still() }
 
-  for edit mode in @modes {
-    (mode.position, mode.velocity) = mode.swing.turn(mode.position, mode.velocity)
+  for edit it in @oscillators {
+    (it.position, it.velocity) = it.swing.turn(it.position, it.velocity)
   }
 }
 
@@ -67,7 +72,7 @@ pub fn Body.tug(edit self, grip: [Rotation], stretch: Level) -> Level {
   claim if old @is_still() and stretch == 0 { @is_still() and result == 0 }
 
   var left = stretch
-  for i, edit mode in @modes { (left, mode.velocity) = grip[i].turn(left, mode.velocity) }
+  for i, edit it in @oscillators { (left, it.velocity) = grip[i].turn(left, it.velocity) }
 
   left
 }
@@ -75,16 +80,16 @@ pub fn Body.tug(edit self, grip: [Rotation], stretch: Level) -> Level {
 // How fast a point is moving. `motions` says how much each resonance moves there.
 pub fn Body.velocity_at(self, motions: [F64]) -> F64 {
   var velocity = 0.0
-  for i, mode in @modes { velocity += motions[i] * F64(mode.velocity) }
+  for i, it in @oscillators { velocity += motions[i] * F64(it.velocity) }
 
   velocity
 }
 
 // Pushes on such a point. This is the only way for energy to get in.
 pub fn Body.push(edit self, motions: [F64], impulse: F64) {
-  for i, edit mode in @modes {
-    pushed = F64(mode.velocity) + motions[i] * impulse
-    mode.velocity = pushed.to_int_clamped(-max_level, max_level)
+  for i, edit it in @oscillators {
+    pushed = F64(it.velocity) + motions[i] * impulse
+    it.velocity = pushed.to_int_clamped(-max_level, max_level)
   }
 }
 
@@ -94,8 +99,8 @@ pub fn Body.sound(self) -> Int {
   claim if @is_still() { result == 0 }
 
   var sound = 0
-  for i, mode in @modes {
-    sound += if i % 2 == 0 { mode.velocity } else { -mode.velocity }
+  for i, it in @oscillators {
+    sound += if i % 2 == 0 { it.velocity } else { -it.velocity }
   }
 
   sound
@@ -106,5 +111,5 @@ pub fn Body.energies(self) -> List<F64> {
   claim @is_still() == every energy in result { energy == 0.0 }
   claim every energy in result { energy == 0.0 or 0.5 <= energy <= 2.5e18 }
 
-  @modes.map(mode => F64(mode.position).powi(2) + F64(mode.velocity).powi(2))
+  @oscillators.map(it => F64(it.position).powi(2) + F64(it.velocity).powi(2))
 }

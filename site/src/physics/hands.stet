@@ -75,7 +75,7 @@ pub fn Hand.play(edit self, edit body: Body) {
   impulse = match @touch.exciter {
     :mallet => @strike()
     :bow => @rub(speed)
-    :breath => @blow(speed)
+    :breath => @breathe(speed)
   }
 
   body.push(@contact.motions, impulse * full_speed)
@@ -109,7 +109,7 @@ fn Hand.rub(edit self, speed: F64) -> F64 {
 }
 
 // The breath passes a reed, which the difference in pressure closes.
-fn Hand.blow(edit self, pressure: F64) -> F64 {
+fn Hand.breathe(edit self, pressure: F64) -> F64 {
   closing_pressure = 2.0 * @loudness()
   wind = 0.48 * @swell() * (1.0 + 0.04 * @next_noise())
   difference = wind - pressure / closing_pressure

@@ -45,14 +45,14 @@ pub fn Orders.carry_out(self, edit target: Player) -> Reading {
   }
 
   claim if @held.is_empty() { is_released(target) }
-  claim if @held.is_empty() and target.playing is none { is_let_go(target.synth) }
+  claim if @held.is_empty() and target.phrase is none { is_let_go(target.synth) }
 
   // A phrase stops when it's told to, and never starts by itself.
-  claim target.playing == match @playback {
+  claim target.phrase == match @playback {
     :stopped => none
     :starting(started) => some(started)
-    :going_on => old target.playing
-    :going_on_with(changed) => if old target.playing is none { none } else { some(changed) }
+    :going_on => old target.phrase
+    :going_on_with(changed) => if old target.phrase is none { none } else { some(changed) }
   }
 
   // The solo is the one that's ordered, and only a change to it starts a fade.
@@ -64,7 +64,7 @@ pub fn Orders.carry_out(self, edit target: Player) -> Reading {
   // Orders that play nothing can't stop the instrument from dying away.
   claim energy_in(target.synth) <= energy_in(old target.synth)
   claim if is_untouched(old target.synth)
-      and target.playing is none
+      and target.phrase is none
       and every part: PartId { not plays(self, part) } {
     is_untouched(target.synth)
   }
@@ -73,7 +73,7 @@ pub fn Orders.carry_out(self, edit target: Player) -> Reading {
   claim every island: Set<Int> {
     if is_left_alone(old target.synth, island)
         and wiring.is_island(@design, island)
-        and player.spares(target.playing, island)
+        and player.spares(target.phrase, island)
         and every part: PartId { not (island.has(part) and plays(self, part)) } {
       is_left_alone(target.synth, island) and is_spared(target, island)
     }
@@ -86,7 +86,7 @@ pub fn Orders.carry_out(self, edit target: Player) -> Reading {
   }
 
   claim result.is_at_rest
-    == (target.playing is none and is_untouched(target.synth) and energy_in(target.synth) == 0)
+    == (target.phrase is none and is_untouched(target.synth) and energy_in(target.synth) == 0)
   claim if result.is_at_rest {
     every part: PartId { are_zero(result.energies[part]) }
   }

@@ -19,22 +19,22 @@ pub type Event = Command where it is :strike(_) | :hush | :hush_part(_)
 pub type Playback = stopped | starting(Phrase) | going_on | going_on_with(Phrase)
 
 // - `held`: her own bows and breaths
-// - `playing`: the phrase, for as long as it plays
+// - `phrase`: the one that it's performing, for as long as that lasts
 // - `step`: how far this pass of it has got
 // - `landed`: where it has touched since the page last asked
 pub type Player {
   pub readonly synth: Synth = Synth(),
   pub readonly transposition: Int = 0,
   held: List<Stroke> = [],
-  pub readonly playing: Phrase? = none,
+  pub readonly phrase: Phrase? = none,
   step: Int where it >= 0 = 0,
   is_looped: Bool = false,
   landed: List<Place> = [],
 }
 
 // The phrase, if there is one, touches none of these parts.
-pub spec fn spares(playing: Phrase?, island: Set<Int>) -> Bool {
-  if playing is some(played) {
+pub spec fn spares(performed: Phrase?, island: Set<Int>) -> Bool {
+  if performed is some(played) {
     every cue in played.cues.value { not island.has(cue.touch.place.part) }
   } else {
     true
@@ -43,19 +43,19 @@ pub spec fn spares(playing: Phrase?, island: Set<Int>) -> Bool {
 
 // She holds nothing, so any bow or breath belongs to a phrase that's still playing.
 pub spec fn is_released(player: Player) -> Bool {
-  player.held.is_empty() and (player.playing is not none or is_let_go(player.synth))
+  player.held.is_empty() and (player.phrase is not none or is_let_go(player.synth))
 }
 
 // These parts are still, no joint leads out of them, and neither she nor the phrase plays them.
 pub spec fn is_spared(player: Player, island: Set<Int>) -> Bool {
   is_left_alone(player.synth, island)
     and wiring.is_island(synth.design_of(player.synth), island)
-    and spares(player.playing, island)
+    and spares(player.phrase, island)
     and every stroke in player.held { not island.has(stroke.place.part) }
 }
 
 pub fn Player.new() -> Player {
-  claim result.playing is none and is_released(result)
+  claim result.phrase is none and is_released(result)
   claim result.synth.faders.solo is none and are_settled(result.synth.faders)
   claim every island: Set<Int> { is_spared(result, island) }
 
@@ -83,14 +83,14 @@ pub fn Player.follow(edit self, take held: List<Stroke>, playback: Playback, is_
         and synth.design_of(@synth).part(stroke.place.part) is not none)
   }
 
-  claim if is_untouched(old @synth) and @held.is_empty() and @playing is none {
+  claim if is_untouched(old @synth) and @held.is_empty() and @phrase is none {
     is_untouched(@synth)
   }
 
   claim every island: Set<Int> {
     if is_left_alone(old @synth, island)
         and wiring.is_island(synth.design_of(@synth), island)
-        and spares(@playing, island)
+        and spares(@phrase, island)
         and every stroke in @held { not island.has(stroke.place.part) } {
       is_spared(self, island)
     }
@@ -98,14 +98,14 @@ pub fn Player.follow(edit self, take held: List<Stroke>, playback: Playback, is_
 
   (@held, @is_looped) = (held, is_looped)
   match playback {
-    :stopped => @playing = none
+    :stopped => @phrase = none
     :starting(started) => {
       @rewind()
-      @playing = started
+      @phrase = started
     }
     :going_on => {}
     // The last pass may have ended before the page heard of it.
-    :going_on_with(changed) => if @playing is not none { @playing = changed }
+    :going_on_with(changed) => if @phrase is not none { @phrase = changed }
   }
 
   @put_strokes_on()
@@ -126,20 +126,20 @@ fn Player.put_strokes_on(edit self) {
 }
 
 pub fn Player.phrase_strokes(self) -> List<Stroke> {
-  claim if @playing is none { result.is_empty() }
+  claim if @phrase is none { result.is_empty() }
   claim every island: Set<Int> {
-    if spares(@playing, island) {
+    if spares(@phrase, island) {
       every stroke in result { not island.has(stroke.place.part) }
     }
   }
 
-  @playing?.strokes_at(@step / steps_per_beat) else []
+  @phrase?.strokes_at(@step / steps_per_beat) else []
 }
 
 // Fills a block with samples for the left and the right ear in turn.
 pub fn Player.fill(edit self, edit block: [F32]) {
   // A phrase can end here, but not start or change, and it takes its bows and breaths with it.
-  claim @playing is none or @playing == old @playing
+  claim @phrase is none or @phrase == old @phrase
   claim if is_released(old self) { is_released(self) }
 
   // It can't change a solo, or start a fade.
@@ -147,11 +147,11 @@ pub fn Player.fill(edit self, edit block: [F32]) {
   claim if are_settled(old @synth.faders) { are_settled(@synth.faders) }
 
   // Once it has stopped and she has let go, the instrument dies away to exact silence.
-  claim if old @playing is none and is_released(old self) and block.size >= 2 * longest_blow {
+  claim if old @phrase is none and is_released(old self) and block.size >= 2 * longest_blow {
     is_untouched(@synth)
   }
 
-  claim if old @playing is none and is_untouched(old @synth) {
+  claim if old @phrase is none and is_untouched(old @synth) {
     is_untouched(@synth) and energy_in(@synth) <= left_after(energy_in(old @synth), block.size / 2)
   }
 
@@ -164,7 +164,7 @@ pub fn Player.fill(edit self, edit block: [F32]) {
     if is_spared(old self, island) { is_spared(self, island) }
   }
 
-  if @playing is none { return @synth.fill(edit block) }
+  if @phrase is none { return @synth.fill(edit block) }
   var done = 0
   while done < block.size / 2 {
     if @step % steps_per_beat == 0 { @begin_beat() }
@@ -180,7 +180,7 @@ fn Player.begin_beat(edit self) {
     if is_spared(old self, island) { is_spared(self, island) }
   }
 
-  played = copy @playing else return
+  played = copy @phrase else return
   for cue in played.cues.value {
     if cue.start != @step / steps_per_beat { continue }
     @transpose(100 * cue.semitones)
@@ -197,17 +197,17 @@ fn Player.advance(edit self, steps: Size) {
   }
 
   @step += steps
-  if @playing is some(played) and @step >= played.length * steps_per_beat {
+  if @phrase is some(played) and @step >= played.length * steps_per_beat {
     @rewind()
-    if not @is_looped { @playing = none }
+    if not @is_looped { @phrase = none }
   }
 }
 
 // Returns none unless a phrase is playing.
 pub fn Player.beat(self) -> Beat? {
-  if @playing is none { none } else { @step / steps_per_beat }
+  if @phrase is none { none } else { @step / steps_per_beat }
 }
 
 pub fn Player.take_landed(edit self) -> List<Place> { replace(edit @landed, []) }
 
-pub fn Player.is_at_rest(self) -> Bool { @playing is none and @synth.is_at_rest() }
+pub fn Player.is_at_rest(self) -> Bool { @phrase is none and @synth.is_at_rest() }

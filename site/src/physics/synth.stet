@@ -237,22 +237,22 @@ pub fn Synth.fill(edit self, edit block: [F32]) {
   @hands.retain(hand => not hand.has_bounced_off())
 }
 
-spec fn after_steps(wired: Network, playing: List<Hand>, steps: Int) -> (Network, List<Hand>)? {
-  require playing.size <= Size.max_items()
+spec fn after_steps(wired: Network, hands: List<Hand>, steps: Int) -> (Network, List<Hand>)? {
+  require hands.size <= Size.max_items()
 
-  claim if result is some(after) { after.1.size == playing.size }
+  claim if result is some(after) { after.1.size == hands.size }
 
-  if steps <= 0 { return (wired, playing) }
-  (moved, hands_after) = try after_steps(wired, playing, steps - 1)
+  if steps <= 0 { return (wired, hands) }
+  (moved, hands_after) = try after_steps(wired, hands, steps - 1)
   after_step(moved, hands_after)
 }
 
 // Only proofs call this. Its result is optional because they read a call that panics as none.
-fn after_step(take wired: Network, take playing: List<Hand>) -> (Network, List<Hand>)? {
-  claim if result is some(after) { after.1.size == old playing.size }
+fn after_step(take wired: Network, take hands: List<Hand>) -> (Network, List<Hand>)? {
+  claim if result is some(after) { after.1.size == old hands.size }
 
-  move_on(edit wired, edit playing)
-  (wired, playing)
+  move_on(edit wired, edit hands)
+  (wired, hands)
 }
 
 // However hard it was played, 68 untouched seconds leave no energy at all.
@@ -280,8 +280,8 @@ fn Synth.step(edit self) {
   move_on(edit @network, edit @hands)
 }
 
-fn move_on(edit wired: Network, edit playing: List<Hand>) {
-  for edit hand in playing { hand.play(edit wired.bodies[hand.touch.place.part]) }
+fn move_on(edit wired: Network, edit hands: List<Hand>) {
+  for edit hand in hands { hand.play(edit wired.bodies[hand.touch.place.part]) }
   if not wired.is_still() { wired.step() }
 }
 

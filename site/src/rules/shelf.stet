@@ -13,14 +13,12 @@ pub fn Shelf.can_reopen(self, design: Instrument) -> Bool {
   @instruments.has(design) or is_preset(design)
 }
 
-// Returns false if there was no need, since it can be opened again already.
-pub fn Shelf.put_aside(edit self, design: Instrument) -> Bool {
+pub fn Shelf.put_aside(edit self, design: Instrument) {
   claim @instruments.has(design) or is_preset(design)
-  claim @instruments == if result { old @instruments + [design] } else { old @instruments }
+  claim @instruments
+    == if old @can_reopen(design) { old @instruments } else { old @instruments + [design] }
 
-  if @can_reopen(design) { return false }
-  @instruments.push(design)
-  true
+  if not @can_reopen(design) { @instruments.push(design) }
 }
 
 // This goes by the instrument and not its position, which another tab may have changed.
@@ -35,7 +33,11 @@ fn is_preset(design: Instrument) -> Bool { Preset.all.any(preset => preset.build
 
 test "an instrument of her own is put aside once, and a preset never is" {
   var shelf = Shelf(), hers = Preset.twins.build()
-  expect not shelf.put_aside(hers)
+  shelf.put_aside(hers)
+  expect shelf.instruments == []
   hers.set_stiffness(0, 4)
-  expect shelf.put_aside(hers) and not shelf.put_aside(hers) and shelf.instruments == [hers]
+  shelf.put_aside(hers)
+  expect shelf.instruments == [hers]
+  shelf.put_aside(hers)
+  expect shelf.instruments == [hers]
 }

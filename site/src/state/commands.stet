@@ -64,7 +64,7 @@ fn run(chosen: Action, event: KeyEvent) {
     :stop => if joining.is_on { joining.put_down() } else { transport.damp(event.time_stamp) }
     :record | :play | :loop_phrase | :solo if event.repeat => {}
     :record => transport.toggle_recording(event.time_stamp)
-    :play => transport.toggle_playing(event.time_stamp)
+    :play => transport.toggle_playback(event.time_stamp)
     :loop_phrase => playback.toggle_loop()
     :solo => if selection.part is some(part) { solo.toggle(part) }
     :undo => undoing.go_back()

@@ -7,7 +7,7 @@ import ../helpers {
 
 with test_tabs
 
-fn is_playing(tab: BrowserTab) -> Bool { phrase_time(tab).contains(" of ") }
+fn is_playing_back(tab: BrowserTab) -> Bool { phrase_time(tab).contains(" of ") }
 
 // Damps whatever rang while it was being recorded, and plays the phrase round and round.
 fn start_loop(tab: BrowserTab) {
@@ -35,14 +35,14 @@ test "Loop doesn't start the phrase, and turning it off lets the pass finish" {
   record(tab, "h", 1s)
   tab.click("Loop")
   wait(100ms)
-  expect not is_playing(tab)
+  expect not is_playing_back(tab)
   tab.click("Play")
   wait(2100ms)
   tab.click("Loop")
   wait(700ms)
   expect phrase_time(tab) == "0.8 of 1.0 s"
   wait(250ms)
-  expect not is_playing(tab) and sounding(tab) == [false]
+  expect not is_playing_back(tab) and sounding(tab) == [false]
 }
 
 test "a loop goes on through a new joint and its Undo, and keeps time" {
@@ -141,7 +141,7 @@ test "the keyboard records, loops, plays and stops, and a key that's held down d
   wait(900ms)
   expect phrase_time(tab) == "0.3 of 0.6 s"
   tab.press("shift+p")
-  expect not is_playing(tab)
+  expect not is_playing_back(tab)
 }
 
 test "Play during a recording ends it, and plays the new phrase" {
@@ -172,7 +172,7 @@ test "Stop takes the phrase's breath off, and leaves hers on until she lets go" 
   wait(100ms)
   tab.press_in("Stop", "enter")
   wait(600ms)
-  expect sounding(tab) == [true] and not is_playing(tab)
+  expect sounding(tab) == [true] and not is_playing_back(tab)
   tab.pointer_up()
   wait(450ms)
   expect sounding(tab) == [false]
@@ -236,7 +236,8 @@ test "whatever stops a looped breath, it dies away and doesn't start again" {
     interrupt(tab, interruption)
     wait(600ms)
     goes_on = not interruption.stops_it
-    expect (interruption, is_playing(tab), sounding(tab)[0]) == (interruption, goes_on, goes_on)
+    expect (interruption, is_playing_back(tab), sounding(tab)[0])
+      == (interruption, goes_on, goes_on)
     expect (interruption, marked(tab).is_empty()) == (interruption, not goes_on)
   }
 }
@@ -279,7 +280,7 @@ test "a loop loses a removed part's blow, gets it back by Undo, and stops with i
   wait(500ms)
   expect sounding(tab) == [true, true, true]
   for name in ["String A", "Tube C"] {
-    expect is_playing(tab)
+    expect is_playing_back(tab)
     tab.click(css(".tag", showing: name))
     tab.click("Remove")
   }

@@ -45,21 +45,21 @@ fn loudest_hertz(block: [F32]) -> F64 {
 }
 
 // Holds a key for 2 s, and gives how far the loudest frequency ends up from its note.
-fn cents_off(edit playing: Synth, part: Part, exciter: Exciter, key: Int) -> Int {
+fn cents_off(edit synth: Synth, part: Part, exciter: Exciter, key: Int) -> Int {
   note = notes.note_of(key, part)
   place = Place { part: part.id, spot: notes.usual_spot(part.kind) }
-  playing.obey(:transpose(100 * (note - part.note)))
-  playing.obey(:hold([Touch { exciter, place, force: 60 }]))
+  synth.obey(:transpose(100 * (note - part.note)))
+  synth.obey(:hold([Touch { exciter, place, force: 60 }]))
   var block = List.filled(2 * 64_000, F32(0.0))
-  playing.fill(edit block)
+  synth.fill(edit block)
   pitch.cents_between(440.0 * pitch.interval(100 * (note - 69)), loudest_hertz(block))
 }
 
 // Each key is played from silence.
 fn scale_on(kind: Kind, exciter: Exciter) -> List<Int> {
   List.filled_by(13, key => {
-    var playing = built(made_of([Part(0, kind)]))
-    cents_off(edit playing, Part(0, kind), exciter, key)
+    var synth = built(made_of([Part(0, kind)]))
+    cents_off(edit synth, Part(0, kind), exciter, key)
   })
 }
 
@@ -91,13 +91,13 @@ test "a blown plate gives any tune's notes, at any pitch, and even if it's ringi
 ) {
   set_time_limit(120s)
   plate = Part { ..Part(0, :plate), note }
-  var playing = built(made_of([plate]))
+  var synth = built(made_of([plate]))
   if struck_at is some(spot) {
-    playing.obey(:strike(Touch { exciter: :mallet, place: Place { part: 0, spot }, force: 100 }))
+    synth.obey(:strike(Touch { exciter: :mallet, place: Place { part: 0, spot }, force: 100 }))
   }
 
   for key in [tune.0, tune.1, tune.2] {
-    expect cents_off(edit playing, plate, :breath, key).abs() <= 15
+    expect cents_off(edit synth, plate, :breath, key).abs() <= 15
   }
 }
 

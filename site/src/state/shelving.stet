@@ -16,7 +16,7 @@ pub live instruments: List<Instrument> = @saved.value.instruments
 pub fn put_aside(design: Instrument) -> Bool {
   @saved.read_again()
   if @saved.value.can_reopen(design) { return true }
-  if not store(it => _ = it.put_aside(design)) { return false }
+  if not store(it => it.put_aside(design)) { return false }
   toasts.show("The last instrument is put aside, in the Instruments menu.")
   true
 }

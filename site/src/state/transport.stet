@@ -20,7 +20,7 @@ pub fn toggle_recording(at: Stamp) {
   if not was_on { recording.start() }
 }
 
-pub fn toggle_playing(at: Stamp) {
+pub fn toggle_playback(at: Stamp) {
   if playback.beat is none { play(at) } else { stop(at) }
 }
 
