@@ -7,8 +7,8 @@ import ./state/playing
 import ./state/shelving
 import ./state/workshop
 import ./views/bench { Bench }
+import ./views/energy_chart { EnergyChart }
 import ./views/help { Help, Hint }
-import ./views/history { EnergyHistory }
 import ./views/inspector { Inspector }
 import ./views/keys { Keys }
 import ./views/masthead { Masthead }
@@ -41,7 +41,7 @@ view Page() {
       <Bench/>
       <Hint/>
       <Transport/>
-      <div class="strips"><Keys/><EnergyHistory/></div>
+      <div class="strips"><Keys/><EnergyChart/></div>
     </main>
     <aside class="panels">
       <Inspector/>

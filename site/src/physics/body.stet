@@ -1,9 +1,9 @@
 // A vibrating part, as the sum of its resonances.
 import ../rules/shapes { mode_count }
-import ./rotation { Fading, Level, Rotation, has_faded, max_level, square }
+import ./rotation { Decaying, Level, Rotation, has_decayed, max_level, square }
 
 // One resonance, as it's moving.
-type Oscillator { swing: Fading, position: Level = 0, velocity: Level = 0 }
+type Oscillator { swing: Decaying, position: Level = 0, velocity: Level = 0 }
 
 pub type Body { oscillators: List<Oscillator> }
   claim @oscillators.size <= mode_count
@@ -39,7 +39,7 @@ pub fn Body.is_still(self) -> Bool {
 }
 
 // Gives the body other resonances, which take over the motion of the old ones.
-pub fn Body.retune(edit self, swings: [Fading]) {
+pub fn Body.retune(edit self, swings: [Decaying]) {
   proved require swings.size <= mode_count
 
   claim body_energy(self) <= body_energy(old self)
@@ -57,7 +57,7 @@ pub fn Body.retune(edit self, swings: [Fading]) {
 
 // Lets every resonance swing freely for one step.
 pub fn Body.ring(edit self) {
-  claim has_faded(body_energy(old self), body_energy(self))
+  claim has_decayed(body_energy(old self), body_energy(self))
   claim if old @is_still() { @is_still() }
 
   for edit it in @oscillators {

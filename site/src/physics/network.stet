@@ -1,7 +1,7 @@
 // Bodies, and the springs between them. The claims on `step` are why an instrument dies away, and
 // why a part that isn't joined to the played one stays silent.
 import ./body { Body, body_energy, most_energy }
-import ./rotation { Fading, Level, Rotation, has_faded, max_level, square }
+import ./rotation { Decaying, Level, Rotation, has_decayed, max_level, square }
 
 // A spring slowly relaxes, so it can't hold energy forever either.
 const relaxing = rotation.ringing(0.0, 2.0)
@@ -54,16 +54,16 @@ pub spec fn links(network: Network) -> [(Int, Int)] {
 
 pub fn Network.step(edit self) {
   claim links(self) == links(old self)
-  claim has_faded(energy(old self), energy(self))
+  claim has_decayed(energy(old self), energy(self))
   claim every island: Set<Int> {
     if is_quiet_island(old self, island) { is_quiet_island(self, island) }
   }
 
   for edit body in @bodies { body.ring() }
-  prove has_faded((old @bodies).sum(body_energy), @bodies.sum(body_energy))
+  prove has_decayed((old @bodies).sum(body_energy), @bodies.sum(body_energy))
 
   for edit spring in @springs { spring.stretch = relaxed(spring.stretch) }
-  prove has_faded((old @springs).sum(spring_energy), @springs.sum(spring_energy))
+  prove has_decayed((old @springs).sum(spring_energy), @springs.sum(spring_energy))
 
   // The springs only move the energy that's left from one place to another.
   spec left = energy(self)
@@ -75,7 +75,7 @@ pub fn Network.step(edit self) {
 }
 
 fn relaxed(stretch: Level) -> Level {
-  claim has_faded(square(stretch), square(result))
+  claim has_decayed(square(stretch), square(result))
   claim if stretch == 0 { result == 0 }
 
   relaxing.turn(stretch, 0).0

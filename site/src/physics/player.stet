@@ -3,8 +3,8 @@
 import ../rules/instrument { Instrument, Place }
 import ../rules/parts { PartId }
 import ../rules/phrase { Beat, Phrase }
+import ./decay { left_after }
 import ./faders { are_settled }
-import ./fading { left_after }
 import ./hands { Stroke, longest_blow }
 import ./rotation { steps_per_second }
 import ./synth { Command, Synth, energy_in, is_left_alone, is_let_go, is_on, is_untouched }

@@ -4,12 +4,12 @@ import ../rules/instrument { Instrument }
 import ../rules/parts { PartId, max_parts }
 import ../rules/pitch
 import ./body { Body }
+import ./decay { left_after }
 import ./faders { Faders, are_settled, notches_left }
-import ./fading { left_after }
 import ./hands { Hand, Stroke, Touch, full_speed, longest_blow }
 import ./mixing
 import ./network { Network, energy, is_quiet_island }
-import ./rotation { has_faded, steps_per_second }
+import ./rotation { has_decayed, steps_per_second }
 import ./wiring
 
 pub type Command =
@@ -260,7 +260,7 @@ pub proof fn comes_to_rest(synth: Synth) {
   claim left_after(energy(synth.network), 68 * steps_per_second) == 0
 
   network.energy_is_bounded(synth.network)
-  fading.reaches_zero(energy(synth.network), 68)
+  decay.reaches_zero(energy(synth.network), 68)
 }
 
 fn Synth.step(edit self) {
@@ -270,7 +270,7 @@ fn Synth.step(edit self) {
   }
 
   claim if old @hands.is_empty() {
-    @hands.is_empty() and has_faded(energy(old @network), energy(@network))
+    @hands.is_empty() and has_decayed(energy(old @network), energy(@network))
   }
 
   claim every island: Set<Int> {

@@ -3,7 +3,7 @@ import ../rules/instrument { Instrument, Joint, Place }
 import ../rules/parts { Part, max_parts }
 import ./body { Body }
 import ./network { Anchor, Network, Spring, energy, is_quiet_island }
-import ./rotation { Fading, Rotation, steps_per_second }
+import ./rotation { Decaying, Rotation, steps_per_second }
 
 // It has a body for every id that a part could have.
 pub fn empty_network() -> Network {
@@ -51,7 +51,7 @@ fn link_the_same_parts(these: [Spring], those: [Spring]) -> Bool {
   these.map(it => (it.from.body, it.to.body)) == those.map(it => (it.from.body, it.to.body))
 }
 
-fn swings_of(part: Part, scale: F64) -> List<Fading> {
+fn swings_of(part: Part, scale: F64) -> List<Decaying> {
   resonances = part.resonances(scale: scale)
   List.filled_by(
     resonances.size,

@@ -1,7 +1,7 @@
 // How fast an untouched instrument dies away, and that it reaches exactly zero.
 import ./rotation
 
-// The most of some energy that can be left after so many steps, if it fades at each one.
+// The most of some energy that can be left after so many steps, if it decays at each one.
 pub spec fn left_after(energy: Int, steps: Int) -> Int {
   if steps <= 0 { energy } else { left_after(energy, steps - 1) * 31_999 / 32_000 }
 }

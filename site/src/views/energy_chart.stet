@@ -5,7 +5,7 @@ import ../drawing/stream
 import ../rules/parts { max_parts }
 import ../state/engine
 
-pub view EnergyHistory() {
+pub view EnergyChart() {
   var moments = List<List<F64>>()
 
   task record {
