@@ -3,6 +3,7 @@ import ../rules/energies { Energy, are_zero }
 import ../rules/instrument { Instrument, Place }
 import ../rules/parts { PartId, max_parts }
 import ../rules/phrase { Beat }
+import ../rules/pitch { Semitones }
 import ./faders { are_settled }
 import ./hands { Stroke }
 import ./player { Event, Playback, Player, is_released, is_spared }
@@ -13,7 +14,7 @@ import ./wiring
 // The phrase transposes too, so there's a `transposition` only when she has just set one.
 pub data Orders {
   design: Instrument,
-  transposition: Int? = none,
+  transposition: Semitones? = none,
   events: List<Event> = [],
   held: List<Stroke> = [],
   playback: Playback = :stopped,
@@ -26,7 +27,7 @@ pub data Orders {
 pub data Reading {
   energies: List<List<Energy>>,
   is_at_rest: Bool,
-  transposition: Int,
+  transposition: Semitones,
   beat: Beat?,
   landed: List<Place>,
 }
@@ -92,7 +93,7 @@ pub fn Orders.carry_out(self, edit target: Player) -> Reading {
   }
 
   target.build(@design)
-  if @transposition is some(cents) { target.transpose(cents) }
+  if @transposition is some(semitones) { target.transpose(semitones) }
   for event in @events {
     invariant synth.design_of(target.synth) == @design
     invariant if is_untouched(old target.synth) and every part: PartId { not plays(self, part) } {

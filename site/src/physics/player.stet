@@ -3,6 +3,7 @@
 import ../rules/instrument { Instrument, Place }
 import ../rules/parts { PartId }
 import ../rules/phrase { Beat, Phrase }
+import ../rules/pitch { Semitones }
 import ./decay { left_after }
 import ./faders { are_settled }
 import ./hands { Stroke, longest_blow }
@@ -24,7 +25,7 @@ pub type Playback = stopped | starting(Phrase) | going_on | going_on_with(Phrase
 // - `landed`: where it has touched since the page last asked
 pub type Player {
   pub readonly synth: Synth = Synth(),
-  pub readonly transposition: Int = 0,
+  pub readonly transposition: Semitones = 0,
   held: List<Stroke> = [],
   pub readonly phrase: Phrase? = none,
   step: Int where it >= 0 = 0,
@@ -68,9 +69,9 @@ pub fn Player.obey(edit self, event: Event) { @synth.obey(event) }
 
 pub fn Player.solo(edit self, heard: PartId?) { @synth.solo(heard) }
 
-pub fn Player.transpose(edit self, cents: Int) {
-  @transposition = cents
-  @synth.obey(:transpose(cents))
+pub fn Player.transpose(edit self, semitones: Semitones) {
+  @transposition = semitones
+  @synth.obey(:transpose(semitones))
 }
 
 // These are all of her own strokes from now on, and this is what the phrase is to do.
@@ -183,7 +184,7 @@ fn Player.begin_beat(edit self) {
   played = copy @phrase else return
   for cue in played.cues.value {
     if cue.start != @step / steps_per_beat { continue }
-    @transpose(100 * cue.semitones)
+    @transpose(cue.semitones)
     if cue.touch.exciter == :mallet { @synth.obey(:strike(cue.touch)) }
     @landed.push(cue.touch.place)
   }

@@ -56,7 +56,7 @@ fn by_hand(played: Phrase, passes: Int) -> List<F32> {
     if now == 0 { plain.obey(:hold([])) }
     var held = List<Stroke>(), has_changed = false
     for cue in played.cues.value {
-      if cue.start == now { plain.obey(:transpose(100 * cue.semitones)) }
+      if cue.start == now { plain.obey(:transpose(cue.semitones)) }
       if cue.start == now and cue.touch.exciter == :mallet { plain.obey(:strike(cue.touch)) }
       has_changed =
         has_changed or now == cue.start or now == cue.end or cue.slides.any(it => it.0 == now)
@@ -83,7 +83,7 @@ test "a loop gives the same samples as playing by hand, however the blocks and t
   var rng = random.new(seed)
   played = drawn_phrase(edit rng)
   var running = Player(), heard = List<F32>()
-  running.transpose(100 * rng.below(12))
+  running.transpose(rng.below(12))
   _ = Orders { design: bench, playback: :starting(played), is_looped: true }.carry_out(edit running)
   while heard.size < 64_000 {
     steps = [1, 31, 128, 160, 512, 3200][rng.below(6)]
@@ -153,13 +153,13 @@ test "damping a phrase that plays on silences it, and its breath comes back" {
 test "the latest touch sets the transposition, whether it's hers or the phrase's" {
   var running = started(phrase_of([blow(0, 0, semitones: 3), blow(0, 50, semitones: -2)], 100))
   var heard = List<Int>()
-  for hers in [none, some(500), none, none] {
+  for hers in [none, some(5), none, none] {
     run(edit running, 15 * 160)
     orders = Orders { design: bench, transposition: hers, playback: :going_on }
     heard.push(orders.carry_out(edit running).transposition)
   }
 
-  expect heard == [300, 500, 500, -200]
+  expect heard == [3, 5, 5, -2]
 }
 
 test "a changed phrase keeps its place, and doesn't start again once it has ended" {

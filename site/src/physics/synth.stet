@@ -2,7 +2,7 @@
 import ../rules/energies { Energy, are_zero }
 import ../rules/instrument { Instrument }
 import ../rules/parts { PartId, max_parts }
-import ../rules/pitch
+import ../rules/pitch { Semitones }
 import ./body { Body }
 import ./decay { left_after }
 import ./faders { Faders, are_settled, notches_left }
@@ -14,7 +14,7 @@ import ./wiring
 
 pub type Command =
   | build(Instrument)
-  | transpose(cents: Int)
+  | transpose(Semitones)
   | strike(Touch)
   // These are all the bows and breaths from now on, so none can be left on by mistake.
   | hold(List<Stroke>)
@@ -86,7 +86,7 @@ pub fn Synth.obey(edit self, command: Command) {
 
   match command {
     :build(design) => @rebuild(design, @scale)
-    :transpose(cents) => @rebuild(@design, pitch.interval(cents))
+    :transpose(semitones) => @rebuild(@design, pitch.scale_for(semitones))
     :strike(touch) => if @hand_for(touch) is some(hand) { @hands.push(hand) }
     :hold(touches) => @hold(touches)
     :hush_part(part) => {

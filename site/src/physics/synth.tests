@@ -67,7 +67,7 @@ test "transposing moves what's already ringing" {
   var synth = built(made_of([Part(0, :string)]))
   play(edit synth, :mallet, 0, 500)
   run(edit synth, 10)
-  synth.obey(:transpose(1200))
+  synth.obey(:transpose(12))
   sound = run(edit synth, 200)
   expect level_of(sound, 220.0) > 0.04 and level_of(sound, 110.0) < 0.002
 }

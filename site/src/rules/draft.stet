@@ -2,7 +2,8 @@
 import ../physics/hands { Stroke, Touch }
 import ./holds { Holder, Holds }
 import ./parts { PartId }
-import ./phrase { Beat, Cue, Phrase, Semitones, longest }
+import ./phrase { Beat, Cue, Phrase, longest }
+import ./pitch { Semitones }
 
 // A stroke has a holder until it's let go, and a blow never has one.
 data Entry { cue: Cue, holder: Holder? }

@@ -2,8 +2,8 @@
 import ../physics/hands { Exciter, Touch }
 import ./instrument { Instrument, Joint, Place }
 import ./parts { Part, PartId }
-import ./phrase { Beat, Cue, Phrase, Semitones }
-import ./pitch { Note }
+import ./phrase { Beat, Cue, Phrase }
+import ./pitch { Note, Semitones }
 import ./shapes { Spot, Thousandths }
 
 pub fn on(part: PartId, x: Thousandths, y: Thousandths = 500) -> Place {

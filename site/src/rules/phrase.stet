@@ -4,6 +4,7 @@ import json { Json }
 import ../physics/hands { Stroke, Touch }
 import ./instrument { Place }
 import ./parts { PartId }
+import ./pitch { Semitones }
 import ./shapes { Spot, Thousandths }
 
 // A phrase's time goes in beats of 5 ms, from its start.
@@ -14,9 +15,6 @@ pub type Beat = Int where 0 <= it <= longest
 pub type Length = Int where shortest <= it <= longest
 
 pub fn seconds(beats: Beat) -> Text { (F64(beats) / F64(beats_per_second)).to_fixed(1) }
-
-// As far as the keys can move the instrument.
-pub type Semitones = Int where -11 <= it <= 12
 
 // When a stroke moved, and the x and y of its new spot. There can be thousands, and without names
 // they take less than half the room in a link.

@@ -8,6 +8,9 @@ pub const highest_note = 84
 // A cent is a hundredth of a semitone.
 pub type FineTuning = Int where -50 <= it <= 50
 
+// A transposition of the whole instrument, as far as the keys can move it.
+pub type Semitones = Int where -11 <= it <= 12
+
 const note_names = ["C", "C♯", "D", "E♭", "E", "F", "F♯", "G", "A♭", "A", "B♭", "B"]
 
 pub fn note_name(note: Size) -> Text { "{note_names[note % 12]}{note / 12 - 1}" }
@@ -18,6 +21,9 @@ pub fn signed_cents(cents: Int) -> Text {
 }
 
 pub fn interval(cents: Int) -> F64 { (F64(cents) / 1200.0).exp2() }
+
+// What a transposition multiplies every frequency by.
+pub fn scale_for(semitones: Semitones) -> F64 { interval(100 * semitones) }
 
 pub fn hertz(note: Note, cents: FineTuning) -> F64 { 440.0 * interval((note - 69) * 100 + cents) }
 

@@ -7,6 +7,7 @@ import ../physics/player { Event, Player }
 import ../physics/rotation { steps_per_second }
 import ../rules/energies { Energies }
 import ../rules/parts { PartId }
+import ../rules/pitch { Semitones }
 import ./playback
 import ./playing
 import ./solo
@@ -25,13 +26,15 @@ var audio: AudioContext? = none
 
 var waiting: List<Event> = []
 
-// How many cents the latest touch, hers or the phrase's, has moved the whole instrument.
-pub var transposition = 0
+// How far the latest touch, hers or the phrase's, has moved the whole instrument.
+pub var transposition: Semitones = 0
 var is_transposition_unsent = false
 
 pub fn strike(touch: Touch) { @waiting.push(:strike(touch)) }
 
-pub fn transpose(cents: Int) { (@transposition, @is_transposition_unsent) = (cents, true) }
+pub fn transpose(semitones: Semitones) {
+  (@transposition, @is_transposition_unsent) = (semitones, true)
+}
 
 pub fn hush() { @waiting = [:hush] }
 

@@ -61,7 +61,7 @@ pub fn release(key: Key, at: Stamp) {
   }
 }
 
-fn transpose_to(key: Key, part: Part) { engine.transpose(100 * (note_of(key, part) - part.note)) }
+fn transpose_to(key: Key, part: Part) { engine.transpose(note_of(key, part) - part.note) }
 
 // This goes by where a key is on the computer's keyboard, whatever its layout.
 pub fn key_for(event: KeyEvent) -> Key? {

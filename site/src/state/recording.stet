@@ -58,7 +58,7 @@ pub fn touch(holder: Holder, touched: Touch, held: Holds, at: Stamp) {
 pub fn take_down(holder: Holder, touched: Touch, at: Stamp) {
   if @first_touch is none { return }
   @draft.reach(beat_at(at))
-  @draft.touch(holder, touched, engine.transposition / 100)
+  @draft.touch(holder, touched, engine.transposition)
 }
 
 pub fn follow(held: Holds, at: Stamp) {

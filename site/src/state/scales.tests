@@ -48,7 +48,7 @@ fn loudest_hertz(block: [F32]) -> F64 {
 fn cents_off(edit synth: Synth, part: Part, exciter: Exciter, key: Int) -> Int {
   note = notes.note_of(key, part)
   place = Place { part: part.id, spot: notes.usual_spot(part.kind) }
-  synth.obey(:transpose(100 * (note - part.note)))
+  synth.obey(:transpose(note - part.note))
   synth.obey(:hold([Touch { exciter, place, force: 60 }]))
   var block = List.filled(2 * 64_000, F32(0.0))
   synth.fill(edit block)

@@ -22,7 +22,7 @@ pub view Keys() {
 }
 
 view Shift() {
-  semitones = engine.transposition / 100
+  semitones = engine.transposition
 
   if semitones == 0 { return }
 
