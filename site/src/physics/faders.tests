@@ -9,7 +9,7 @@ import ./player { Event, Player }
 const bench = Preset.gong_string.build()
 
 // The key H, on String A.
-const struck: List<Event> = [:hush, :strike(touch(:mallet, 0))]
+const struck: List<Event> = [:damp, :strike(touch(:mallet, 0))]
 
 // Returns the samples for each ear in turn.
 fn run(edit running: Player, orders: Orders, milliseconds: Int) -> ignorable List<F64> {
@@ -98,7 +98,7 @@ test "no run of solos changes any motion, and after them the samples are as if t
     run(edit plain, orders, milliseconds)
     run(edit soloed, Orders { ..orders, solo }, milliseconds)
     expect soloed.synth.energies() == plain.synth.energies() and soloed.beat() == plain.beat()
-    events: List<Event> = [:hush, :hush_part(rng.below(3)), :strike(touch(:mallet, rng.below(3)))]
+    events: List<Event> = [:damp, :damp_part(rng.below(3)), :strike(touch(:mallet, rng.below(3)))]
     orders = Orders {
       design,
       events: events[rng.below(4)..],

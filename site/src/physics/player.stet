@@ -14,7 +14,7 @@ import ./wiring
 const steps_per_beat = steps_per_second / phrase.beats_per_second
 
 // Something that happens once, and isn't repeated on the next tick.
-pub type Event = Command where it is :strike(_) | :hush | :hush_part(_)
+pub type Event = Command where it is :strike(_) | :damp | :damp_part(_)
 
 // A phrase can be too large to send to the audio thread on every tick.
 pub type Playback = stopped | starting(Phrase) | going_on | going_on_with(Phrase)

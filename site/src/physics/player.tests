@@ -144,7 +144,7 @@ test "stopping takes the phrase's breath off, and leaves hers on" {
 test "damping a phrase that plays on silences it, and its breath comes back" {
   var running = started(phrase_of([blow(0, 0), stroke(:breath, 2, 0, 100)], 100))
   run(edit running, 1000)
-  _ = Orders { design: bench, events: [:hush], playback: :going_on }.carry_out(edit running)
+  _ = Orders { design: bench, events: [:damp], playback: :going_on }.carry_out(edit running)
   expect is_still(running, 0) and is_still(running, 2)
   run(edit running, 1000)
   expect is_still(running, 0) and not is_still(running, 2)

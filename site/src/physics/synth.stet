@@ -18,8 +18,8 @@ pub type Command =
   | strike(Touch)
   // These are all the bows and breaths from now on, so none can be left on by mistake.
   | hold(List<Stroke>)
-  | hush
-  | hush_part(PartId)
+  | damp
+  | damp_part(PartId)
 
 pub type Synth {
   design: Instrument = Instrument(),
@@ -67,11 +67,11 @@ pub fn Synth.obey(edit self, command: Command) {
 
   claim if command is :hold([]) { is_let_go(self) }
 
-  claim if command is :hush_part(part) {
+  claim if command is :damp_part(part) {
     is_still(self, part) and every hand in @hands { hand.touch.place.part != part }
   }
 
-  claim if command is :hush { is_untouched(self) and energy(@network) == 0 }
+  claim if command is :damp { is_untouched(self) and energy(@network) == 0 }
   claim if is_untouched(old self) and not puts_hand_on(command) { is_untouched(self) }
 
   // Only a hand can add energy or wake a part, and no change to the design can.
@@ -89,12 +89,12 @@ pub fn Synth.obey(edit self, command: Command) {
     :transpose(semitones) => @rebuild(@design, pitch.scale_for(semitones))
     :strike(touch) => if @hand_for(touch) is some(hand) { @hands.push(hand) }
     :hold(touches) => @hold(touches)
-    :hush_part(part) => {
+    :damp_part(part) => {
       @network.bodies[part] = Body()
       @hands.retain(hand => hand.touch.place.part != part)
       wiring.rewire(edit @network, @design, @scale)
     }
-    :hush => {
+    :damp => {
       (@network, @hands) = (wiring.empty_network(), [])
       wiring.rewire(edit @network, @design, @scale)
     }

@@ -207,7 +207,7 @@ test "each part is heard from its side of the bench" {
 test "a blow that was meant for a removed part doesn't land on the one that takes its id" {
   var synth = built(made_of([Part(0, :string)]))
   play(edit synth, :mallet, 0, 250)
-  synth.obey(:hush_part(0))
+  synth.obey(:damp_part(0))
   expect run(edit synth, 2).all(sample => sample == 0.0)
 }
 

@@ -24,7 +24,7 @@ pub fn add_part(kind: Kind, tag: TagSize) {
   comparing.compare_newest()
 
   // The synth may not have heard yet that the last part with this id has gone.
-  engine.hush_part(id)
+  engine.damp_part(id)
 }
 
 pub fn remove_part(id: PartId) {
@@ -57,5 +57,5 @@ pub fn start_afresh() {
   notes.forget()
   solo.end_if_gone()
   if playback.beat is none { engine.transpose(0) }
-  playing.hush()
+  playing.damp()
 }

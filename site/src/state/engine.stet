@@ -36,9 +36,9 @@ pub fn transpose(semitones: Semitones) {
   (@transposition, @is_transposition_unsent) = (semitones, true)
 }
 
-pub fn hush() { @waiting = [:hush] }
+pub fn damp() { @waiting = [:damp] }
 
-pub fn hush_part(part: PartId) { @waiting.push(:hush_part(part)) }
+pub fn damp_part(part: PartId) { @waiting.push(:damp_part(part)) }
 
 pub fn toggle_mute() { @is_muted = not @is_muted }
 

@@ -76,9 +76,9 @@ pub fn release_keys() { change_holds(recording.now(), it => it.release_keys()) }
 
 pub fn release_all() { change_holds(recording.now(), (edit it) => it = Holds()) }
 
-pub fn hush() {
+pub fn damp() {
   release_all()
-  engine.hush()
+  engine.damp()
 }
 
 // A button or a key that's let go in another window is never reported.

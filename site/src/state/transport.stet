@@ -26,7 +26,7 @@ pub fn toggle_playback(at: Stamp) {
 
 pub fn damp(at: Stamp) {
   stop(at)
-  playing.hush()
+  playing.damp()
 }
 
 pub fn toggle_mute(at: Stamp) {
