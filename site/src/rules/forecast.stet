@@ -83,7 +83,7 @@ pub fn Question.answer(self) -> Forecast {
 
   if passes >= enough { return Forecast { stiffness, passes, trouble: none } }
   if not @is_suggested {
-    (better, most) = @best_from(1)
+    (better, most) = @best_from(instrument.softest)
     if most >= enough {
       return Forecast { stiffness, passes, trouble: :needs(better) }
     }

@@ -10,8 +10,9 @@ pub const max_joints = 8
 // A spot on one of the parts.
 pub data Place is Json { part: PartId, spot: Spot }
 
+pub const softest = 1
 pub const stiffest = 12
-pub type Stiffness = Int where 1 <= it <= stiffest
+pub type Stiffness = Int where softest <= it <= stiffest
 
 // Each step of stiffness doubles the spring's constant. Every resonance has a mass of 1.
 pub fn spring_constant(stiffness: Stiffness) -> F64 { 1000.0 * F64(stiffness).exp2() }

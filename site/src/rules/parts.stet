@@ -7,7 +7,8 @@ pub const max_parts = 6
 pub type PartId = Int where 0 <= it < max_parts
 
 // How long a part's lowest resonance takes to fall by 60 dB, in tenths of a second.
-pub type RingTime = Int where 2 <= it <= longest_ring
+pub type RingTime = Int where shortest_ring <= it <= longest_ring
+pub const shortest_ring = 2
 pub const longest_ring = 120
 
 pub const bench_width = 1000

@@ -6,7 +6,8 @@ pub const lowest_note = 36
 pub const highest_note = 84
 
 // A cent is a hundredth of a semitone.
-pub type FineTuning = Int where -50 <= it <= 50
+pub type FineTuning = Int where -most_cents <= it <= most_cents
+pub const most_cents = 50
 
 // A transposition of the whole instrument, as far as the keys can move it.
 pub type Semitones = Int where -11 <= it <= 12

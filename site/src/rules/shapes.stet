@@ -12,7 +12,10 @@ pub table Kind | title: Str | is_flat: Bool {
 
 pub Kind is Json
 
-pub type Thousandths = Int where 0 <= it <= 1000
+// How far across or down a part something is.
+pub type Thousandths = Int where near_edge <= it <= far_edge
+pub const near_edge = 0
+pub const far_edge = 1000
 
 // A point of a part, from its left and its top. A string or a tube is the same at every `y`.
 pub data Spot is Json { x: Thousandths, y: Thousandths = 500 }

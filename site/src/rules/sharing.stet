@@ -164,7 +164,7 @@ fn Partners.stiffness_for(self, pair: Match) -> Stiffness {
   drift = (hertz - @second.hertz(pair.second)).abs()
   life = min(@first.ring_seconds(pair.first), @second.ring_seconds(pair.second))
   wanted = max(1.0, max(2.5 * drift, 4.0 / life))
-  for stiffness in 1..instrument.stiffest {
+  for stiffness in instrument.softest..instrument.stiffest {
     swaps_per_second = instrument.spring_constant(stiffness) / (tau * tau * hertz)
     if swaps_per_second >= wanted { return stiffness }
   }

@@ -45,16 +45,16 @@ view PartSettings(part: Part) {
   <Slider
     label="Fine tuning"
     level={part.cents}
-    least={-50}
-    most={50}
+    least={-pitch.most_cents}
+    most={pitch.most_cents}
     reading={pitch.signed_cents(part.cents)}
     on.slide={adjust_part(Part { ..part, cents: value })}
   />
   <Slider
     label="Rings for"
     level={part.ring}
-    least={2}
-    most={120}
+    least={parts.shortest_ring}
+    most={parts.longest_ring}
     reading="{part.ring / 10}.{part.ring % 10} s"
     on.slide={adjust_part(Part { ..part, ring: value })}
   />
@@ -76,7 +76,7 @@ view JointSettings(index: Size, joint: Joint) {
   <Slider
     label="Stiffness"
     level={joint.stiffness}
-    least={1}
+    least={instrument.softest}
     most={instrument.stiffest}
     reading="{joint.stiffness} of {instrument.stiffest}"
     on.slide={workshop.adjust(it => it.set_stiffness(index, value))}
@@ -103,8 +103,8 @@ view SpotSliders(label: Str, part: Part, spot: Spot, on.slide: Spot) {
   <Slider
     label="{label} →"
     level={x}
-    least={0}
-    most={1000}
+    least={shapes.near_edge}
+    most={shapes.far_edge}
     reading="{x / 10}.{x % 10}%"
     on.slide={on.slide(layout.kept_on(part, Spot { x: value, y }))}
   />
@@ -112,8 +112,8 @@ view SpotSliders(label: Str, part: Part, spot: Spot, on.slide: Spot) {
     <Slider
       label="{label} ↓"
       level={y}
-      least={0}
-      most={1000}
+      least={shapes.near_edge}
+      most={shapes.far_edge}
       reading="{y / 10}.{y % 10}%"
       on.slide={on.slide(layout.kept_on(part, Spot { x, y: value }))}
     />
