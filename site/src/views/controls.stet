@@ -23,7 +23,5 @@ pub view Slider(label: Str, level: Int, least: Int, most: Int, reading: Str, on.
 }
 
 pub view PartName(part: Part) {
-  color = color_of(part.id)
-
-  <b style.color="rgb({color.red} {color.green} {color.blue})">{part.name()}</b>
+  <b style.color={color_of(part.id)}>{part.name()}</b>
 }

@@ -1,7 +1,7 @@
 // The light that shows where the energy gathers. It's a canvas between the parts and the springs.
 import browser
 import math { tau }
-import ../drawing/colors { Color, color_of }
+import ../drawing/colors { tint_of }
 import ../drawing/light { Grid }
 import ../rules/layout { extent }
 import ../rules/parts { Part, bench_height, bench_width }
@@ -37,7 +37,7 @@ fn animate(canvas: HTMLCanvasElement) {
 fn draw_part(pen: CanvasRenderingContext2D, scratch: OffscreenCanvas, part: Part, grid: Grid) {
   (width, height) = extent(part.kind)
   levels = grid.light(engine.levels.by_mode(part.id))
-  paint(scratch, grid, light.pixels(levels, color_of(part.id)))
+  paint(scratch, grid, light.pixels(levels, colors.channels[part.id]))
   pen.save()
   pen.translate(part.x, part.y)
   draw_halo(pen, part)
@@ -59,19 +59,15 @@ fn draw_halo(pen: CanvasRenderingContext2D, part: Part) {
   (width, height) = extent(part.kind)
   strength = 0.3 * light.brightness(engine.levels.in_part(part.id))
   halo = pen.create_radial_gradient(0, 0, 0, 0, 0, 1)
-  halo.add_color_stop(0, tint(color_of(part.id), if part.kind.is_flat { 0.0 } else { strength }))
-  halo.add_color_stop(0.55, tint(color_of(part.id), 0.5 * strength))
-  halo.add_color_stop(0.8, tint(color_of(part.id), 0.13 * strength))
-  halo.add_color_stop(1, tint(color_of(part.id), 0.0))
+  halo.add_color_stop(0, tint_of(part.id, if part.kind.is_flat { 0.0 } else { strength }))
+  halo.add_color_stop(0.55, tint_of(part.id, 0.5 * strength))
+  halo.add_color_stop(0.8, tint_of(part.id, 0.13 * strength))
+  halo.add_color_stop(1, tint_of(part.id, 0.0))
   pen.save()
   pen.scale(width / 2.0 + 90.0, height / 2.0 + 90.0)
   pen.fill_style = halo
   pen.fill_rect(-1, -1, 2, 2)
   pen.restore()
-}
-
-fn tint(color: Color, alpha: F64) -> Text {
-  "rgb({color.red} {color.green} {color.blue} / {alpha.to_fixed(3)})"
 }
 
 fn trace_outline(pen: CanvasRenderingContext2D, kind: Kind, levels: [F64]) {

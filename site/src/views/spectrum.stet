@@ -44,10 +44,9 @@ pub view Spectrum(partners: Partners) {
 view Bars(part: Part, direction: F64) {
   live positions = part.resonances().map(hertz => x_of(hertz))
 
-  color = color_of(part.id)
   energies = engine.levels.by_mode(part.id)
 
-  <g class="bars" stroke="rgb({color.red} {color.green} {color.blue})">
+  <g class="bars" stroke={color_of(part.id)}>
     for mode, x in @positions key mode {
       // A resonance has no energy until the synth has started.
       length = 9.0 + 24.0 * light.brightness(energies.get(mode) else 0.0)

@@ -109,14 +109,13 @@ view Touches(played: Phrase) {
   for i, cue in played.cues.value key i {
     part = cue.touch.place.part
     lane = @lanes.find(part) else continue
-    color = color_of(part)
     <rect
       class="touch"
       x={cue.start}
       y={(F64(lane) + 0.2) / F64(@lanes.size)}
       width={cue.end - cue.start}
       height={0.6 / F64(@lanes.size)}
-      style.color="rgb({color.red} {color.green} {color.blue})"
+      style.color={color_of(part)}
     />
   }
 }
