@@ -1,7 +1,7 @@
 #!/usr/bin/env node
 // Swipes at points all over the page, on phones that are held sideways, to find anything that traps her.
 // It takes a few minutes, so the gate leaves it out: stet build && SITE=site/tmp/site slow/real_swipes.mjs
-import { check } from "../test/support/listening.mjs"
+import { check } from "../test/support/page.mjs"
 import { onPhone, sideways } from "../test/support/phone.mjs"
 
 // Six plates cover the most that parts can, and these leave no gap between them.

@@ -2,7 +2,8 @@
 // A page test's browser has no audio thread and no real workers, and is never busy. So this records,
 // plays and saves a phrase in a real Chromium, and keeps every sample that goes to the speakers.
 import { setTimeout as sleep } from "node:timers/promises"
-import { check, visit } from "./support/listening.mjs"
+import { visitListening } from "./support/listening.mjs"
+import { breakWorkers, check } from "./support/page.mjs"
 
 const at = (part, x) => ({ part, spot: { x, y: 400 } })
 const part = (id, kind, note, ring) => ({ id, kind, note, ring, x: 200 + 300 * (id % 3), y: id < 3 ? 140 : 400 })
@@ -16,7 +17,7 @@ const trio = {
   joints: [{ from: at(0, 850), to: at(1, 40), stiffness: 8 }],
 }
 
-await visit(trio, async ({ command, read, click }) => {
+await visitListening(trio, async ({ read, click, pressKey }) => {
   await click("Record")
   const first = Date.now() / 1000
   await sleep(500)
@@ -24,9 +25,7 @@ await visit(trio, async ({ command, read, click }) => {
     // A press on the bench takes the focus away like this.
     await read("document.activeElement.blur(); stall(100)")
     await sleep(200)
-    for (const type of ["keyDown", "keyUp"]) {
-      await command("Input.dispatchKeyEvent", { type, key: "h", code: "KeyH", timestamp: first + delay })
-    }
+    await pressKey("h", { timestamp: first + delay })
   }
 
   await click("Stop")
@@ -41,7 +40,7 @@ const cues = [
   cue("mallet", at(1, 300), 153, 154, 12),
 ]
 
-await visit({ ...trio, phrase: { length: 301, cues } }, async ({ read, until, click, listen }) => {
+await visitListening({ ...trio, phrase: { length: 301, cues } }, async ({ read, until, click, listen }) => {
   await listen()
   await read("window.busy = setInterval(() => stall(150 * Math.random()), 100)")
   await click("Play")
@@ -52,7 +51,7 @@ await visit({ ...trio, phrase: { length: 301, cues } }, async ({ read, until, cl
 })
 
 // This tube is silent again before each blow, so every pass has the very same samples.
-await visit({ ...trio, phrase: { length: 101, cues: [cue("mallet", at(2, 0), 0, 1)] } }, async ({ read, until, click, listen }) => {
+await visitListening({ ...trio, phrase: { length: 101, cues: [cue("mallet", at(2, 0), 0, 1)] } }, async ({ read, until, click, listen }) => {
   await listen()
   await read("window.busy = setInterval(() => stall(150 * Math.random()), 100)")
   await click("Loop")
@@ -76,20 +75,17 @@ const largest = {
 
 // Gives how long the file took, the page's longest pause meanwhile, and how much sound was heard.
 async function saveAndWatch() {
-  const began = performance.now(), heardBefore = heard.length
-  let pause = 0, isShown = false
+  const heardBefore = heard.length
+  let isShown = false
   button("Save sound").click()
-  while (!window.saved) {
-    const before = performance.now()
-    await new Promise(resolve => setTimeout(resolve, 10))
-    pause = Math.max(pause, performance.now() - before)
+  const times = await timeUntil(() => {
     isShown ||= button("Save sound").ariaBusy === "true"
-  }
-  const [took, sounded] = [performance.now() - began, (heard.length - heardBefore) / 64].map(Math.round)
-  return { took, sounded, isShown, pause: Math.round(pause), seconds: saved.length / 64_000 }
+    return window.saved
+  })
+  return { ...times, sounded: Math.round((heard.length - heardBefore) / 64), isShown, seconds: saved.length / 64_000 }
 }
 
-await visit(largest, async ({ read, click, listen }) => {
+await visitListening(largest, async ({ read, click, listen }) => {
   await listen()
   await click("Loop")
   await click("Play")
@@ -99,9 +95,8 @@ await visit(largest, async ({ read, click, listen }) => {
   check(`so does the loop, for ${sounded} ms`, sounded > took / 2)
 })
 
-const breakWorkers = "window.Worker = class extends Worker { constructor() { super('/missing.js') } }"
-await visit({ ...trio, phrase: { length: 301, cues } }, async ({ read, until, click }) => {
+await visitListening({ ...trio, phrase: { length: 301, cues } }, async ({ read, until, click }) => {
   await click("Save sound")
-  await until(`document.body.textContent.includes("so it wasn't saved")`)
+  await until(`says("so it wasn't saved")`)
   check("with no worker, she's told that nothing was saved", await read("!window.saved && button('Save sound').ariaBusy !== 'true'"))
 }, breakWorkers)

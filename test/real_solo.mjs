@@ -1,26 +1,15 @@
 #!/usr/bin/env node
 // A page test's browser has no audio thread, so it can't hear a solo. This solos the parts of the
 // first bench in a real Chromium, and looks at every sample that goes to the speakers.
-import { check, visit } from "./support/listening.mjs"
+import { visitListening } from "./support/listening.mjs"
+import { check } from "./support/page.mjs"
 
-await visit(null, async ({ command, read, until, click, listen }) => {
-  const key = (type, letter, modifiers = 0) =>
-    command("Input.dispatchKeyEvent", { type, key: letter, code: `Key${letter.toUpperCase()}`, modifiers })
-
-  async function press(...which) {
-    for (const type of ["keyDown", "keyUp"]) await key(type, ...which)
-  }
-
-  const shortcut = () => press("O", 8)
+await visitListening(null, async ({ read, until, click, keyDown, keyUp, pressKey, damp, listen }) => {
+  const shift = 8
+  const shortcut = () => pressKey("O", { modifiers: shift })
 
   async function solo(name) {
     for (const button of [name, "Solo", "String A"]) await click(button)
-  }
-
-  async function damp() {
-    await click("Damp")
-    await until("isSilent() && heard.slice(-6400).every(sample => sample === 0)")
-    await read("heard.length = 0")
   }
 
   async function hearMore(seconds) {
@@ -28,14 +17,14 @@ await visit(null, async ({ command, read, until, click, listen }) => {
   }
 
   async function checkBlow(what, left, right) {
-    await press("h")
+    await pressKey("h")
     await hearMore(1.5)
     const peaks = await read("[0, 1].map(ear => heard.reduce((most, it, i) => i % 2 === ear ? Math.max(most, Math.abs(it)) : most, 0))")
     check(`${what} peaks at ${peaks.map(it => it.toFixed(3))}`, Math.abs(peaks[0] - left) < 0.01 && Math.abs(peaks[1] - right) < 0.01)
     await damp()
   }
 
-  await listen(() => press("h"))
+  await listen(() => pressKey("h"))
   await solo("Gong B")
   await checkBlow("the gong alone", 0.06, 0.11)
   await solo("String A")
@@ -45,10 +34,10 @@ await visit(null, async ({ command, read, until, click, listen }) => {
 
   // From silence, a bow always gives the same samples.
   async function bow(meanwhile) {
-    await key("keyDown", "h")
+    await keyDown("h")
     await meanwhile()
     const samples = await read("heard")
-    await key("keyUp", "h")
+    await keyUp("h")
     await damp()
     return samples
   }
@@ -78,7 +67,7 @@ await visit(null, async ({ command, read, until, click, listen }) => {
 
   await click("Mallet")
   await click("Record")
-  await press("h")
+  await pressKey("h")
   await click("Stop")
   await solo("Gong B")
   await damp()
@@ -97,7 +86,7 @@ await visit(null, async ({ command, read, until, click, listen }) => {
 
   await click("Gong B")
   await click("Remove")
-  await press("h")
+  await pressKey("h")
   await hearMore(0.5)
   check("once the gong is removed, the string is heard again", await read("heard.some(sample => Math.abs(sample) > 0.3)"))
 })

@@ -1,7 +1,7 @@
 #!/usr/bin/env node
 // A page test's full storage refuses every save, but a real one takes those that need no more room.
 // So this fills a real Chromium's to the last character, and then tries one that's blocked.
-import { check, visit } from "./support/listening.mjs"
+import { check, named, visit } from "./support/page.mjs"
 
 // These run in the page.
 function helpers() {
@@ -10,7 +10,6 @@ function helpers() {
       try { localStorage.setItem("filler", (localStorage.getItem("filler") ?? "") + "x".repeat(size)) } catch {}
     }
   }
-  window.says = text => document.body.textContent.includes(text)
   window.slider = name => [...document.querySelectorAll(".slider")].find(it => it.textContent.startsWith(name)).querySelector("input")
   window.listed = () => [...document.querySelectorAll(".put-aside")].map(it => it.textContent).reverse().join("; ")
 }
@@ -22,16 +21,9 @@ function blockStorage() {
 const question = "Your instrument can't be stored"
 const lone = kind => ({ parts: [{ id: 0, kind, note: 57, ring: 20, x: 500, y: 300 }], joints: [] })
 
-function steps({ command, read, until }) {
+function steps({ command, read, until, mouseClick }) {
   // dialog.confirm declines by itself on a page that has had only a script's clicks.
-  async function press(name) {
-    await until(`button("${name}")?.getBoundingClientRect().width > 0`)
-    const box = await read(`button("${name}").getBoundingClientRect().toJSON()`)
-    const [x, y] = [box.x + box.width / 2, box.y + box.height / 2]
-    for (const type of ["mousePressed", "mouseReleased"]) {
-      await command("Input.dispatchMouseEvent", { type, x, y, button: "left", clickCount: 1 })
-    }
-  }
+  const press = name => mouseClick(named(name))
 
   return {
     press,
@@ -61,10 +53,10 @@ function steps({ command, read, until }) {
 }
 
 await visit(null, async page => {
-  const [{ command, read, until }, { press, pick, menu, reload, retune }] = [page, steps(page)]
+  const [{ read, until, pressKey }, { press, pick, menu, reload, retune }] = [page, steps(page)]
   await retune()
   await press("Record")
-  for (const type of ["keyDown", "keyUp"]) await command("Input.dispatchKeyEvent", { type, key: "h", code: "KeyH" })
+  await pressKey("h")
   await press("Stop")
   await read("fillStorage()")
   const [before, hasHers] = [await read("JSON.stringify(localStorage)"), "says('+7¢') && !button('Play').disabled"]

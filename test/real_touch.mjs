@@ -1,6 +1,6 @@
 #!/usr/bin/env node
 // A page test's finger never scrolls. So this swipes the built page on a phone that's held sideways.
-import { check } from "./support/listening.mjs"
+import { check } from "./support/page.mjs"
 import { onPhone, sideways } from "./support/phone.mjs"
 
 const canUndo = "!button('Undo').disabled"

@@ -1,6 +1,5 @@
 // Opens the page in a real Chromium, and keeps every sample that goes to the speakers.
-import { setTimeout as sleep } from "node:timers/promises"
-import { withPage } from "./chromium.mjs"
+import { visit } from "./page.mjs"
 
 // This runs on the audio thread, where a busy page can't make it miss a block.
 const tap = `registerProcessor("tap", class extends AudioWorkletProcessor {
@@ -11,9 +10,7 @@ const tap = `registerProcessor("tap", class extends AudioWorkletProcessor {
 })`
 
 // This runs in the page, before the page's own script.
-function spy(instrument) {
-  if (instrument) localStorage.setItem("instrument", JSON.stringify(instrument))
-
+function spy() {
   // `heard` has the samples for each ear in turn, from the first that isn't silence.
   window.heard = []
   const connect = AudioNode.prototype.connect
@@ -36,38 +33,29 @@ function spy(instrument) {
     return createObjectURL(file)
   }
 
-  window.button = name => [...document.querySelectorAll("button")].find(it => it.textContent === name || it.ariaLabel === name)
   window.stall = ms => { for (const end = performance.now() + ms; performance.now() < end;); }
-  window.isSilent = () => [...document.querySelectorAll(".share")].every(it => it.textContent === "silent")
 }
 
-export function check(what, isTrue) {
-  if (!isTrue) throw new Error(`It isn't true that ${what}.`)
-  console.log(`ok: ${what}`)
-}
-
-export async function visit(instrument, use, extraScript = "") {
-  await withPage(process.env.SITE, `(${spy})(${JSON.stringify(instrument)}); ${extraScript}`, async command => {
+// This is `visit`, with two more tools.
+export async function visitListening(instrument, use, extraScript = "") {
+  await visit(instrument, async page => {
+    const { command, read, until, click } = page
     await command("Browser.setDownloadBehavior", { behavior: "deny" })
-    const read = async expression =>
-      (await command("Runtime.evaluate", { expression, returnByValue: true, awaitPromise: true, userGesture: true }))?.result.value
-    const until = async expression => {
-      for (const end = Date.now() + 90_000; !(await read(expression)); await sleep(50)) {
-        if (Date.now() > end) throw new Error(`It never happened that ${expression}.`)
-      }
-    }
-    const click = name => read(`button("${name}").click()`)
 
-    // The sound starts with the first Play or touch, and the tap can only be put on after that.
-    async function listen(start = () => click("Play")) {
-      await start()
-      await until("window.isListening && heard.length > 0")
+    // Damps the instrument, waits for silence, and forgets what was heard.
+    async function damp() {
       await click("Damp")
       await until("isSilent() && heard.slice(-6400).every(sample => sample === 0)")
       await read("heard.length = 0")
     }
 
-    await until("!!window.button?.('Record')")
-    await use({ command, read, until, click, listen })
-  }, { "/tap.js": tap })
+    // The sound starts with the first Play or touch, and the tap can only be put on after that.
+    async function listen(start = () => click("Play")) {
+      await start()
+      await until("window.isListening && heard.length > 0")
+      await damp()
+    }
+
+    await use({ ...page, damp, listen })
+  }, `(${spy})(); ${extraScript}`, { "/tap.js": tap })
 }

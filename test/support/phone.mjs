@@ -1,5 +1,5 @@
 // Opens the page on an emulated touch screen in a real Chromium, which decides what a finger scrolls.
-import { visit } from "./listening.mjs"
+import { visit } from "./page.mjs"
 
 export const sideways = [[844, 390], [667, 375], [568, 320]]
 
