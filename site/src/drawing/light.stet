@@ -1,4 +1,5 @@
 // How brightly each point of a part glows.
+import colors { Color }
 import ../rules/shapes { Kind, Spot, mode_count }
 
 // Samples of a kind of part, in rows. For each resonance, `weights` has the share of its energy
@@ -33,11 +34,11 @@ pub fn Grid.light(self, energies: [F64]) -> List<F64> {
 }
 
 // Red, green, blue and alpha for each sample. The brightest ones turn toward white.
-pub fn pixels(light: [F64], channels: [u8; 3]) -> List<u8> {
+pub fn pixels(light: [F64], color: Color) -> List<u8> {
   var bytes = List<u8>()
   for level in light {
     white = 0.8 * level.powi(3)
-    for channel in channels {
+    for channel in [color.red(), color.green(), color.blue()] {
       bytes.push(byte(F64(channel) * (1.0 - white) + 255.0 * white))
     }
 

@@ -23,5 +23,5 @@ pub view Slider(label: Str, level: Int, least: Int, most: Int, reading: Str, on.
 }
 
 pub view PartName(part: Part) {
-  <b style.color={color_of(part.id)}>{part.name()}</b>
+  <b style.color="{color_of(part.id)}">{part.name()}</b>
 }

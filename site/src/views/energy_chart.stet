@@ -37,7 +37,7 @@ pub view EnergyChart() {
       }
       for part in 0..max_parts {
         if @moments.all(energies => energies[part] == 0.0) { continue }
-        <path d={paths.through(stream.band(@moments, part))} fill={color_of(part)}/>
+        <path d={paths.through(stream.band(@moments, part))} fill="{color_of(part)}"/>
       }
     </svg>
   </section>

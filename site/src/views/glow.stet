@@ -1,7 +1,7 @@
 // The light that shows where the energy gathers. It's a canvas between the parts and the springs.
 import browser
 import math { tau }
-import ../drawing/colors { tint_of }
+import ../drawing/colors { color_of, tint_of }
 import ../drawing/light { Grid }
 import ../rules/layout { extent }
 import ../rules/parts { Part, bench_height, bench_width }
@@ -37,7 +37,7 @@ fn animate(canvas: HTMLCanvasElement) {
 fn draw_part(pen: CanvasRenderingContext2D, scratch: OffscreenCanvas, part: Part, grid: Grid) {
   (width, height) = extent(part.kind)
   levels = grid.light(engine.levels.by_mode(part.id))
-  paint(scratch, grid, light.pixels(levels, colors.channels[part.id]))
+  paint(scratch, grid, light.pixels(levels, color_of(part.id)))
   pen.save()
   pen.translate(part.x, part.y)
   draw_halo(pen, part)

@@ -46,7 +46,7 @@ view Bars(part: Part, direction: F64) {
 
   energies = engine.levels.by_mode(part.id)
 
-  <g class="bars" stroke={color_of(part.id)}>
+  <g class="bars" stroke="{color_of(part.id)}">
     for mode, x in @positions key mode {
       // A resonance has no energy until the synth has started.
       length = 9.0 + 24.0 * light.brightness(energies.get(mode) else 0.0)

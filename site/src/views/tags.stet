@@ -59,7 +59,7 @@ pub view PartTag(part: Part) {
     on.keydown.down.prevent={nudge(part, 0, 20)}
     style.left="{100.0 * F64(part.x) / F64(bench_width)}%"
     style.top="{100.0 * F64(layout.tag_top(part)) / F64(bench_height)}%"
-    style.color={color_of(part.id)}
+    style.color="{color_of(part.id)}"
   >
     <b>{part.name()}</b>
     <span class="note">{pitch.note_name(part.note)}</span>

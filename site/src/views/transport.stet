@@ -115,7 +115,7 @@ view Touches(played: Phrase) {
       y={(F64(lane) + 0.2) / F64(@lanes.size)}
       width={cue.end - cue.start}
       height={0.6 / F64(@lanes.size)}
-      style.color={color_of(part)}
+      style.color="{color_of(part)}"
     />
   }
 }
