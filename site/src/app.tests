@@ -1,5 +1,6 @@
-import test_tabs { BrowserTab, css, open_tab }
-import ./helpers { add_new, open_preset, solo_part }
+import test_tabs { BrowserTab, css, open_tab, wait }
+import ./helpers { add_new, click_at, open_muted, open_preset, saved_sound, solo_part, sounding }
+import ./physics/measures { peak, sound_in }
 
 with test_tabs
 
@@ -10,6 +11,34 @@ test "the page opens with a gong on the end of a string, and a loose tube" {
 
   // The string runs from 60 to 500, and the joint is 85% of the way along.
   expect tab.attribute(css(".joint .pin:first-of-type"), "cx") == "434"
+}
+
+test "the example in README.md runs as shown" {
+  set_time_limit(120s)
+  tab = open_muted()
+  expect tab.attribute(css(".keys-spot"), "cx") == "113"
+  click_at(tab, 113.0, 140.0)
+  wait(300ms)
+  expect sounding(tab) == [true, true, false]
+
+  tab.type("Second partner", "Tube C")
+  wait(300ms)
+  expect tab.texts(css(".advice, .forecast")) == [
+    "To pass 220 Hz best, join String A (25.0% along) to Tube C (0.0% along).",
+    "At stiffness 7, it will pass 26%.",
+  ]
+
+  tab.click("Join them there")
+  click_at(tab, 113.0, 140.0)
+  wait(300ms)
+  expect sounding(tab) == [true, true, true]
+
+  // A page test can't listen, so this saves what the last blow would give.
+  solo_part(tab, "Tube C")
+  tab.click("Record")
+  click_at(tab, 113.0, 140.0)
+  tab.click("Stop")
+  expect peak(sound_in(saved_sound(tab)), 0) > 0.02
 }
 
 test "the page fits a phone, and so does each tool" {
